@@ -1,0 +1,53 @@
+// What the bakery makes, and from which doughs.
+import csv
+import ./records { Name }
+
+// These ranges are far beyond any bakery. They catch slips of the finger, and rule out overflow.
+pub type PerTray = Int where 1 <= it <= 10_000
+pub type PieceGrams = Int where 1 <= it <= 100_000
+pub type BatchGrams = Int where 1 <= it <= 10_000_000
+type Kilograms = Decimal(3)
+
+// A dough is mixed only in whole batches, which all of its products share.
+pub data Dough { name: Text, batch_grams: BatchGrams }
+
+// `grams` is the dough that goes into one piece.
+pub data Product { name: Text, dough: Dough, grams: PieceGrams, per_tray: PerTray }
+
+data DoughRow { dough: Name, batch_kg: Kilograms }
+DoughRow is csv.Csv
+
+data ProductRow { product: Name, dough: Name, grams: PieceGrams, per_tray: PerTray }
+ProductRow is csv.Csv
+
+pub const doughs_file = "doughs.csv"
+pub const products_file = "products.csv"
+
+pub fn read(doughs_csv: Str, products_csv: Str) -> List<Product> {
+  doughs = read_doughs(doughs_csv)
+  var products = Map<Text, Product>()
+  for (place, row) in records.read<ProductRow>(products_file, products_csv) {
+    name = row.product
+    if products.has(name) { fail place.mistake("{name} is listed twice") }
+    dough = doughs.get(row.dough) else fail place.mistake("{row.dough} isn't in {doughs_file}")
+    products[name] = Product { name, dough, grams: row.grams, per_tray: row.per_tray }
+  }
+
+  if products.is_empty() {
+    fail records.Mistake { file: products_file, line: 1, reason: "there are no products" }
+  }
+
+  products.values()
+}
+
+fn read_doughs(text: Str) -> Map<Text, Dough> {
+  var doughs = Map<Text, Dough>()
+  for (place, row) in records.read<DoughRow>(doughs_file, text) {
+    if doughs.has(row.dough) { fail place.mistake("{row.dough} is listed twice") }
+    batch_grams = BatchGrams.of(row.batch_kg.units)
+      else fail place.mistake("batch_kg must be above 0, and at most 10000")
+    doughs[row.dough] = Dough { name: row.dough, batch_grams }
+  }
+
+  doughs
+}

@@ -1,0 +1,24 @@
+fn from_rows(doughs: Str, products: Str) -> List<Product> {
+  read("dough,batch_kg\n{doughs}", "product,dough,grams,per_tray\n{products}")
+}
+
+fn complaint(doughs: Str, products: Str) -> Text {
+  _ = from_rows(doughs, products) catch e { return "{e}" }
+  ""
+}
+
+test "a product knows its dough" {
+  rye = Dough { name: "Rye", batch_grams: 12_500 }
+  expect from_rows("White,20\nRye,12.5", "Loaf,Rye,900,6")
+    == [Product { name: "Loaf", dough: rye, grams: 900, per_tray: 6 }]
+}
+
+test "mistakes are refused" {
+  expect complaint("Rye,1", "Bun,Ry,90,6") == "products.csv, line 2: Ry isn't in doughs.csv"
+  expect complaint("Rye,1", "Bun,Rye,90,6\nBun,Rye,80,6")
+    == "products.csv, line 3: Bun is listed twice"
+  expect complaint("Rye,1", "Bun,Rye,90,0") == "products.csv, line 2: per_tray must be 1 to 10000"
+  expect complaint("Rye,1", "") == "products.csv, line 1: there are no products"
+  expect complaint("Rye,1\nRye,2", "") == "doughs.csv, line 3: Rye is listed twice"
+  expect complaint("Rye,0", "") == "doughs.csv, line 2: batch_kg must be above 0, and at most 10000"
+}
