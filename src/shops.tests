@@ -1,0 +1,34 @@
+import ./helpers { date }
+
+const heading = "shop,mon,tue,wed,thu,fri,sat,sun\n"
+
+fn complaint(rows: Str, closed: Str) -> Text {
+  _ = read("{heading}{rows}", "date,shop\n{closed}") catch e { return "{e}" }
+  ""
+}
+
+test "a shop keeps its weekly hours, except when it's listed as closed" {
+  [quay, mill] = read(
+    "{heading}Quay,7:00-18:00,,,,08:30 - 24:00,,Closed\nMill,,,,,9:00-10:00,,",
+    "date,shop\n2027-01-01,Quay",
+  ) else panic("there are two")
+  expect quay.hours_on(date("2027-01-04")) == Hours { opens: 420, closes: 1080 }
+  expect quay.hours_on(date("2027-01-08")) == Hours { opens: 510, closes: 1440 }
+  expect quay.hours_on(date(each("2027-01-01", "2027-01-05", "2027-01-10"))) is none
+  expect mill.hours_on(date("2027-01-01")) is not none
+}
+
+test "a time reads back as it's shown" (minute: Minute) {
+  expect parse_minute(clock_text(minute)) == minute
+}
+
+expect parse_minute("13:05:00") == 785
+expect parse_minute(each("", "7", "7:5", "25:00", "12:60", "2pm")) is none
+
+test "mistakes are refused" {
+  expect complaint("Quay,{each("18:00-7:00", "7:00-7:00", "7:00", "open")},,,,,,", "")
+    == "shops.csv, line 2: hours must be like 07:00-18:00, within one day, or closed"
+  expect complaint("Quay,,,,,,,\nQuay,,,,,,,", "") == "shops.csv, line 3: Quay is listed twice"
+  expect complaint("", "") == "shops.csv, line 1: there are no shops"
+  expect complaint("Quay,,,,,,,", "2027-01-01,Key") == "closed.csv, line 2: Key isn't in shops.csv"
+}
