@@ -1,5 +1,6 @@
 // Values that several modules' tests share.
 import time { Date }
+import ./history { History }
 import ./products { Dough, Product }
 import ./shops { Hours, Shop }
 
@@ -19,3 +20,24 @@ pub fn shop(name: Str) -> Shop {
 }
 
 pub const sales_heading = "date,shop,product,delivered,left,sold_out\n"
+
+// Returns the histories of shops with these names, from rows of sales.csv.
+pub fn histories(names: [Str], rows: [Text]) -> List<History> {
+  history.read(
+    sales_heading + rows.join("\n"),
+    names.map(name => shop(name)),
+    [bun, loaf],
+    friday,
+  ) catch e {
+    panic("{e}")
+  }
+}
+
+// Returns rows of sales.csv for the last few Fridays, oldest first. Each of `counts` is the end of
+// a row, such as "30,4,".
+pub fn fridays(shop_name: Str, product: Str, counts: [Str]) -> List<Text> {
+  List.filled_by(counts.size, week => {
+    day = friday.plus_days(7 * (week - counts.size)) else panic("that's a date")
+    "{day},{shop_name},{product},{counts[week]}"
+  })
+}
