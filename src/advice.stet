@@ -29,6 +29,8 @@ pub fn loss(bake: Bake, forecasts: [Forecast]) -> F64 {
 
 // Returns the bake with the least loss.
 pub fn suggest(per_tray: PerTray, forecasts: [Forecast]) -> Bake {
+  claim result.per_tray == per_tray
+
   // Each piece is less likely to sell than the one before, so the best number of trays is on one
   // side or the other of what the shops would get if there were no trays.
   ideal = Bake.of(per_tray, forecasts.map(forecast => ideal_quantity(forecast)))

@@ -1,0 +1,127 @@
+// One product's place in the queue: why it's there, and what the owner has done about it.
+import time { Date }
+import ./advice
+import ./bake { Bake }
+import ./forecast { Forecast }
+import ./history { History }
+import ./products { Product }
+
+// Why the usual order can't simply stand.
+pub type Doubt =
+  | too_few
+  | too_many
+  | badly_shared
+  | never_delivered
+  | untried_weekday(shop: Text)
+  | no_records(shop: Text)
+
+pub type Status =
+  | standing  // The usual order looks right, and hasn't been touched.
+  | proposed  // The usual order is in doubt, and the suggestion hasn't been touched.
+  | changed   // The figure has been nudged, and not accepted since.
+  | accepted
+
+pub type Line {
+  pub readonly product: Product,
+  pub readonly forecasts: List<Forecast>,  // for each shop that's open
+  pub readonly usual: Bake,
+  pub readonly suggested: Bake,
+  pub readonly doubt: Doubt?,
+  pub readonly bake: Bake,
+  pub readonly status: Status,
+}
+  // The only figure that goes ahead unasked is a usual order that isn't in doubt.
+  claim if @status is :standing { @doubt is none and @bake == @usual }
+  // Every figure is in this product's trays.
+  claim @usual.per_tray == @product.per_tray and @suggested.per_tray == @product.per_tray
+  claim @bake.per_tray == @product.per_tray
+
+// `histories` has every shop, including any that's closed on `date`.
+pub fn Line.new(product: Product, histories: [History], date: Date) -> Line {
+  claim result.status == if result.doubt is none { :standing } else { :proposed }
+
+  forecasts = histories
+    .filter(history => history.shop.hours_on(date) is not none)
+    .map(history => Forecast.of(history, product.name, date))
+  usual = Bake.of(product.per_tray, forecasts.map(forecast => forecast.usual))
+  suggested = advice.suggest(product.per_tray, forecasts)
+  doubt = missing_evidence(product, histories, forecasts) else misfit(usual, suggested, forecasts)
+  (bake, status): (Bake, Status) = if doubt is none {
+    (usual, :standing)
+  } else {
+    (suggested, :proposed)
+  }
+
+  Line { product, forecasts, usual, suggested, doubt, bake, status }
+}
+
+fn missing_evidence(product: Product, histories: [History], forecasts: [Forecast]) -> Doubt? {
+  if not histories.any(history => history.days.any(day => day.sales.has(product.name))) {
+    return :never_delivered
+  }
+
+  forecasts
+    .filter_map(forecast => match forecast.basis {
+      :no_records => Doubt.no_records(forecast.shop)
+      :other_weekdays => Doubt.untried_weekday(forecast.shop)
+      :same_weekday | :not_stocked => none
+    })
+    .first()
+}
+
+// A few weeks of sales are noisy, so a change has to be worth at least half a tray of waste.
+fn misfit(usual: Bake, suggested: Bake, forecasts: [Forecast]) -> Doubt? {
+  // A gain of exactly half a tray counts, even if rounding has shaved it.
+  if gain(usual, suggested, forecasts) < F64(usual.per_tray) / 2.0 - 1e-9 { return none }
+  if usual.trays == suggested.trays { return :badly_shared }
+  if usual.trays < suggested.trays { :too_few } else { :too_many }
+}
+
+fn gain(usual: Bake, suggested: Bake, forecasts: [Forecast]) -> F64 {
+  advice.loss(usual, forecasts) - advice.loss(suggested, forecasts)
+}
+
+// How much better the suggestion is than the usual order, in trays of waste.
+pub fn Line.stakes(self) -> F64 {
+  gain(@usual, @suggested, @forecasts) / F64(@product.per_tray)
+}
+
+pub fn Line.is_waiting(self) -> Bool { @status is :proposed | :changed }
+
+pub fn Line.accept(edit self) {
+  claim @status is :accepted and @bake == old @bake
+
+  @status = :accepted
+}
+
+pub type Nudge =
+  | tray_more
+  | tray_less
+  | piece_more(shop: Size)
+  | piece_less(shop: Size)
+  | to_usual
+  | to_suggested
+
+// Returns what the figure would be after this nudge.
+pub fn Line.after(self, nudge: Nudge) -> Bake {
+  claim result.per_tray == @product.per_tray
+
+  match nudge {
+    :tray_more => advice.one_tray_more(@bake, @forecasts)
+    :tray_less => advice.one_tray_less(@bake, @forecasts)
+    :piece_more(shop) => @bake.with_quantity(shop, @bake.quantities[shop] + 1)
+    :piece_less(shop) => @bake.with_quantity(shop, max(@bake.quantities[shop] - 1, 0))
+    :to_usual => @usual
+    :to_suggested => @suggested
+  }
+}
+
+pub fn Line.nudge(edit self, nudge: Nudge) {
+  // A figure that has changed has to be accepted again.
+  claim if @bake == old @bake { @status == old @status } else { @status is :changed }
+
+  nudged = @after(nudge)
+  if nudged == @bake { return }
+  @status = :changed
+  @bake = nudged
+}

@@ -1,0 +1,58 @@
+import ./helpers { bun, friday, fridays, histories, loaf }
+
+// Buns come ten to a tray. Each shop has had the same three Fridays running.
+fn buns(quay: Str, mill: Str) -> Line {
+  rows = fridays("Quay", "Bun", [quay; 3]) + fridays("Mill", "Bun", [mill; 3])
+  Line.new(bun, histories(["Quay", "Mill"], rows), friday)
+}
+
+test "a usual order that's about right stands" {
+  line = buns("21,1,", "19,2,")
+  expect line.doubt is none and not line.is_waiting() and line.bake.quantities == [21, 19]
+}
+
+test "an order that sells out early waits, with more suggested" {
+  line = buns("20,0,13:00", "20,1,")
+  expect line.doubt == :too_few and line.is_waiting() and line.bake == Bake.of(10, [40, 19])
+}
+
+test "an order that's mostly left over waits, with less suggested" {
+  line = buns("30,21,", "20,1,")
+  expect line.doubt == :too_many and line.bake == Bake.of(10, [9, 19])
+}
+
+test "the right number of trays can go to the wrong shops" {
+  line = buns("20,0,16:00", "20,6,")
+  expect line.doubt == :badly_shared and line.bake == Bake.of(10, [25, 14])
+}
+
+test "a change has to be worth half a tray" {
+  // One missed bun, and another wasted, are worth 3. Two of each are worth 6.
+  expect buns("20,0,17:30", "20,6,").doubt is none
+  expect buns("20,0,17:00", "20,6,").doubt == :badly_shared
+}
+
+test "the owner is asked when there's little to go on" {
+  rows = fridays("Quay", "Bun", ["20,1,"])
+  expect Line.new(loaf, histories(["Quay"], rows), friday).doubt == :never_delivered
+  expect Line.new(bun, histories(["Quay", "Mill"], rows), friday).doubt == :no_records("Mill")
+  expect Line.new(bun, histories(["Quay"], ["2027-01-07,Quay,Bun,20,1,"]), friday).doubt
+    == :untried_weekday("Quay")
+}
+
+test "a nudge reopens a figure, whether it was accepted or standing" {
+  var line = buns("21,1,", "19,2,")
+  if each(true, false) { line.accept() }
+  line.nudge(:piece_more(1))
+  expect line.is_waiting() and line.bake == Bake.of(10, [21, 20])
+  line.nudge(:to_usual)
+  expect line.is_waiting() and line.bake == line.usual
+}
+
+test "a nudge that changes nothing doesn't" {
+  var line = buns("1,0,", "1,0,")
+  line.nudge(:tray_less)
+  line.accept()
+  line.nudge(each(:tray_less, :piece_less(0)))
+  expect line.status is :accepted and line.bake.trays == 0
+}
