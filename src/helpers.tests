@@ -1,6 +1,7 @@
 // Values that several modules' tests share.
 import time { Date }
 import ./history { History }
+import ./plan { Plan }
 import ./products { Dough, Product }
 import ./shops { Hours, Shop }
 
@@ -40,4 +41,16 @@ pub fn fridays(shop_name: Str, product: Str, counts: [Str]) -> List<Text> {
     day = friday.plus_days(7 * (week - counts.size)) else panic("that's a date")
     "{day},{shop_name},{product},{counts[week]}"
   })
+}
+
+// Buns look right. Loaves sell out early at the Quay, and are to go up from 3 trays to 4.
+pub fn two_shop_sales() -> List<Text> {
+  fridays("Quay", "Bun", ["21,1,"; 3])
+    + fridays("Mill", "Bun", ["17,1,"; 3])
+    + fridays("Quay", "Loaf", ["6,0,14:00"; 3])
+    + fridays("Mill", "Loaf", ["6,1,"; 3])
+}
+
+pub fn two_shop_plan() -> Plan {
+  Plan.new([bun, loaf], histories(["Quay", "Mill"], two_shop_sales()), friday)
 }
