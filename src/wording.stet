@@ -1,0 +1,24 @@
+// Dates and weights as the screen and the sheets write them.
+import time { Date }
+
+const weekday_names: [Str; 7] = [
+  "Monday", "Tuesday", "Wednesday", "Thursday", "Friday", "Saturday", "Sunday",
+]
+
+pub fn weekday(date: Date) -> Text { weekday_names[date.weekday() - 1] }
+
+pub fn long_date(date: Date) -> Text {
+  "{weekday(date)} {date.day} {time.month_names[date.month - 1]} {date.year}"
+}
+
+// Nothing is rounded, so what's weighed out is never less than what's needed.
+pub fn kilograms(grams: Size) -> Text {
+  fraction = (grams % 1000).zero_pad(3)
+  places = if grams % 100 == 0 { 1 } else if grams % 10 == 0 { 2 } else { 3 }
+  "{grams / 1000}.{fraction.first_bytes(places)} kg"
+}
+
+test "a weight is exact" {
+  expect [0, 5, 12_500, 12_050].map(grams => kilograms(grams))
+    == ["0.0 kg", "0.005 kg", "12.5 kg", "12.05 kg"]
+}
