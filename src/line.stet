@@ -69,10 +69,13 @@ fn missing_evidence(product: Product, histories: [History], forecasts: [Forecast
     .first()
 }
 
-// A few weeks of sales are noisy, so a change has to be worth at least half a tray of waste.
+// A few weeks of sales are noisy, and more so for a big seller. So a change has to save half a tray
+// of waste, and a twentieth of the usual bake.
 fn misfit(usual: Bake, suggested: Bake, forecasts: [Forecast]) -> Doubt? {
-  // A gain of exactly half a tray counts, even if rounding has shaved it.
-  if gain(usual, suggested, forecasts) < F64(usual.per_tray) / 2.0 - 1e-9 { return none }
+  enough = max(F64(usual.per_tray) / 2.0, F64(usual.pieces()) / 20.0)
+
+  // A gain of exactly enough counts, even if rounding has shaved it.
+  if gain(usual, suggested, forecasts) < enough - 1e-9 { return none }
   if usual.trays == suggested.trays { return :badly_shared }
   if usual.trays < suggested.trays { :too_few } else { :too_many }
 }

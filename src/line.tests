@@ -32,6 +32,11 @@ test "a change has to be worth half a tray" {
   expect buns("20,0,17:00", "20,6,").doubt == :badly_shared
 }
 
+test "a big seller isn't questioned over one tray" {
+  expect buns("200,10,", "200,1,").doubt is none
+  expect buns("200,20,", "200,1,").doubt == :too_many
+}
+
 test "the owner is asked when there's little to go on" {
   rows = fridays("Quay", "Bun", ["20,1,"])
   expect Line.new(loaf, histories(["Quay"], rows), friday).doubt == :never_delivered

@@ -6,23 +6,34 @@ import io
 import screen_io { ScreenIo }
 import system
 import terminal
+import time { Date }
+import zone
 import extra/term_ui as ui
+import ./folder
 import ./products { Product }
 import ./view
 
 // Decides tomorrow's bake from the records in FOLDER.
-data Options { folder: cli.File }
+data Options {
+  folder: cli.File,
+  date: Date?,   // the day to bake for, if it isn't tomorrow
+  sample: Bool,  // first fill a new FOLDER with an invented bakery
+}
 
-Options is cli.Cli { folder as "FOLDER" }
+Options is cli.Cli { folder as "FOLDER", date as "--date YYYY-MM-DD" }
 
 // How long the program has to finish after a signal such as SIGTERM.
 const time_to_stop = 5s
 
-fn read_products(folder: Path) -> List<Product> {
-  products.read(
-    io.read_text("{folder}/{products.doughs_file}"),
-    io.read_text("{folder}/{products.products_file}"),
-  )
+fn tomorrow() -> Date {
+  today = zone.local(system.time_zone()).to_local(Clock.now()).date
+  today.plus_days(1) else panic("it's before the year 10000")
+}
+
+fn read_products(options: Options) -> List<Product> {
+  date = options.date else tomorrow()
+  if options.sample { folder.write_sample(options.folder.path(), date) }
+  folder.read_plan(options.folder.path(), date).lines.map(line => line.product)
 }
 
 // Takes over the terminal, runs the view until it ends, and then puts the terminal back.
@@ -42,7 +53,7 @@ fn complain(message: Str) -> u8 { io.report(1, "bake: {system.unquoted_line(mess
 
 fn main() -> u8 {
   options = cli.read<Options>("bake") catch e { return cli.report(e) }
-  var listed = read_products(options.folder.path()) catch e { return complain("{e}") }
+  var listed = read_products(options) catch e { return complain("{e}") }
   ending = run_on_screen(edit listed) catch e { return complain("can't use the terminal: {e}") }
   match ending {
     :quit => 0

@@ -2,15 +2,25 @@
 import sockets { FakeSignals }
 import system { FakeDisk, FakeEnv, FakeLog, FakeStdin, FakeStdout }
 import unix { FakeTerminal }
+import ./helpers
 
 fn bakery_disk() -> FakeDisk {
   var disk = FakeDisk.new()
+  hours = ",8:00-18:00".repeat(6)
+  disk.write_file(
+    "shop/shops.csv",
+    "shop,mon,tue,wed,thu,fri,sat,sun\nQuay{hours},\nMill{hours},\n",
+  )
   disk.write_file("shop/doughs.csv", "dough,batch_kg\nWhite,10\n")
-  disk.write_file("shop/products.csv", "product,dough,grams,per_tray\nBun,White,100,10\n")
+  disk.write_file(
+    "shop/products.csv",
+    "product,dough,grams,per_tray\nBun,White,100,10\nLoaf,White,900,4\n",
+  )
+  disk.write_file("shop/sales.csv", helpers.sales_heading + helpers.two_shop_sales().join("\n"))
   disk
 }
 
-with Env = FakeEnv { vars: Map(), arguments: ["shop"] },
+with Env = FakeEnv { vars: Map(), arguments: ["shop", "--date", "2027-01-08"] },
   Fs, Disk, FileInfo, FileControl = bakery_disk(),
   Log = FakeLog.new(),
   Signals = FakeSignals.new(),
@@ -48,4 +58,17 @@ test "a mistake in a file stops the program before it draws" {
   Fs.write_file("shop/doughs.csv", "dough,batch_kg\nRye,10\n")
   expect main() == 1 and Stdout.out.is_empty()
   expect Log.lines == ["bake: products.csv, line 2: White isn't in doughs.csv"]
+}
+
+test "--sample makes a bakery to try" {
+  run_as_written()
+  Env.arguments = ["demo", "--sample"]
+  Stdin.after(1s, "q")
+  expect main() == 0 and Stdout.out.contains("Croissant") and Fs.files.has("demo/sales.csv")
+}
+
+test "--sample leaves real records alone" {
+  Env.arguments = ["shop", "--sample"]
+  before = Fs.files
+  expect main() == 1 and Fs.files == before
 }

@@ -2,7 +2,6 @@
 //
 // Keep this to starting, a key or two and quitting. Test whole screens with a ui.Session.
 import exec
-import io
 import net
 import settings
 import tasks
@@ -17,7 +16,6 @@ fn wait_for(terminal: net.Conn, edit screen: tui.Pane, text: Str) {
 }
 
 fn main() {
-  program = settings.program("PROGRAM") else panic("PROGRAM isn't set")
   options = exec.Start {
     input: :terminal,
     output: :terminal,
@@ -26,12 +24,11 @@ fn main() {
     input_permit: exec.any_input(),
   }
 
-  io.save("doughs.csv", "dough,batch_kg\nWhite,10\n")
-  io.save("products.csv", "product,dough,grams,per_tray\nBun,White,100,10\n")
-  :started(child) = exec.start("{program} .", options) else panic("it didn't start")
+  path = settings.path("PROGRAM") else panic("PROGRAM isn't set")
+  :started(child) = exec.start("{path} demo --sample", options) else panic("it didn't start")
   terminal = Exec.stream(child, :input) else panic("it has no terminal")
   var screen = tui.Pane.new(80, 24, 0)
-  wait_for(terminal, edit screen, "Bun")
+  wait_for(terminal, edit screen, "Croissant")
   terminal.add("q".bytes)
 
   // Read to the end, since it can't end while the terminal's buffer is full.

@@ -1,0 +1,33 @@
+// The bakery's folder: the records that the owner keeps there.
+import io
+import time { Date }
+import ./history
+import ./plan { Plan }
+import ./products
+import ./sample
+import ./shops
+
+pub fn read_plan(folder: Path, date: Date) -> Plan {
+  listed = products.read(
+    io.read_text("{folder}/{products.doughs_file}"),
+    io.read_text("{folder}/{products.products_file}"),
+  )
+  branches = shops.read(
+    io.read_text("{folder}/{shops.shops_file}"),
+    read_if_there("{folder}/{shops.closed_file}"),
+  )
+  sales = io.read_text("{folder}/{history.sales_file}")
+  Plan.new(listed, history.read(sales, branches, listed, date), date)
+}
+
+fn read_if_there(path: Path) -> Text? {
+  text = io.read_text(path) catch io.Error { reason: :missing, .. } { return none }
+  text
+}
+
+// Invented sales must never be mixed with real ones, so the folder has to be new or empty.
+pub fn write_sample(folder: Path, date: Date) {
+  io.make_folders(folder)
+  if not io.list_names(folder).is_empty() { fail io.error(folder, :not_empty) }
+  for (name, text) in sample.files(date) { io.save_new("{folder}/{name}", text) }
+}

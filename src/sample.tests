@@ -1,0 +1,41 @@
+import ./helpers { friday }
+import ./plan { Plan }
+
+fn sample_plan(date: Date) -> Plan {
+  texts = Map.of_pairs(files(date))
+  listed = products.read(texts["doughs.csv"], texts["products.csv"])
+  branches = shops.read(texts["shops.csv"], texts["closed.csv"])
+  Plan.new(listed, history.read(texts["sales.csv"], branches, listed, date), date)
+}
+
+// The sample knows what its customers really want, which the program never sees.
+test "the queue finds the planted mistakes, and its suggestions do better on new days" {
+  date = friday.plus_days(each(0..7)) else panic("that's a date")
+  plan = sample_plan(date)
+  expect plan.lines[Int(Item.croissant)].doubt == :too_few
+  expect plan.lines[Int(Item.seeded)].doubt == :too_few
+  expect plan.lines[Int(Item.roll)].doubt == :too_many
+  expect plan.lines[Int(Item.brioche)].doubt == :too_many
+  expect plan.waiting_count() <= 7
+
+  open = Branch.all.filter(branch => plan.shops.has(branch.title))
+  var rng = random.new(2)
+  for item in Item.all {
+    line = plan.lines[Int(item)]
+    if line.doubt is none { continue }
+    var saved = 200 * (line.usual.spares - line.suggested.spares)
+    for _ in 0..200 {
+      for shop, branch in open {
+        wanted = customers(edit rng, branch, item, date)
+        saved += loss(line.usual.quantities[shop], wanted)
+        saved -= loss(line.suggested.quantities[shop], wanted)
+      }
+    }
+
+    expect saved > 0
+  }
+}
+
+fn loss(sent: Int, wanted: Int) -> Int {
+  if sent > wanted { sent - wanted } else { 2 * (wanted - sent) }
+}
