@@ -9,9 +9,11 @@ import terminal
 import time { Date }
 import zone
 import extra/term_ui as ui
+import ./app { App }
 import ./folder
-import ./products { Product }
+import ./plan { Plan }
 import ./view
+import ./wording
 
 // Decides tomorrow's bake from the records in FOLDER.
 data Options {
@@ -30,18 +32,20 @@ fn tomorrow() -> Date {
   today.plus_days(1) else panic("it's before the year 10000")
 }
 
-fn read_products(options: Options) -> List<Product> {
+fn read_plan(options: Options) -> Plan {
   date = options.date else tomorrow()
   if options.sample { folder.write_sample(options.folder.path(), date) }
-  folder.read_plan(options.folder.path(), date).lines.map(line => line.product)
+  folder.read_plan(options.folder.path(), date)
 }
 
 // Takes over the terminal, runs the view until it ends, and then puts the terminal back.
-fn run_on_screen(edit listed: List<Product>) -> ui.Ending {
+fn run_on_screen(edit app: App) -> ui.Ending {
   (ending, received) = terminal.full_screen(time_to_stop, screen => with ScreenIo = screen.io() {
-    ui.run(edit listed, (edit draft, edit provider) => with ui.View = edit provider {
-      view.show(draft)
-    })
+    ui.run(
+      edit app,
+      ui.Options { uses_mouse: false },
+      (edit draft, edit provider) => with ui.View = edit provider { view.show(edit draft) },
+    )
   })
 
   // If a signal stopped the program, it exits by that signal once main has returned.
@@ -53,8 +57,16 @@ fn complain(message: Str) -> u8 { io.report(1, "bake: {system.unquoted_line(mess
 
 fn main() -> u8 {
   options = cli.read<Options>("bake") catch e { return cli.report(e) }
-  var listed = read_products(options) catch e { return complain("{e}") }
-  ending = run_on_screen(edit listed) catch e { return complain("can't use the terminal: {e}") }
+  plan = read_plan(options) catch e { return complain("{e}") }
+  if plan.shops.is_empty() {
+    Console.print(
+      "Every shop is closed on {wording.long_date(plan.date)}. For another day, use --date."
+    )
+    return 0
+  }
+
+  var app = App.new(plan)
+  ending = run_on_screen(edit app) catch e { return complain("can't use the terminal: {e}") }
   match ending {
     :quit => 0
     :interrupted => 130  // as a shell reports Ctrl-C

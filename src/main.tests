@@ -72,3 +72,8 @@ test "--sample leaves real records alone" {
   before = Fs.files
   expect main() == 1 and Fs.files == before
 }
+
+test "there's nothing to decide if every shop is closed" {
+  Env.arguments = ["shop", "--date", "2027-01-10"]
+  expect main() == 0 and Stdout.out.starts_with("Every shop is closed on Sunday 10 January 2027.")
+}

@@ -1,0 +1,81 @@
+// A Session runs the view with no terminal.
+import ./bake { Bake }
+import ./helpers
+
+const up = "\x1b[A"
+const down = "\x1b[B"
+const right = "\x1b[C"
+const left = "\x1b[D"
+
+fn render(edit session: ui.Session, edit app: App) -> tui.Frame {
+  session.render((edit provider) => with ui.View = edit provider { show(edit app) })
+}
+
+// Returns the state after these keys, and the screen's text with each run of spaces as one.
+fn after(keys: Str) -> (App, Text) {
+  var app = App.new(helpers.two_shop_plan()), session = ui.Session.new((80, 24))
+  session.send_keys(keys)
+  screen = render(edit session, edit app).text().words().list().join(" ")
+  (app, screen)
+}
+
+fn loaves_after(keys: Str) -> Bake { after(keys).0.plan.lines[1].bake }
+
+test "the first doubt is shown, with the waste and shortage for a tray either way" {
+  (_, screen) = after("")
+  expect screen.contains(
+    each(
+      "Bake for Friday 8 January 2027",
+      "1 to decide",
+      "? Loaf 3→4",
+      "The usual order looks too small.",
+      "Shops sold out 3 of 6 times on Fridays.",
+      "One tray less 3 12 0.0 3.0",
+      "As suggested 4 16 1.0 0.0",
+      "One tray more 5 20 5.0 0.0",
+      "Usual order 3 12 1.0 4.0",
+      "Quay 6 10 0.0 0.0",
+      "Mill 6 5 0.0 0.0",
+      "Spares 0 1 1.0",
+    )
+  )
+}
+
+test "the arrows move a tray, and give what the card said they would" {
+  expect after(left).1.contains("Your figure 3 12 0.0 3.0")
+  expect after(right).1.contains("Your figure 5 20 5.0 0.0")
+}
+
+test "Tab chooses a shop, and - and + move a piece" {
+  expect loaves_after("--\t+=") == Bake.of(4, [8, 7])
+  expect loaves_after("\t\t+") == Bake.of(4, [11, 5])
+}
+
+test "u and s go back to the usual order and the suggestion" {
+  expect loaves_after("u") == Bake.of(4, [6, 6])
+  expect loaves_after("u{right}{right}s") == Bake.of(4, [10, 5])
+}
+
+test "Enter accepts, and goes on to whatever still waits" {
+  (app, screen) = after("{down}+\r")
+  expect app.line().product.name == "Loaf" and screen.contains("✓ Bun")
+  expect after("{down}+{up}\r").0.line().product.name == "Bun"
+  expect after("\r").0.plan.waiting_count() == 0
+}
+
+test "whatever is pressed, on a screen of any size, every tray is accounted for" (
+  choices: List<u8>,
+  columns: u8,
+  rows: u8,
+) {
+  var app = App.new(helpers.two_shop_plan()), session = ui.Session.new((Int(columns), Int(rows)))
+  _ = render(edit session, edit app)
+  for choice in choices {
+    events = session.active_events()
+    session.send_event(events[choice % events.size])
+    _ = render(edit session, edit app)
+    bake = app.line().bake
+    expect bake.quantities.size == 2
+    expect bake.quantities.sum() + bake.spares == bake.trays * app.line().product.per_tray
+  }
+}
