@@ -2,6 +2,12 @@
 import ./line { Line, Nudge }
 import ./plan { Plan }
 
+pub table Page | key: Char | title: Str {
+  queue        | '1'       | "Queue"
+  mixing       | '2'       | "Mixing"
+  packing      | '3'       | "Packing"
+}
+
 pub data App {
   plan: Plan,
   // The positions of the plan's lines, in the order that they're listed. It stays as it was at the
@@ -9,6 +15,8 @@ pub data App {
   queue: List<Size>,
   row: Size = 0,
   shop: Size = 0,
+  page: Page = :queue,
+  is_showing_past_days: Bool = false,
 }
 
 pub fn App.new(take plan: Plan) -> App {
@@ -32,7 +40,7 @@ pub fn App.accept(edit self) {
   @go_to_waiting()
 }
 
-// Looks from the current row down, and then from the top.
+// Looks from the current row down, and then from the top. If nothing waits, it shows the totals.
 fn App.go_to_waiting(edit self) {
   for step in 0..@queue.size {
     row = (@row + step) % @queue.size
@@ -41,4 +49,6 @@ fn App.go_to_waiting(edit self) {
       return
     }
   }
+
+  @page = :mixing
 }

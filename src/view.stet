@@ -1,16 +1,69 @@
 // What the screen shows, and what each key does.
 import extra/term_ui as ui
 import extra/tui { Color, Run, Style }
-import ./app { App }
+import ./app { App, Page }
 import ./card
 import ./line { Line, Status }
+import ./mixing { Order }
+import ./past_days
+import ./plan { Plan }
+import ./sheets
 import ./wording
 
 // This runs again after every key or timer, so the state changes only inside a handler.
 pub fn show(edit app: App) {
-  ui.label(" Bake for {wording.long_date(app.plan.date)}", style: Style { bold: true })
-  queue_page(edit app)
+  title_bar(edit app)
+  match app.page {
+    :queue => queue_page(edit app)
+    :mixing => sheet_page(app.plan, app.page, orders => sheets.kitchen(orders))
+    :packing => sheet_page(app.plan, app.page, orders => sheets.packing(app.plan, orders))
+  }
+
   if ui.is_pressed(:char('q')) { ui.quit() }
+  if app.is_showing_past_days { past_days_dialog(edit app) }
+}
+
+fn title_bar(edit app: App) {
+  ui.row(() => {
+    title = " Bake for {wording.long_date(app.plan.date)}"
+    ui.label(title, style: Style { bold: true }, width: :fill)
+    for page in Page.all {
+      ui.label(" {page.key} {page.title} ", style: Style { reverse: page == app.page })
+      if ui.is_pressed(:char(page.key)) { app.page = page }
+    }
+  })
+}
+
+fn sheet_page(plan: Plan, page: Page, text_of: fn([Order]) -> Text) {
+  ui.panel(page.title, height: :fill, padding: (1, 0), () => {
+    if plan.orders() is some(orders) {
+      text = text_of(orders)
+      lines = text.lines()
+      ui.scroll_list(page.name, lines.size, at => ui.label(lines[at]))
+    } else {
+      waiting = plan.waiting_count().with_noun("product", "products")
+      ui.text("You still have {waiting} to decide. Press 1 for the queue.")
+    }
+  })
+
+  help([("↑ ↓", "scroll"), ("1 2 3", "page"), ("q", "quit")])
+}
+
+fn past_days_dialog(edit app: App) {
+  forecast = app.line().forecasts[app.shop]
+  ui.dialog(
+    "past days",
+    "{app.line().product.name} at {forecast.shop}",
+    width: :fixed(64),
+    gap: 1,
+    () => {
+      past_days.show(forecast)
+      help([("Tab", "next shop"), ("Esc", "close")])
+      if ui.is_pressed(:tab) { app.next_shop() }
+      if ui.is_pressed(:escape) or ui.is_pressed(:char('h')) { app.is_showing_past_days = false }
+      if ui.is_pressed(:char('q')) { ui.quit() }
+    },
+  )
 }
 
 fn queue_page(edit app: App) {
@@ -26,7 +79,7 @@ fn queue_page(edit app: App) {
     ("Tab", "next shop"),
     ("- +", "piece less, more"),
   ])
-  help([("↑ ↓", "product"), ("u", "usual"), ("s", "suggested"), ("q", "quit")])
+  help([("↑ ↓", "product"), ("u", "usual"), ("s", "suggested"), ("h", "history"), ("q", "quit")])
 }
 
 fn queue_keys(edit app: App) {
@@ -40,6 +93,7 @@ fn queue_keys(edit app: App) {
   if ui.is_pressed(:char('+')) or ui.is_pressed(:char('=')) { app.nudge(:piece_more(app.shop)) }
   if ui.is_pressed(:char('u')) { app.nudge(:to_usual) }
   if ui.is_pressed(:char('s')) { app.nudge(:to_suggested) }
+  if ui.is_pressed(:char('h')) { app.is_showing_past_days = true }
 }
 
 fn product_list(edit app: App) {

@@ -63,6 +63,23 @@ test "Enter accepts, and goes on to whatever still waits" {
   expect after("\r").0.plan.waiting_count() == 0
 }
 
+test "the totals are held back until the last product is accepted, and then shown" {
+  expect after(each("2", "3", "\r1+2")).1.contains("You still have 1 product to decide.")
+  expect after("\r").1.contains("White 2 10.0 kg 20.0 kg 18.4 kg 1.6 kg")
+  expect after("\r3").1.contains("PACKING: Mill")
+}
+
+test "keys on a sheet don't change a figure that can't be seen" {
+  expect after("2{left}+u\r").0.plan == helpers.two_shop_plan()
+}
+
+test "h shows the days behind a shop's figure" {
+  (_, screen) = after("h")
+  expect screen.contains("Loaf at Quay") and screen.contains("Fri 1 Jan 6 0 14:00 6 4 10")
+  expect after("h\t").1.contains("Fri 18 Dec 6 1 5 5")
+  expect not after("hh").1.contains("Loaf at Quay")
+}
+
 test "whatever is pressed, on a screen of any size, every tray is accounted for" (
   choices: List<u8>,
   columns: u8,

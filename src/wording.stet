@@ -11,6 +11,10 @@ pub fn long_date(date: Date) -> Text {
   "{weekday(date)} {date.day} {time.month_names[date.month - 1]} {date.year}"
 }
 
+pub fn short_date(date: Date) -> Text {
+  "{weekday(date).first_bytes(3)} {date.day} {time.month_names[date.month - 1].first_bytes(3)}"
+}
+
 // Nothing is rounded, so what's weighed out is never less than what's needed.
 pub fn kilograms(grams: Size) -> Text {
   fraction = (grams % 1000).zero_pad(3)
