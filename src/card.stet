@@ -40,6 +40,7 @@ fn reason(line: Line, date: Date) -> Text {
     :untried_weekday(shop) =>
       "{shop} hasn't had this on a {weekday} yet, so its figure comes from other days."
     :no_records(shop) => "{shop} has no recent sales, so set its figure by hand."
+    :setup_changed => "The tray size or the open shops have changed since you set this figure."
   }
 }
 

@@ -14,6 +14,7 @@ pub type Doubt =
   | never_delivered
   | untried_weekday(shop: Text)
   | no_records(shop: Text)
+  | setup_changed
 
 pub type Status =
   | standing  // The usual order looks right, and hasn't been touched.
@@ -127,4 +128,18 @@ pub fn Line.nudge(edit self, nudge: Nudge) {
   if nudged == @bake { return }
   @status = :changed
   @bake = nudged
+}
+
+// Puts back a figure from earlier in the evening.
+pub fn Line.restore(edit self, take quantities: List<Size>) {
+  require quantities.size == @forecasts.size
+
+  @status = :changed
+  @bake = Bake.of(@product.per_tray, quantities)
+}
+
+// The same quantities make a different bake if the trays or the shops have changed.
+pub fn Line.question_setup(edit self) {
+  @status = :changed
+  @doubt = :setup_changed
 }

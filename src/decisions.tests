@@ -1,0 +1,63 @@
+import ./helpers { bun, friday, histories, loaf, two_shop_plan, two_shop_sales }
+import ./products { Product }
+
+// The Quay's loaves were put up from 10 to 11, and accepted.
+fn saved() -> Text {
+  var plan = two_shop_plan()
+  plan.lines[1].nudge(:piece_more(0))
+  plan.lines[1].accept()
+  encode(plan)
+}
+
+fn restored(products: [Product], shops: [Str]) -> Plan {
+  all = histories(["Quay", "Mill", "Pier"], two_shop_sales())
+  var plan = Plan.new(
+    products,
+    shops.filter_map(name => all.first_where(each => each.shop.name == name)),
+    friday,
+  )
+  restore(edit plan, saved())
+  plan
+}
+
+type Step = accept | tray_more | tray_less | piece_more | piece_less
+
+test "a plan comes back exactly as it was left" (steps: List<(Bool, Step)>) {
+  var plan = two_shop_plan(), again = two_shop_plan()
+  for (is_loaf, step) in steps {
+    edit line = plan.lines[if is_loaf { 1 } else { 0 }]
+    match step {
+      :accept => line.accept()
+      :tray_more => line.nudge(:tray_more)
+      :tray_less => line.nudge(:tray_less)
+      :piece_more => line.nudge(:piece_more(0))
+      :piece_less => line.nudge(:piece_less(1))
+    }
+  }
+
+  restore(edit again, encode(plan))
+  expect again == plan
+}
+
+test "reordering the shops or the products moves nothing" {
+  line = restored([loaf, bun], ["Mill", "Quay"]).lines[0]
+  expect line.status is :accepted and line.bake.quantities == [5, 11]
+}
+
+test "a new tray size has to be accepted again" {
+  line = restored([Product { ..loaf, per_tray: 6 }], ["Quay", "Mill"]).lines[0]
+  expect line.is_waiting() and line.doubt == :setup_changed
+  expect line.bake.quantities == [11, 5] and line.bake.spares == 2
+}
+
+test "so does a figure for which a shop has closed or opened" {
+  fewer = restored([loaf], ["Quay"]).lines[0]
+  expect fewer.is_waiting() and fewer.bake.quantities == [11]
+  more = restored([loaf], ["Quay", "Pier", "Mill"]).lines[0]
+  expect more.is_waiting() and more.bake.quantities == [11, 0, 5]
+}
+
+test "a damaged file is refused" {
+  var plan = two_shop_plan()
+  expect restore(edit plan, each("", saved().first_bytes(30), saved().replace("11", "-11"))) fails _
+}
