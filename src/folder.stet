@@ -20,7 +20,7 @@ pub fn read_plan(folder: Path, date: Date) -> Plan {
   Plan.new(listed, history.read(sales, branches, listed, date), date)
 }
 
-fn read_if_there(path: Path) -> Text? {
+pub fn read_if_there(path: Path) -> Text? {
   text = io.read_text(path) catch io.Error { reason: :missing, .. } { return none }
   text
 }
