@@ -17,6 +17,7 @@ pub data App {
   shop: Size = 0,
   page: Page = :queue,
   is_showing_past_days: Bool = false,
+  revision: Int = 0,  // goes up whenever the plan may have changed
 }
 
 pub fn App.new(take plan: Plan) -> App {
@@ -31,12 +32,16 @@ pub fn App.line_at(self, row: Size) -> read Line { @plan.lines[@queue[row]] }
 
 pub fn App.line(self) -> read Line { @line_at(@row) }
 
-pub fn App.nudge(edit self, nudge: Nudge) { @plan.lines[@queue[@row]].nudge(nudge) }
+pub fn App.nudge(edit self, nudge: Nudge) {
+  @plan.lines[@queue[@row]].nudge(nudge)
+  @revision += 1
+}
 
 pub fn App.next_shop(edit self) { @shop = (@shop + 1) % @plan.shops.size }
 
 pub fn App.accept(edit self) {
   @plan.lines[@queue[@row]].accept()
+  @revision += 1
   @go_to_waiting()
 }
 

@@ -1,6 +1,6 @@
 // bake FOLDER
 //
-// Shows tomorrow's quantities for the owner to approve.
+// Shows tomorrow's quantities for the owner to approve, and writes the bakers' sheets.
 import cli
 import io
 import screen_io { ScreenIo }
@@ -10,9 +10,12 @@ import time { Date }
 import zone
 import extra/term_ui as ui
 import ./app { App }
+import ./decisions
+import ./desk { Desk }
 import ./folder
+import ./paperwork
 import ./plan { Plan }
-import ./view
+import ./sheets
 import ./wording
 
 // Decides tomorrow's bake from the records in FOLDER.
@@ -27,48 +30,83 @@ Options is cli.Cli { folder as "FOLDER", date as "--date YYYY-MM-DD" }
 // How long the program has to finish after a signal such as SIGTERM.
 const time_to_stop = 5s
 
+data Failure { message: Text }
+
+Failure is Shown {
+  fn text(self) -> Text { @message }
+}
+
 fn tomorrow() -> Date {
   today = zone.local(system.time_zone()).to_local(Clock.now()).date
   today.plus_days(1) else panic("it's before the year 10000")
 }
 
-fn read_plan(options: Options) -> Plan {
-  date = options.date else tomorrow()
-  if options.sample { folder.write_sample(options.folder.path(), date) }
-  folder.read_plan(options.folder.path(), date)
+// Picks up whatever was decided earlier for the same day.
+fn resume(bakery: Path, take plan: Plan) -> Desk {
+  saved = paperwork.read(bakery, plan.date)
+  if saved.decisions is some(text) {
+    decisions.restore(edit plan, text) catch e {
+      name = paperwork.decisions_name(plan.date)
+      fail Failure { message: "{name} is damaged ({e}). Remove it to decide that day again." }
+    }
+  }
+
+  Desk.new(App.new(plan), saved)
 }
 
 // Takes over the terminal, runs the view until it ends, and then puts the terminal back.
-fn run_on_screen(edit app: App) -> ui.Ending {
+fn run_on_screen(edit desk: Desk, bakery: Path) -> ui.Ending {
+  options = ui.Options { uses_mouse: false, uses_alt: false }
   (ending, received) = terminal.full_screen(time_to_stop, screen => with ScreenIo = screen.io() {
-    ui.run(
-      edit app,
-      ui.Options { uses_mouse: false },
-      (edit draft, edit provider) => with ui.View = edit provider { view.show(edit draft) },
-    )
-  })
+    ui.run(edit desk, options, (edit draft, edit provider) => with ui.View = edit provider {
+      draft.show(bakery)
+    })
+  }) catch e {
+    fail Failure { message: "can't use the terminal: {e}" }
+  }
 
   // If a signal stopped the program, it exits by that signal once main has returned.
   if received is some(signal) { Signals.exit_with_signal(signal) }
   ending
 }
 
-fn complain(message: Str) -> u8 { io.report(1, "bake: {system.unquoted_line(message)}") }
+// The bakers need their sheets tonight, so if those can't be saved, they're printed.
+fn finish(edit desk: Desk, bakery: Path) {
+  desk.save(bakery)
+  if desk.problem is some(reason) {
+    if sheets.printable(desk.app.plan) is some(text) { Console.print(text) }
+    fail Failure { message: "your decisions weren't saved: {reason}" }
+  }
 
-fn main() -> u8 {
-  options = cli.read<Options>("bake") catch e { return cli.report(e) }
-  plan = read_plan(options) catch e { return complain("{e}") }
+  Console.print(desk.status().0)
+}
+
+fn run(options: Options) -> u8 {
+  bakery = options.folder.path()
+  date = options.date else tomorrow()
+  if options.sample { folder.write_sample(bakery, date) }
+
+  // Two copies would overwrite each other's decisions.
+  _lock = io.lock("{bakery}/", wait: 0s) catch io.Error { reason: :busy, .. } {
+    fail Failure { message: "that folder is already open in another window" }
+  }
+
+  plan = folder.read_plan(bakery, date)
   if plan.shops.is_empty() {
-    Console.print(
-      "Every shop is closed on {wording.long_date(plan.date)}. For another day, use --date."
-    )
+    Console.print("Every shop is closed on {wording.long_date(date)}. For another day, use --date.")
     return 0
   }
 
-  var app = App.new(plan)
-  ending = run_on_screen(edit app) catch e { return complain("can't use the terminal: {e}") }
+  var desk = resume(bakery, plan)
+  ending = run_on_screen(edit desk, bakery)
+  finish(edit desk, bakery)
   match ending {
     :quit => 0
     :interrupted => 130  // as a shell reports Ctrl-C
   }
+}
+
+pub fn main() -> u8 {
+  options = cli.read<Options>("bake") catch e { return cli.report(e) }
+  run(options) catch e { io.report(1, "bake: {system.unquoted_line("{e}")}") }
 }

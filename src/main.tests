@@ -1,6 +1,7 @@
 // These tests run the real main on a fake terminal. Time is simulated, so waiting takes no time.
 import sockets { FakeSignals }
 import system { FakeDisk, FakeEnv, FakeLog, FakeStdin, FakeStdout }
+import tasks
 import unix { FakeTerminal }
 import ./helpers
 
@@ -76,4 +77,79 @@ test "--sample leaves real records alone" {
 test "there's nothing to decide if every shop is closed" {
   Env.arguments = ["shop", "--date", "2027-01-10"]
   expect main() == 0 and Stdout.out.starts_with("Every shop is closed on Sunday 10 January 2027.")
+}
+
+const sheets_file = "shop/orders/2027-01-08.txt"
+
+// The sheets, with each run of spaces as one.
+fn saved_sheets() -> Text? {
+  Fs.files.get(sheets_file).map(bytes => bytes.utf8_lossy().words().list().join(" "))
+}
+
+// Runs the program with these keys and then q, and returns the last line that it prints.
+fn evening(keys: Str) -> Text {
+  run_as_written()
+  Stdin.after(1s, "{keys}q")
+  expect main() == 0
+  Stdout.out.utf8_lossy().trim_end().lines().last() else ""
+}
+
+test "accepting the last product writes the sheets" {
+  expect evening("").ends_with("No sheets yet, with 1 product to decide.")
+  expect saved_sheets() is none
+  expect evening("\r").ends_with("The sheets are ready to print, in orders/2027-01-08.txt")
+  expect saved_sheets() is some(text) and text.contains("White 2 10.0 kg 20.0 kg 18.4 kg")
+}
+
+test "a change of mind withdraws the sheets, and is remembered until it's accepted" {
+  _ = evening("\r")
+  expect evening("1++").ends_with("The sheets are withdrawn, with 1 product to decide.")
+  expect saved_sheets() is none
+  _ = evening("\r")
+  expect saved_sheets() is some(text) and text.contains("White 3 10.0 kg 30.0 kg 22.0 kg")
+}
+
+test "a heavier recipe changes the dough, and the owner is told" {
+  _ = evening("\r")
+  Fs.write_file(
+    "shop/products.csv",
+    "product,dough,grams,per_tray\nBun,White,200,10\nLoaf,White,900,4",
+  )
+  expect evening("").ends_with("The sheets have changed. Print orders/2027-01-08.txt again.")
+  expect saved_sheets() is some(text) and text.contains("White 3 10.0 kg 30.0 kg 22.4 kg")
+}
+
+test "sheets that can't be saved are printed at the end" {
+  run_as_written()
+  Fs.free_bytes = 0
+  Stdin.after(1s, "\r")
+  Stdin.after(2s, "q")
+  expect main() == 1 and saved_sheets() is none
+  expect Stdout.out.contains("Not saved") and Stdout.out.contains("PACKING: Quay")
+}
+
+test "a save that failed is tried again" {
+  run_as_written()
+  Fs.failing_syncs = 3
+  Stdin.after(1s, "\r")
+  Stdin.after(10s, "q")
+  expect main() == 0 and saved_sheets() is not none
+  expect Stdout.out.contains("Not saved") and Stdout.out.utf8_lossy().count("ready to print") == 2
+}
+
+test "damaged decisions are left alone" {
+  Fs.write_file("shop/orders/2027-01-08.json", "shopping list")
+  before = Fs.files
+  expect main() == 1 and Fs.files == before
+  expect Log.lines.any(line => line.contains("orders/2027-01-08.json is damaged"))
+}
+
+test "without --date, it's for tomorrow where the bakery is" {
+  Env.arguments = ["shop"]
+  (zone_rule, local_day) =
+    each(("UTC0", "Friday 7 January 2028"), ("JST-9", "Saturday 8 January 2028"))
+  Env.vars["TZ"] = zone_rule
+  _ = tasks.sleep(helpers.friday.start_of_day() + 24h * 364 - 4h - Clock.now())
+  _ = evening("")
+  expect Stdout.out.contains("Bake for {local_day}")
 }

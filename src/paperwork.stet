@@ -22,7 +22,7 @@ pub fn decisions_name(date: Date) -> Text { "{orders_folder}/{date}.json" }
 pub fn sheets_name(date: Date) -> Text { "{orders_folder}/{date}.txt" }
 
 fn decisions_path(bakery: Path, date: Date) -> Path { "{bakery}/{orders_folder}/{date}.json" }
-pub fn sheets_path(bakery: Path, date: Date) -> Path { "{bakery}/{orders_folder}/{date}.txt" }
+fn sheets_path(bakery: Path, date: Date) -> Path { "{bakery}/{orders_folder}/{date}.txt" }
 
 pub fn read(bakery: Path, date: Date) -> Paperwork {
   Paperwork {

@@ -1,0 +1,55 @@
+// Keeps the files in step with the screen, and says how they stand.
+import extra/term_ui as ui
+import extra/tui { Color, Style }
+import ./app { App }
+import ./paperwork { Paperwork }
+import ./view
+
+const retry_interval = 2s
+
+pub type Desk {
+  pub readonly app: App,
+  saved: Paperwork,  // what the files held after the last save that worked
+  tried_revision: Int? = none,
+  pub readonly problem: Text? = none,
+  // Sheets that the owner may have printed have since been changed or withdrawn.
+  has_replaced_sheets: Bool = false,
+}
+
+pub fn Desk.new(take app: App, take saved: Paperwork) -> Desk { Desk { app, saved } }
+
+pub fn Desk.show(edit self, bakery: Path) {
+  view.show(edit @app)
+  is_retry_due = @problem is not none and ui.every("retry", retry_interval)
+  if @tried_revision != @app.revision or is_retry_due { @save(bakery) }
+  (status, color) = @status()
+  ui.label(" {status}", style: Style { color })
+}
+
+// A failure is kept in `problem`, so that the owner can carry on deciding.
+pub fn Desk.save(edit self, bakery: Path) {
+  @tried_revision = @app.revision
+  wanted = Paperwork.of(@app.plan)
+
+  // After a failure, the files may be anywhere between two versions.
+  if wanted == @saved and @problem is none { return }
+  if @saved.sheets is not none and @saved.sheets != wanted.sheets { @has_replaced_sheets = true }
+  paperwork.save(bakery, @app.plan.date, wanted) catch e {
+    @problem = "{e.unquoted()}"
+    return
+  }
+
+  (@saved, @problem) = (wanted, none)
+}
+
+pub fn Desk.status(self) -> (Text, Color) {
+  if @problem is some(reason) { return ("Not saved: {reason}", :red) }
+  file = paperwork.sheets_name(@app.plan.date)
+  waiting = @app.plan.waiting_count().with_noun("product", "products")
+  match (@saved.sheets is not none, @has_replaced_sheets) {
+    (true, false) => ("The sheets are ready to print, in {file}", :green)
+    (true, true) => ("The sheets have changed. Print {file} again.", :yellow)
+    (false, false) => ("No sheets yet, with {waiting} to decide.", :usual)
+    (false, true) => ("The sheets are withdrawn, with {waiting} to decide.", :yellow)
+  }
+}
