@@ -1,6 +1,4 @@
 // Types into the built program, PROGRAM, on a terminal of its own, and checks what it draws.
-//
-// Keep this to starting, a key or two and quitting. Test whole screens with a ui.Session.
 import exec
 import net
 import settings
@@ -28,7 +26,9 @@ fn main() {
   :started(child) = exec.start("{path} demo --sample", options) else panic("it didn't start")
   terminal = Exec.stream(child, :input) else panic("it has no terminal")
   var screen = tui.Pane.new(80, 24, 0)
-  wait_for(terminal, edit screen, "Croissant")
+  wait_for(terminal, edit screen, "One tray more")
+  terminal.add("\r".repeat(10).bytes)
+  wait_for(terminal, edit screen, "The sheets are ready to print")
   terminal.add("q".bytes)
 
   // Read to the end, since it can't end while the terminal's buffer is full.

@@ -1,0 +1,92 @@
+#!/usr/bin/env python3
+"""Approves a large bakery's queue in the built program, and checks the printed sheets' sums.
+
+One bakery has ten years of sales. The other has every number at the top of its range.
+"""
+import datetime, fcntl, os, pty, random, re, select, struct, subprocess, termios, time
+from decimal import Decimal
+
+BAKE_DATE = datetime.date(2027, 1, 8)
+SHOPS = ["North", "South", "East", "West"]
+
+
+def write_bakery(folder, products, days, most):
+    """Each product is (name, dough, grams, per_tray), and `most` is the largest delivery."""
+    os.mkdir(folder)
+    rng = random.Random(1)
+
+    def write(name, heading, rows):
+        with open(f"{folder}/{name}", "w") as file:
+            file.write(heading + "\n")
+            file.writelines(",".join(map(str, row)) + "\n" for row in rows)
+
+    def counts():
+        sent = rng.choice([most, rng.randint(1, most)])
+        if rng.random() < 0.5:
+            return sent, rng.randint(1, sent), ""
+        return sent, 0, f"{rng.randrange(24)}:{rng.randrange(60):02}"
+
+    write("shops.csv", "shop,mon,tue,wed,thu,fri,sat,sun", [[s] + ["0:00-24:00"] * 7 for s in SHOPS])
+    write("doughs.csv", "dough,batch_kg", [("Tiny", "0.001"), ("Odd", "7.333"), ("Vast", "10000")])
+    write("products.csv", "product,dough,grams,per_tray", products)
+    dates = [BAKE_DATE - datetime.timedelta(ago) for ago in range(days, 0, -1)]
+    write("sales.csv", "date,shop,product,delivered,left,sold_out",
+          ((date, shop, product[0], *counts()) for date in dates for shop in SHOPS for product in products))
+
+
+def approve_all(folder, product_count):
+    """Adds a tray to the first product, accepts everything, quits, and returns the sheets."""
+    ours, theirs = pty.openpty()
+    fcntl.ioctl(ours, termios.TIOCSWINSZ, struct.pack("HHHH", 24, 80, 0, 0))
+    started = time.time()
+    child = subprocess.Popen([os.environ["PROGRAM"], folder, "--date", str(BAKE_DATE)],
+                             stdin=theirs, stdout=theirs, stderr=theirs, env={**os.environ, "TERM": "xterm"})
+    os.close(theirs)
+
+    def read_until(expected):
+        output = b""
+        while expected not in output:
+            assert select.select([ours], [], [], 120)[0], f"it didn't show {expected}: {output}"
+            output += os.read(ours, 65536)
+
+    try:
+        read_until(b"Bake for")
+        print(f"{folder}: opened in {time.time() - started:.1f} s")
+        os.write(ours, b"\x1b[C" + b"\r" * product_count + b"q")
+        read_until(b".txt\r\n")
+        assert child.wait(60) == 0
+    finally:
+        child.kill()
+    print(f"{folder}: finished in {time.time() - started:.1f} s")
+    with open(f"{folder}/orders/{BAKE_DATE}.txt") as file:
+        return file.read()
+
+
+def check(sheets, products):
+    tables = {}
+    for section in sheets.split("\n\n")[1:]:
+        title, _, *lines = section.splitlines()
+        tables[title] = {name: cells for name, *cells in (re.split(" {2,}", line) for line in lines)}
+
+    def pieces(title, name):
+        return int(tables[title].get(name, [0])[0])
+
+    needed = {}
+    for name, dough, grams, per_tray in products:
+        packed = sum(pieces(f"PACKING: {shop}", name) for shop in SHOPS)
+        spares = pieces("SPARES, kept at the bakehouse", name)
+        assert packed > 0 and packed + spares == pieces("BAKING", name) * per_tray, name
+        needed[dough] = needed.get(dough, 0) + (packed + spares) * grams
+
+    for dough, grams in needed.items():
+        batches, batch, mix, *_ = (Decimal(cell.removesuffix(" kg")) for cell in tables["MIXING"][dough])
+        assert mix == batches * batch and (mix - batch) * 1000 < grams <= mix * 1000, dough
+
+
+DOUGHS = ["Tiny", "Odd", "Vast"]
+for folder, products, days, most in [
+    ("decade", [(f"Loaf {n}", DOUGHS[n % 3], 50 + n, 1 + n % 24) for n in range(60)], 3653, 200),
+    ("extreme", [(f"Slab {n}", DOUGHS[n % 3], 100_000, [1, 10_000][n % 2]) for n in range(6)], 56, 100_000),
+]:
+    write_bakery(folder, products, days, most)
+    check(approve_all(folder, len(products)), products)
