@@ -93,6 +93,8 @@ fn run(options: Options) -> u8 {
 
   plan = folder.read_plan(bakery, date)
   if plan.shops.is_empty() {
+    // The day may have been approved before the closures were entered.
+    paperwork.withdraw_sheets(bakery, date)
     Console.print("Every shop is closed on {wording.long_date(date)}. For another day, use --date.")
     return 0
   }

@@ -119,6 +119,13 @@ test "a heavier recipe changes the dough, and the owner is told" {
   expect saved_sheets() is some(text) and text.contains("White 3 10.0 kg 30.0 kg 22.4 kg")
 }
 
+test "closing one shop or all of them withdraws sheets that were already written" {
+  _ = evening("\r")
+  Fs.write_file("shop/closed.csv", "date,shop\n2027-01-08,Quay\n{each("", "2027-01-08,Mill")}")
+  _ = evening("")
+  expect saved_sheets() is none
+}
+
 test "sheets that can't be saved are printed at the end" {
   run_as_written()
   Fs.free_bytes = 0

@@ -35,7 +35,9 @@ pub fn read(bakery: Path, date: Date) -> Paperwork {
 // Wherever this is cut off, the bakers can't find sheets that disagree with the saved decisions.
 pub fn save(bakery: Path, date: Date, paperwork: Paperwork) {
   io.make_folders("{bakery}/{orders_folder}")
-  io.remove(sheets_path(bakery, date))
+  withdraw_sheets(bakery, date)
   if paperwork.decisions is some(text) { io.save(decisions_path(bakery, date), text) }
   if paperwork.sheets is some(text) { io.save(sheets_path(bakery, date), text) }
 }
+
+pub fn withdraw_sheets(bakery: Path, date: Date) { io.remove(sheets_path(bakery, date)) }
