@@ -18,3 +18,48 @@
 4. The dough that's ordered covers every approved product.
 5. An order that looks wrong doesn't reach the bakers until I've accepted a figure for it.
 6. What I've decided isn't lost, and the sheets on disk never disagree with it.
+
+## Other rules
+
+### The records
+
+- Only the eight weeks before the bake are used. Other rows need only be well formed.
+- A shop is closed if its hours or closed.csv say so, or if it sold nothing at all that day. The
+  present hours are applied to past days too.
+- A product with no row, or with none delivered, says nothing about that day's demand.
+- Nothing left and no sellout time means that it sold out at closing. A time after closing also
+  misses nothing.
+- The program stops, naming the file and line, at an unknown name, a repeated row, more left than
+  delivered, leftovers after a sellout, or a sellout before opening. So a retired product stays in
+  products.csv until its sales are eight weeks old.
+- A delivery is at most 100,000 pieces, a tray 10,000 pieces, a piece 100 kg and a batch 10,000 kg.
+  A shop's hours can't run past midnight.
+
+### The estimates
+
+- Missed sales are the time that the shelf was empty, at that shop's pace for that product on the same
+  weekday when it lasted, or failing that on any day when it lasted. If it never lasted, the day's
+  own pace is used, up to as much again as was sold.
+- Tomorrow is taken to be like any one of the past days on the same weekday. A product or a shop
+  that hasn't had that weekday yet goes by its other days.
+- A shop's usual order is the middle of its last three on that weekday, or the latest if there are
+  fewer. If all three were nothing, none is suggested.
+- Spares count as waste. Pieces for a shop with nothing to go on count as neither waste nor shortage.
+- The suggestion has the least waste plus twice the shortage. The usual order is in doubt if the
+  suggestion beats it by at least half a tray, and by at least a twentieth of the usual bake.
+- A product is also in doubt if no shop has had it, if a figure comes from other weekdays, or if an
+  open shop has no records.
+- An extra tray goes where it's likeliest to sell, and a dropped one comes from where it's least
+  likely to. Either also sends out any spares that might sell.
+
+### The evening
+
+- Tomorrow goes by the computer's local date, so after midnight the owner needs `--date`.
+- A shop that's closed tomorrow gets nothing. If all are, there's no queue and there are no sheets.
+- Figures that the owner has touched are kept, in orders/DATE.json. The rest are worked out again at
+  each start, and the sheets are rewritten if they come out differently, even for a past date.
+- A kept figure has to be accepted again if its tray size or the open shops have changed.
+- The sheets' file is removed whenever a product goes back to waiting.
+- A save that fails is shown and tried again. If it still fails at the end, any sheets are printed
+  to the terminal, and the exit code is 1.
+- Only one copy can have a folder open. `--sample` refuses a folder that has anything in it.
