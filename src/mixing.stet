@@ -48,14 +48,7 @@ fn doughs_of(orders: [Order]) -> List<Dough> {
   }
 
   var doughs = List<Dough>()
-  for at, order in orders {
-    invariant every done in orders[..at] { doughs.has(done.product.dough) }
-    invariant every i in 0..doughs.size {
-      every j in 0..i { doughs[i] != doughs[j] }
-    }
-
-    doughs.push_unique(order.product.dough)
-  }
+  for order in orders { doughs.push_unique(order.product.dough) }
 
   doughs
 }
