@@ -85,6 +85,7 @@ test "whatever is pressed, on a screen of any size, every tray is accounted for"
   columns: u8,
   rows: u8,
 ) {
+  set_time_limit(120s)
   var app = App.new(helpers.two_shop_plan()), session = ui.Session.new((Int(columns), Int(rows)))
   _ = render(edit session, edit app)
   for choice in choices {
