@@ -29,7 +29,7 @@ pub fn loss(bake: Bake, forecasts: [Forecast]) -> F64 {
 
 // Returns the bake with the least loss.
 pub fn suggest(per_tray: PerTray, forecasts: [Forecast]) -> Bake {
-  claim result.per_tray == per_tray
+  claim result.per_tray == per_tray and result.quantities.size == forecasts.size
 
   // Each piece is less likely to sell than the one before, so the best number of trays is on one
   // side or the other of what the shops would get if there were no trays.
@@ -50,6 +50,10 @@ fn ideal_quantity(forecast: Forecast) -> Size {
 pub fn one_tray_more(bake: Bake, forecasts: [Forecast]) -> Bake {
   require bake.quantities.size == forecasts.size and not forecasts.is_empty()
   claim result.trays == bake.trays + 1 and result.per_tray == bake.per_tray
+  claim result.quantities.size == forecasts.size
+
+  // No shop loses anything by it.
+  claim every shop, sent in bake.quantities { result.quantities[shop] >= sent }
 
   var quantities = bake.quantities
   for added in 0..bake.per_tray {
@@ -64,6 +68,7 @@ pub fn one_tray_more(bake: Bake, forecasts: [Forecast]) -> Bake {
 pub fn one_tray_less(bake: Bake, forecasts: [Forecast]) -> Bake {
   require bake.quantities.size == forecasts.size
   claim result.trays == max(bake.trays - 1, 0) and result.per_tray == bake.per_tray
+  claim result.quantities.size == forecasts.size
 
   var quantities = bake.quantities
   for removed in 0..min(bake.per_tray, bake.quantities.sum()) {
@@ -78,6 +83,8 @@ pub fn one_tray_less(bake: Bake, forecasts: [Forecast]) -> Bake {
 // Sends out each spare that has any chance of selling.
 fn with_spares_sent(bake: Bake, forecasts: [Forecast]) -> Bake {
   claim result.trays == bake.trays and result.per_tray == bake.per_tray
+  claim result.quantities.size == bake.quantities.size
+  claim every shop, sent in bake.quantities { result.quantities[shop] >= sent }
 
   var quantities = bake.quantities
   for sent in 0..bake.spares {

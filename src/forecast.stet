@@ -21,6 +21,8 @@ pub data Forecast { shop: Text, basis: Basis, usual: Size = 0, days: List<Demand
 pub data Outlook { waste: F64 = 0.0, shortage: F64 = 0.0 }
 
 pub fn Forecast.of(history: History, product: Str, bake_date: Date) -> Forecast {
+  claim result.shop == history.shop.name
+
   // A forecast is made only from days that are in the history, as they were recorded.
   claim every used in result.days { is_recorded(used, history.days, product) }
 

@@ -36,10 +36,33 @@ pub type Line {
   // Every figure is in this product's trays.
   claim @usual.per_tray == @product.per_tray and @suggested.per_tray == @product.per_tray
   claim @bake.per_tray == @product.per_tray
+  // Every figure has one quantity for each shop that's open.
+  claim @usual.quantities == @forecasts.map(forecast => forecast.usual)
+  claim @suggested.quantities.size == @forecasts.size and @bake.quantities.size == @forecasts.size
+  // The owner's decisions change the figure, and never what it's a figure for.
+  claim every method { @product == old @product and @forecasts == old @forecasts }
 
 // `histories` has every shop, including any that's closed on `date`.
 pub fn Line.new(product: Product, histories: [History], date: Date) -> Line {
+  claim result.product == product
   claim result.status == if result.doubt is none { :standing } else { :proposed }
+
+  // Each open shop's forecast is made from its own history of this product.
+  claim result.forecasts
+    == histories
+      .filter(history => history.shop.hours_on(date) is not none)
+      .map(history => Forecast.of(history, product.name, date))
+
+  // A figure that rests on no records, or on other weekdays, never goes ahead unasked.
+  claim every forecast in result.forecasts {
+    if forecast.basis is :no_records | :other_weekdays { result.status is :proposed }
+  }
+
+  claim if result.status is :standing {
+    any history in histories {
+      any day in history.days { day.sales.has(product.name) }
+    }
+  }
 
   forecasts = histories
     .filter(history => history.shop.hours_on(date) is not none)
@@ -108,7 +131,7 @@ pub type Nudge =
 
 // Returns what the figure would be after this nudge.
 pub fn Line.after(self, nudge: Nudge) -> Bake {
-  claim result.per_tray == @product.per_tray
+  claim result.per_tray == @product.per_tray and result.quantities.size == @forecasts.size
 
   match nudge {
     :tray_more => advice.one_tray_more(@bake, @forecasts)
@@ -121,6 +144,9 @@ pub fn Line.after(self, nudge: Nudge) -> Bake {
 }
 
 pub fn Line.nudge(edit self, nudge: Nudge) {
+  // The figure is the one that the card showed for this nudge.
+  claim @bake == (old self).after(nudge)
+
   // A figure that has changed has to be accepted again.
   claim if @bake == old @bake { @status == old @status } else { @status is :changed }
 
