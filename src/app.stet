@@ -33,14 +33,14 @@ pub fn App.line_at(self, row: Size) -> read Line { @plan.lines[@queue[row]] }
 pub fn App.line(self) -> read Line { @line_at(@row) }
 
 pub fn App.nudge(edit self, nudge: Nudge) {
-  @plan.lines[@queue[@row]].nudge(nudge)
+  @plan.nudge(@queue[@row], nudge)
   @revision += 1
 }
 
 pub fn App.next_shop(edit self) { @shop = (@shop + 1) % @plan.shops.size }
 
 pub fn App.accept(edit self) {
-  @plan.lines[@queue[@row]].accept()
+  @plan.accept(@queue[@row])
   @revision += 1
   @go_to_waiting()
 }

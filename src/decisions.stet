@@ -1,7 +1,7 @@
 // The figures that the owner has touched, in the form that's saved. Everything else is worked out
 // again from the records.
 import json { Json }
-import ./line { Line }
+import ./line { Kept, Line }
 import ./plan { Plan }
 
 // No estimate comes near this. It keeps a damaged file from overflowing a total.
@@ -31,7 +31,8 @@ fn decision_of(line: Line, shops: [Text]) -> Decision {
 
 pub fn restore(edit plan: Plan, saved: Str) {
   decisions = json.decode_saved<Decisions>(saved).products
-  for edit line in plan.lines {
+  for at in 0..plan.lines.size {
+    line = plan.lines[at]
     decision = decisions.first_where(each => each.product == line.product.name) else continue
     quantities = List.filled_by(plan.shops.size, shop => {
       Size(decision.shops.get(plan.shops[shop]) else line.bake.quantities[shop])
@@ -39,7 +40,14 @@ pub fn restore(edit plan: Plan, saved: Str) {
 
     is_same_setup = decision.per_tray == line.product.per_tray
       and Set.of(decision.shops.keys()) == Set.of(plan.shops)
-    line.restore(quantities)
-    if not is_same_setup { line.question_setup() } else if decision.is_accepted { line.accept() }
+    kept: Kept = if not is_same_setup {
+      :outdated
+    } else if decision.is_accepted {
+      :accepted
+    } else {
+      :changed
+    }
+
+    plan.restore(at, quantities, kept)
   }
 }

@@ -4,8 +4,8 @@ import ./products { Product }
 // The Quay's loaves were put up from 10 to 11, and accepted.
 fn saved() -> Text {
   var plan = two_shop_plan()
-  plan.lines[1].nudge(:piece_more(0))
-  plan.lines[1].accept()
+  plan.nudge(1, :piece_more(0))
+  plan.accept(1)
   encode(plan)
 }
 
@@ -25,13 +25,13 @@ type Step = accept | tray_more | tray_less | piece_more | piece_less
 test "a plan comes back exactly as it was left" (steps: List<(Bool, Step)>) {
   var plan = two_shop_plan(), again = two_shop_plan()
   for (is_loaf, step) in steps {
-    edit line = plan.lines[if is_loaf { 1 } else { 0 }]
+    at: Size = if is_loaf { 1 } else { 0 }
     match step {
-      :accept => line.accept()
-      :tray_more => line.nudge(:tray_more)
-      :tray_less => line.nudge(:tray_less)
-      :piece_more => line.nudge(:piece_more(0))
-      :piece_less => line.nudge(:piece_less(1))
+      :accept => plan.accept(at)
+      :tray_more => plan.nudge(at, :tray_more)
+      :tray_less => plan.nudge(at, :tray_less)
+      :piece_more => plan.nudge(at, :piece_more(0))
+      :piece_less => plan.nudge(at, :piece_less(1))
     }
   }
 

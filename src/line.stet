@@ -5,6 +5,7 @@ import ./bake { Bake }
 import ./forecast { Forecast }
 import ./history { History }
 import ./products { Product }
+import ./shops { is_closed }
 
 // Why the usual order can't simply stand.
 pub type Doubt =
@@ -52,6 +53,7 @@ pub fn Line.new(product: Product, histories: [History], date: Date) -> Line {
     == histories
       .filter(history => history.shop.hours_on(date) is not none)
       .map(history => Forecast.of(history, product.name, date))
+  claim result.forecasts.map(forecast => forecast.shop) == open_shops(histories, date)
 
   // A figure that rests on no records, or on other weekdays, never goes ahead unasked.
   claim every forecast in result.forecasts {
@@ -77,6 +79,10 @@ pub fn Line.new(product: Product, histories: [History], date: Date) -> Line {
   }
 
   Line { product, forecasts, usual, suggested, doubt, bake, status }
+}
+
+pub spec fn open_shops(histories: [History], date: Date) -> [Text] {
+  histories.filter(history => not is_closed(history.shop, date)).map(history => history.shop.name)
 }
 
 fn missing_evidence(product: Product, histories: [History], forecasts: [Forecast]) -> Doubt? {
@@ -156,16 +162,20 @@ pub fn Line.nudge(edit self, nudge: Nudge) {
   @bake = nudged
 }
 
+// How a figure from earlier in the evening stands now.
+pub type Kept =
+  | accepted
+  | changed
+  | outdated  // The same quantities make a different bake if the trays or the shops have changed.
+
 // Puts back a figure from earlier in the evening.
-pub fn Line.restore(edit self, take quantities: List<Size>) {
+pub fn Line.restore(edit self, take quantities: List<Size>, kept: Kept) {
   require quantities.size == @forecasts.size
+  claim @bake.quantities == quantities
+  claim @status == if kept is :accepted { :accepted } else { :changed }
+  claim @doubt == if kept is :outdated { :setup_changed } else { old @doubt }
 
-  @status = :changed
+  @status = if kept is :accepted { :accepted } else { :changed }
   @bake = Bake.of(@product.per_tray, quantities)
-}
-
-// The same quantities make a different bake if the trays or the shops have changed.
-pub fn Line.question_setup(edit self) {
-  @status = :changed
-  @doubt = :setup_changed
+  if kept is :outdated { @doubt = :setup_changed }
 }

@@ -6,8 +6,8 @@ with Fs, Disk, FileInfo, FileControl = FakeDisk.new()
 
 fn after_extra_trays(trays: Size, is_accepted: Bool) -> Paperwork {
   var plan = helpers.two_shop_plan()
-  for _ in 0..trays { plan.lines[1].nudge(:tray_more) }
-  if is_accepted { plan.lines[1].accept() }
+  for _ in 0..trays { plan.nudge(1, :tray_more) }
+  if is_accepted { plan.accept(1) }
   Paperwork.of(plan)
 }
 

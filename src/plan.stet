@@ -1,29 +1,91 @@
 // A whole day's bake.
 import time { Date }
 import ./history { History }
-import ./line { Line }
+import ./line { Kept, Line, Nudge, open_shops }
 import ./mixing { Order }
 import ./products { Product }
+import ./shops { is_closed }
 
-pub data Plan {
-  date: Date,
-  shops: List<Text>,  // those that are open, in the order of every bake's quantities
-  closed_shops: List<Text>,
-  lines: List<Line>,
+pub type Plan {
+  pub readonly date: Date,
+  pub readonly shops: List<Text>,  // those that are open
+  pub readonly closed_shops: List<Text>,
+  pub readonly lines: List<Line>,
 }
+  // Every bake has one quantity for each open shop, in this order, and none for any other.
+  claim every line in @lines {
+    line.bake.quantities.size == @shops.size
+      and line.forecasts.map(forecast => forecast.shop) == @shops
+  }
+  // No decision adds, drops or moves a product or a shop.
+  claim every method {
+    @date == old @date
+      and @shops == old @shops
+      and @closed_shops == old @closed_shops
+      and @lines.map(line => line.product) == (old @lines).map(line => line.product)
+  }
 
 pub fn Plan.new(products: [Product], histories: [History], date: Date) -> Plan {
-  shops = histories.map(history => history.shop)
+  claim result.date == date
+
+  // There's exactly one line for each product, and none starts out accepted.
+  claim result.lines.map(line => line.product) == products
+  claim every line in result.lines { line.status is :standing | :proposed }
+  claim every at, product in products { result.lines[at] == Line.new(product, histories, date) }
+
+  // Each shop is listed once, as open or as closed.
+  claim result.shops == open_shops(histories, date)
+  claim result.closed_shops
+    == histories.filter(history => is_closed(history.shop, date)).map(each => each.shop.name)
+
+  open = histories.filter(history => history.shop.hours_on(date) is not none)
+  closed = histories.filter(history => history.shop.hours_on(date) is none)
+  var lines = List<Line>()
+  for product in products { lines.push(Line.new(product, histories, date)) }
+
   Plan {
     date,
-    shops: shops.filter(shop => shop.hours_on(date) is not none).map(shop => shop.name),
-    closed_shops: shops.filter(shop => shop.hours_on(date) is none).map(shop => shop.name),
-    lines: products.map(product => Line.new(product, histories, date)),
+    shops: open.map(history => history.shop.name),
+    closed_shops: closed.map(history => history.shop.name),
+    lines,
   }
+}
+
+pub fn Plan.nudge(edit self, at: Size, nudge: Nudge) {
+  require at < @lines.size
+  claim @lines[at].bake == (old @lines[at]).after(nudge)
+
+  // A nudge never accepts a figure, and a figure that it changes waits.
+  claim @lines[at].status
+    == if @lines[at].bake == old @lines[at].bake { old @lines[at].status } else { :changed }
+  claim every other, line in @lines { other == at or line == old @lines[other] }
+
+  @lines[at].nudge(nudge)
+}
+
+pub fn Plan.accept(edit self, at: Size) {
+  require at < @lines.size
+  claim @lines[at].status is :accepted and @lines[at].bake == old @lines[at].bake
+  claim every other, line in @lines { other == at or line == old @lines[other] }
+
+  @lines[at].accept()
+}
+
+pub fn Plan.restore(edit self, at: Size, take quantities: List<Size>, kept: Kept) {
+  require at < @lines.size and quantities.size == @shops.size
+  claim @lines[at].bake.quantities == quantities
+  claim @lines[at].status == if kept is :accepted { :accepted } else { :changed }
+  claim every other, line in @lines { other == at or line == old @lines[other] }
+
+  @lines[at].restore(quantities, kept)
 }
 
 // Returns the positions of the lines, with those in doubt first and the highest stakes on top.
 pub fn Plan.queue(self) -> List<Size> {
+  // Every product can be reached.
+  claim result.size == @lines.size
+  claim every at in 0..@lines.size { result.has(at) }
+
   List.filled_by(@lines.size, at => Size(at)).sorted_by(at => {
     if @lines[at].doubt is none { (1, 0.0) } else { (0, -@lines[at].stakes()) }
   })

@@ -5,7 +5,7 @@ import ./shops { Shop }
 test "there are no orders until every doubt is settled" {
   var plan = helpers.two_shop_plan()
   expect plan.queue() == [1, 0] and plan.waiting_count() == 1 and plan.orders() is none
-  plan.lines[1].accept()
+  plan.accept(1)
   orders = plan.orders() else panic("nothing is waiting")
   expect orders.map(order => order.bake.quantities) == [[21, 17], [10, 5]]
 }

@@ -1,13 +1,17 @@
-import ./helpers
+import ./helpers { bun, friday, loaf, shop }
+import ./history
+import ./shops { Shop }
 
 test "there are no sheets while a product is waiting" {
   expect printable(helpers.two_shop_plan()) is none
 }
 
 test "the sheets have the dough, the trays and each shop's list" {
-  var plan = helpers.two_shop_plan()
-  plan.closed_shops.push("Pier")
-  plan.lines[1].accept()
+  pier = Shop { ..shop("Pier"), closed_on: Set.of([friday]) }
+  sales = helpers.sales_heading + helpers.two_shop_sales().join("\n")
+  histories = history.read(sales, [shop("Quay"), pier, shop("Mill")], [bun, loaf], friday)
+  var plan = Plan.new([bun, loaf], histories, friday)
+  plan.accept(1)
   expect printable(plan) == """
     Bake for Friday 8 January 2027
 
@@ -43,9 +47,9 @@ test "the sheets have the dough, the trays and each shop's list" {
 
 test "what isn't baked isn't listed" {
   var plan = helpers.two_shop_plan()
-  for edit line in plan.lines {
-    for _ in 0..4 { line.nudge(:tray_less) }
-    line.accept()
+  for at in 0..plan.lines.size {
+    for _ in 0..4 { plan.nudge(at, :tray_less) }
+    plan.accept(at)
   }
 
   text = printable(plan) else panic("nothing is waiting")

@@ -14,9 +14,13 @@ pub data Shop {
   closed_on: Set<Date> = Set(),
 }
 
+pub spec fn is_closed(shop: Shop, date: Date) -> Bool {
+  shop.closed_on.has(date) or shop.week[date.weekday() - 1] is none
+}
+
 // Returns none if the shop is closed that day.
 pub fn Shop.hours_on(self, date: Date) -> Hours? {
-  claim (result is none) == (@closed_on.has(date) or @week[date.weekday() - 1] is none)
+  claim (result is none) == is_closed(self, date)
 
   if @closed_on.has(date) { none } else { @week[date.weekday() - 1] }
 }
