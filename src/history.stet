@@ -3,7 +3,7 @@ import csv
 import time { Date }
 import ./products { Product }
 import ./records { Name, Place }
-import ./shops { Hours, Minute, Shop }
+import ./shops { Hours, Minute, Shop, is_closed }
 
 // Older records say little about tomorrow.
 pub const weeks_read = 8
@@ -28,13 +28,16 @@ pub data Day { date: Date, hours: Hours, sales: Map<Text, Sales> }
 // A shop that sold nothing at all can't have opened, whatever its hours say.
 fn Day.has_trade(self) -> Bool { @sales.any((_, sales) => sales.sold > 0) }
 
-// The days are in order, oldest first.
 pub type History { pub readonly shop: Shop, pub readonly days: List<Day> }
   // No closed day is ever part of a history, which is all that a forecast is made from.
   claim every day in @days { not @shop.closed_on.has(day.date) }
   claim every day in @days { @shop.week[day.date.weekday() - 1] == day.hours }
   claim every day in @days {
     any _, sales in day.sales { sales.sold > 0 }
+  }
+  // The days are in order, oldest first, and none is counted twice.
+  claim every later in 0..@days.size {
+    every earlier in 0..later { @days[earlier].date < @days[later].date }
   }
 
 data Row {
@@ -52,23 +55,70 @@ pub const sales_file = "sales.csv"
 
 // Returns each shop's history for the weeks before `bake_date`.
 pub fn read(sales_csv: Str, shops: [Shop], products: [Product], bake_date: Date) -> List<History> {
-  var rows_by_shop = Map.of(shops, shop => (shop.name, List<(Place, Row)>()))
-  for (place, row) in records.read<Row>(sales_file, sales_csv) {
-    if not (1 <= time.days_between(row.date, bake_date) <= weeks_read * 7) { continue }
-    edit rows = rows_by_shop.get(row.shop) else fail place.mistake("{row.shop} isn't in shops.csv")
-    rows.push((place, row))
+  claim if succeeds { result.map(history => history.shop) == shops }
+
+  // Each history has what its own shop's recent rows say, no more and no less.
+  claim if succeeds and records.read<Row>(sales_file, sales_csv) returns rows {
+    every history in result {
+      is_history_of(history, recent_rows(rows, history.shop.name, bake_date))
+    }
+  }
+
+  rows = records.read<Row>(sales_file, sales_csv)
+  recent = rows.filter(((_, row)) => 1 <= time.days_between(row.date, bake_date) <= weeks_read * 7)
+  names = Set.of(shops.map(shop => shop.name))
+  for (place, row) in recent {
+    if not names.has(row.shop) { fail place.mistake("{row.shop} isn't in shops.csv") }
   }
 
   known = Set.of(products.map(product => product.name))
-  shops.map(shop => History.of(shop, rows_by_shop[shop.name], known))
+  var histories = List<History>()
+  for at, shop in shops {
+    invariant histories.map(history => history.shop) == shops[..at]
+    invariant every history in histories {
+      is_history_of(history, recent_rows(rows, history.shop.name, bake_date))
+    }
+
+    own = recent.filter(((_, row)) => row.shop == shop.name)
+    prove identical(own, recent_rows(rows, shop.name, bake_date))
+    histories.push(History.of(shop, own, known))
+  }
+
+  histories
 }
 
 fn History.of(shop: Shop, rows: [(Place, Row)], known: Set<Text>) -> History {
+  claim if succeeds { identical(result.shop, shop) and is_history_of(result, rows) }
+
   var days = List<Day>()
-  by_date = rows.sorted_by(((_, row)) => row.date).group_by(((_, row)) => row.date)
-  for date, rows_of_day in by_date {
+  by_date = rows.group_by(((_, row)) => row.date)
+  dates = by_date.keys().sorted()
+  for at, date in dates {
+    invariant has_only_rows(days, rows)
+    invariant every day in days { has_every_delivery(day, rows) }
+    invariant every day in days {
+      every next in at..dates.size { day.date < dates[next] }
+    }
+
+    invariant every (_, row) in rows {
+      if dates[..at].has(row.date) and not is_closed(shop, row.date) and row.delivered > row.left {
+        any day in days { day.date == row.date }
+      }
+    }
+
     hours = shop.hours_on(date) else continue
-    day = Day { date, hours, sales: read_day(rows_of_day, hours, known) }
+    day = Day { date, hours, sales: read_day(by_date[date], hours, known) }
+    prove has_every_delivery(day, rows)
+    prove every (_, row) in rows {
+      if row.date == date and row.delivered > row.left { day.sales[row.product].sold > 0 }
+    }
+
+    prove if not day.has_trade() {
+      every (_, row) in rows {
+        if row.date == date { row.delivered <= row.left }
+      }
+    }
+
     if day.has_trade() { days.push(day) }
   }
 
@@ -76,6 +126,20 @@ fn History.of(shop: Shop, rows: [(Place, Row)], known: Set<Text>) -> History {
 }
 
 fn read_day(rows: [(Place, Row)], hours: Hours, known: Set<Text>) -> Map<Text, Sales> {
+  claim if succeeds {
+    every product, sales in result {
+      any (_, row) in rows { row.product == product and says(row, hours, sales) }
+    }
+  }
+
+  claim if succeeds {
+    every (_, row) in rows {
+      if row.delivered > 0 {
+        result.get(row.product) is some(sales) and says(row, hours, sales)
+      }
+    }
+  }
+
   var seen = Set<Text>(), sales = Map<Text, Sales>()
   for (place, row) in rows {
     if not known.has(row.product) { fail place.mistake("{row.product} isn't in products.csv") }
@@ -93,6 +157,7 @@ fn read_day(rows: [(Place, Row)], hours: Hours, known: Set<Text>) -> Map<Text, S
 
 fn read_sales(place: Place, row: Row, hours: Hours) -> Sales {
   claim if succeeds { result.sold == row.delivered - row.left }
+  claim if succeeds and row.delivered > 0 { says(row, hours, result) }
 
   if row.left > row.delivered { fail place.mistake("more is left than was delivered") }
   sold = row.delivered - row.left
@@ -112,4 +177,59 @@ fn read_sales(place: Place, row: Row, hours: Hours) -> Sales {
   }
 
   Sales { sold, ending: :sold_out(at) }
+}
+
+// The rest is what the claims mean by a history that agrees with its rows.
+
+// The rows for one shop from the eight weeks before the bake.
+spec fn recent_rows(rows: [(Place, Row)], shop: Str, bake_date: Date) -> [(Place, Row)] {
+  rows
+    .filter(((_, row)) => 1 <= time.days_between(row.date, bake_date) <= 56)
+    .filter(((_, row)) => row.shop == shop)
+}
+
+spec fn is_history_of(history: History, rows: [(Place, Row)]) -> Bool {
+  opaque
+  has_only_rows(history.days, rows) and has_every_open_day(history.days, history.shop, rows)
+}
+
+// Every figure comes from a row for that date and product.
+spec fn has_only_rows(days: [Day], rows: [(Place, Row)]) -> Bool {
+  every day in days {
+    every product, sales in day.sales {
+      any (_, row) in rows {
+        row.date == day.date and row.product == product and says(row, day.hours, sales)
+      }
+    }
+  }
+}
+
+// If the shop was open and sold anything, the day is there, with everything that was delivered.
+spec fn has_every_open_day(days: [Day], shop: Shop, rows: [(Place, Row)]) -> Bool {
+  every (_, row) in rows {
+    if not is_closed(shop, row.date) and row.delivered > row.left {
+      any day in days { day.date == row.date and has_every_delivery(day, rows) }
+    }
+  }
+}
+
+spec fn has_every_delivery(day: Day, rows: [(Place, Row)]) -> Bool {
+  every (_, row) in rows {
+    if row.date == day.date and row.delivered > 0 {
+      day.sales.get(row.product) is some(sales) and says(row, day.hours, sales)
+    }
+  }
+}
+
+// Whether this row records a delivery that ended in these sales.
+spec fn says(row: Row, hours: Hours, sales: Sales) -> Bool {
+  row.delivered > 0 and sales.sold == row.delivered - row.left and match sales.ending {
+    :lasted(left) => left == row.left and left > 0
+    :sold_out(at) => row.left == 0
+      and if row.sold_out.is_empty() {
+        at == hours.closes
+      } else {
+        shops.parse_minute(row.sold_out) == at
+      }
+  }
 }
