@@ -8,6 +8,12 @@ pub data Pace { sold: Size, minutes: Size } where minutes > 0
 
 // Returns the pace over those of the days when the product lasted until closing, if there are any.
 pub fn pace_of(days: [Day], product: Str) -> Pace? {
+  claim (result is none) == (minutes_when_lasted(days, product) == 0)
+  claim if result is some(pace) {
+    pace.sold == sold_when_lasted(days, product)
+      and pace.minutes == minutes_when_lasted(days, product)
+  }
+
   var sold: Size = 0, minutes: Size = 0
   for day in days {
     if day.sales.get(product) is some(sales) and sales.ending is :lasted(_) {
@@ -17,6 +23,18 @@ pub fn pace_of(days: [Day], product: Str) -> Pace? {
   }
 
   if minutes > 0 { Pace { sold, minutes } } else { none }
+}
+
+pub spec fn sold_when_lasted(days: [Day], product: Str) -> Int {
+  days.sum(day => if has_lasted(day, product) { day.sales[product].sold } else { 0 })
+}
+
+pub spec fn minutes_when_lasted(days: [Day], product: Str) -> Int {
+  days.sum(day => if has_lasted(day, product) { day.hours.closes - day.hours.opens } else { 0 })
+}
+
+spec fn has_lasted(day: Day, product: Str) -> Bool {
+  day.sales.get(product) is some(sales) and sales.ending is :lasted(_)
 }
 
 // What customers wanted of one product in one shop on one day.
@@ -29,6 +47,7 @@ pub type Demand { pub readonly date: Date, pub readonly sales: Sales, pub readon
 // `pace` is none if the product has sold out every time.
 pub fn Demand.estimate(date: Date, hours: Hours, sales: Sales, pace: Pace?) -> Demand {
   claim result.date == date and result.sales == sales
+  claim is_estimate(result, hours, pace?.sold else 0, pace?.minutes else 0)
 
   missed = match sales.ending {
     :lasted(_) => 0
@@ -41,6 +60,27 @@ pub fn Demand.estimate(date: Date, hours: Hours, sales: Sales, pace: Pace?) -> D
   }
 
   Demand { date, sales, wanted: sales.sold + missed }
+}
+
+// What's added is the time that the shelf was empty, at the pace of `sold` pieces in `minutes`. If
+// no day lasted, it's at the day's own pace, up to as much again as was sold.
+pub spec fn is_estimate(day: Demand, hours: Hours, sold: Int, minutes: Int) -> Bool {
+  opaque
+  added = day.wanted - day.sales.sold
+  :sold_out(at) = day.sales.ending else return added == 0
+  if at >= hours.closes { return added == 0 }
+  (in_stock, empty) = (at - hours.opens, hours.closes - at)
+  if minutes > 0 { return is_nearest(added, sold * empty, minutes) }
+  if empty >= in_stock {
+    added == day.sales.sold
+  } else {
+    is_nearest(added, day.sales.sold * empty, in_stock)
+  }
+}
+
+// Whether `pieces` is within a half of the fraction.
+spec fn is_nearest(pieces: Int, numerator: Int, denominator: Int) -> Bool {
+  -denominator <= 2 * (pieces * denominator - numerator) <= denominator
 }
 
 pub fn Demand.missed(self) -> Size { @wanted - @sales.sold }

@@ -3,7 +3,7 @@
 // Tomorrow is taken to be like one of the past days on the same weekday, each as likely as the
 // others. That keeps the spread of good and bad days, which an average would hide.
 import time { Date }
-import ./demand { Demand }
+import ./demand { Demand, minutes_when_lasted, sold_when_lasted }
 import ./history { Day, History }
 
 // The usual order is the middle one of this many, so that a single odd week doesn't move it.
@@ -26,29 +26,71 @@ pub fn Forecast.of(history: History, product: Str, bake_date: Date) -> Forecast 
   // A forecast is made only from days that are in the history, as they were recorded.
   claim every used in result.days { is_recorded(used, history.days, product) }
 
+  // It has every delivery on that weekday, once each. Only if there's none does it use the others.
+  spec weekdays = history.days.filter(day => day.date.weekday() == bake_date.weekday())
+  claim match result.basis {
+    :same_weekday => dates_of(result.days) == delivery_dates(weekdays, product)
+    :other_weekdays => dates_of(result.days) == delivery_dates(history.days, product)
+      and delivery_dates(weekdays, product).is_empty()
+    :not_stocked | :no_records => result.days.is_empty() and result.usual == 0
+  }
+
+  // Missed sales go by that weekday's pace, or failing that by the pace of all the days.
+  spec paced = if minutes_when_lasted(weekdays, product) > 0 { weekdays } else { history.days }
+  spec sold = sold_when_lasted(paced, product)
+  spec minutes = minutes_when_lasted(paced, product)
+  claim every used in result.days { is_paced(used, history.days, sold, minutes) }
+
+  // A shop that has had the product on one of the last three such weekdays is never passed over.
+  claim (result.basis is :no_records) == history.days.is_empty()
+  claim every at, day in weekdays {
+    if at >= weekdays.size - 3 and delivered_on(day, product) > 0 { result.basis is :same_weekday }
+  }
+
   shop = history.shop.name
   if history.days.is_empty() { return Forecast { shop, basis: :no_records } }
   first = history.days.find_where(day => day.sales.has(product))
     else return Forecast { shop, basis: :not_stocked }
 
+  // The days before its first delivery don't count as orders of nothing.
   since_first = history.days[first..]
-  same_weekday = since_first.filter(day => day.date.weekday() == bake_date.weekday())
-  alike: [Day] = if same_weekday.is_empty() { since_first } else { same_weekday }
-  orders = alike.last_items(recent_orders).map(day => delivered_on(day, product))
+  tried = on_weekday(since_first, bake_date)
+  ordered_on: [Day] = if tried.is_empty() { since_first } else { tried }
+  orders = ordered_on.last_items(recent_orders).map(day => delivered_on(day, product))
   if orders.all(order => order == 0) { return Forecast { shop, basis: :not_stocked } }
 
-  pace = demand.pace_of(alike, product) else demand.pace_of(since_first, product)
-  Forecast {
-    shop,
-    basis: if same_weekday.is_empty() { :other_weekdays } else { :same_weekday },
-    usual: usual_of(orders),
-    days: demand_on(alike, product, pace),
+  same_weekday = on_weekday(history.days, bake_date)
+  prove identical(same_weekday, weekdays)
+  prove every day in same_weekday {
+    any at in 0..history.days.size { identical(history.days[at], day) }
   }
+
+  pace = demand.pace_of(same_weekday, product) else demand.pace_of(history.days, product)
+  usual = usual_of(orders)
+  if tried.is_empty() {
+    prove every day in since_first { day.date.weekday() != bake_date.weekday() }
+    prove every at, day in history.days { at < first or identical(day, since_first[at - first]) }
+    prove every day in weekdays { not day.sales.has(product) }
+    Forecast { shop, basis: :other_weekdays, usual, days: demand_on(history.days, product, pace) }
+  } else {
+    days = demand_on(same_weekday, product, pace)
+    prove every used in days { is_recorded(used, history.days, product) }
+    prove every used in days { is_paced(used, same_weekday, sold, minutes) }
+    Forecast { shop, basis: :same_weekday, usual, days }
+  }
+}
+
+fn on_weekday(days: [Day], date: Date) -> List<Day> {
+  days.filter(day => day.date.weekday() == date.weekday())
 }
 
 // Returns the demand on each of the days when the product was delivered.
 fn demand_on(days: [Day], product: Str, pace: demand.Pace?) -> List<Demand> {
   claim every used in result { is_recorded(used, days, product) }
+  claim dates_of(result) == delivery_dates(days, product)
+  claim every used in result {
+    is_paced(used, days, pace?.sold else 0, pace?.minutes else 0)
+  }
 
   days.filter_map(day => Demand.estimate(day.date, day.hours, try day.sales.get(product), pace))
 }
@@ -59,13 +101,30 @@ spec fn is_recorded(used: Demand, days: [Day], product: Str) -> Bool {
   }
 }
 
+spec fn is_paced(used: Demand, days: [Day], sold: Int, minutes: Int) -> Bool {
+  any day in days {
+    day.date == used.date and demand.is_estimate(used, day.hours, sold, minutes)
+  }
+}
+
+spec fn dates_of(used: [Demand]) -> [Date] { used.map(day => day.date) }
+
+spec fn delivery_dates(days: [Day], product: Str) -> [Date] {
+  days.filter(day => day.sales.has(product)).map(day => day.date)
+}
+
 fn delivered_on(day: Day, product: Str) -> Size {
   if day.sales.get(product) is some(sales) { sales.delivered() } else { 0 }
 }
 
 // Until there are enough orders to have a middle one, the latest is the usual one.
 fn usual_of(orders: [Size]) -> Size {
-  require not orders.is_empty()
+  require 1 <= orders.size <= recent_orders
+  claim if orders is [a, b, c] {
+    result == max(min(a, b), min(max(a, b), c))
+  } else {
+    result == orders[orders.size - 1]
+  }
 
   if orders.size < recent_orders {
     orders[orders.size - 1]
