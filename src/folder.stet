@@ -5,9 +5,18 @@ import ./history
 import ./plan { Plan }
 import ./products
 import ./sample
-import ./shops
+import ./shops { open_names }
 
 pub fn read_plan(folder: Path, date: Date) -> Plan {
+  // The plan is for exactly the products and the shops that were read from the owner's files.
+  claim if succeeds {
+    any products.read(_, _) returned listed { result.lines.map(line => line.product) == listed }
+  }
+
+  claim if succeeds {
+    any shops.read(_, _) returned branches { result.shops == open_names(branches, date) }
+  }
+
   listed = products.read(
     io.read_text("{folder}/{products.doughs_file}"),
     io.read_text("{folder}/{products.products_file}"),

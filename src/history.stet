@@ -55,7 +55,7 @@ pub const sales_file = "sales.csv"
 
 // Returns each shop's history for the weeks before `bake_date`.
 pub fn read(sales_csv: Str, shops: [Shop], products: [Product], bake_date: Date) -> List<History> {
-  claim if succeeds { result.map(history => history.shop) == shops }
+  claim if succeeds { identical(result.map(history => history.shop), shops) }
 
   // Each history has what its own shop's recent rows say, no more and no less.
   claim if succeeds and records.read<Row>(sales_file, sales_csv) returns rows {
@@ -74,7 +74,7 @@ pub fn read(sales_csv: Str, shops: [Shop], products: [Product], bake_date: Date)
   known = Set.of(products.map(product => product.name))
   var histories = List<History>()
   for at, shop in shops {
-    invariant histories.map(history => history.shop) == shops[..at]
+    invariant identical(histories.map(history => history.shop), shops[..at])
     invariant every history in histories {
       is_history_of(history, recent_rows(rows, history.shop.name, bake_date))
     }

@@ -4,7 +4,7 @@ import ./history { History }
 import ./line { Kept, Line, Nudge, open_shops }
 import ./mixing { Order }
 import ./products { Product }
-import ./shops { is_closed }
+import ./shops { is_closed, open_names }
 
 pub type Plan {
   pub readonly date: Date,
@@ -17,6 +17,9 @@ pub type Plan {
     line.bake.quantities.size == @shops.size
       and line.forecasts.map(forecast => forecast.shop) == @shops
   }
+  // The sheets and the saved decisions go by name, so no name stands for two things.
+  claim @lines.all_distinct(line => line.product.name) and @shops.all_distinct(name => name)
+  claim every name in @closed_shops { not @shops.has(name) }
   // No decision adds, drops or moves a product or a shop.
   claim every method {
     @date == old @date
@@ -26,6 +29,8 @@ pub type Plan {
   }
 
 pub fn Plan.new(products: [Product], histories: [History], date: Date) -> Plan {
+  proved require products.all_distinct(product => product.name)
+  proved require histories.all_distinct(history => history.shop.name)
   claim result.date == date
 
   // There's exactly one line for each product, and none starts out accepted.
@@ -34,7 +39,10 @@ pub fn Plan.new(products: [Product], histories: [History], date: Date) -> Plan {
   claim every at, product in products { result.lines[at] == Line.new(product, histories, date) }
 
   // Each shop is listed once, as open or as closed.
-  claim result.shops == open_shops(histories, date)
+  claim result.shops == open_names(histories.map(history => history.shop), date) by {
+    open_by_name(histories, date)
+  }
+
   claim result.closed_shops
     == histories.filter(history => is_closed(history.shop, date)).map(each => each.shop.name)
 
@@ -49,6 +57,10 @@ pub fn Plan.new(products: [Product], histories: [History], date: Date) -> Plan {
     closed_shops: closed.map(history => history.shop.name),
     lines,
   }
+}
+
+proof fn open_by_name(histories: [History], date: Date) {
+  claim open_shops(histories, date) == open_names(histories.map(history => history.shop), date)
 }
 
 pub fn Plan.nudge(edit self, at: Size, nudge: Nudge) {

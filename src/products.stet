@@ -24,9 +24,15 @@ pub const doughs_file = "doughs.csv"
 pub const products_file = "products.csv"
 
 pub fn read(doughs_csv: Str, products_csv: Str) -> List<Product> {
+  claim if succeeds {
+    not result.is_empty() and result.all_distinct(product => product.name)
+  }
+
   doughs = read_doughs(doughs_csv)
   var products = Map<Text, Product>()
   for (place, row) in records.read<ProductRow>(products_file, products_csv) {
+    invariant every name, product in products { product.name == name }
+
     name = row.product
     if products.has(name) { fail place.mistake("{name} is listed twice") }
     dough = doughs.get(row.dough) else fail place.mistake("{row.dough} isn't in {doughs_file}")

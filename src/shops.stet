@@ -18,6 +18,10 @@ pub spec fn is_closed(shop: Shop, date: Date) -> Bool {
   shop.closed_on.has(date) or shop.week[date.weekday() - 1] is none
 }
 
+pub spec fn open_names(shops: [Shop], date: Date) -> [Text] {
+  shops.filter(shop => not is_closed(shop, date)).map(shop => shop.name)
+}
+
 // Returns none if the shop is closed that day.
 pub fn Shop.hours_on(self, date: Date) -> Hours? {
   claim (result is none) == is_closed(self, date)
@@ -66,8 +70,12 @@ pub const closed_file = "closed.csv"
 
 // `closed_csv` lists holidays and other closures, if there is such a file.
 pub fn read(shops_csv: Str, closed_csv: Str?) -> List<Shop> {
+  claim if succeeds { result.all_distinct(shop => shop.name) }
+
   var shops = Map<Text, Shop>()
   for (place, row) in records.read<ShopRow>(shops_file, shops_csv) {
+    invariant every name, shop in shops { shop.name == name }
+
     if shops.has(row.shop) { fail place.mistake("{row.shop} is listed twice") }
     shops[row.shop] = Shop { name: row.shop, week: read_week(place, row) }
   }
@@ -78,6 +86,8 @@ pub fn read(shops_csv: Str, closed_csv: Str?) -> List<Shop> {
 
   if closed_csv is some(text) {
     for (place, row) in records.read<ClosedRow>(closed_file, text) {
+      invariant every name, shop in shops { shop.name == name }
+
       edit shop = shops.get(row.shop) else fail place.mistake("{row.shop} isn't in {shops_file}")
       shop.closed_on.add(row.date)
     }
