@@ -12,7 +12,7 @@ pub data Mix { dough: Dough, needed_grams: Size, batches: Size }
 pub fn Mix.grams(self) -> Size { @batches * @dough.batch_grams }
 
 // The dough for every piece that goes to a shop or is kept as a spare.
-spec fn dough_for(orders: [Order], dough: Dough) -> Int {
+pub spec fn dough_for(orders: [Order], dough: Dough) -> Int {
   orders.sum(order => if order.product.dough == dough {
     (order.bake.quantities.sum() + order.bake.spares) * order.product.grams
   } else {
@@ -22,9 +22,13 @@ spec fn dough_for(orders: [Order], dough: Dough) -> Int {
 
 // The products that share a dough are added up before it's rounded to batches.
 pub fn mixes(orders: [Order]) -> List<Mix> {
-  // Every product's dough is ordered, once.
+  // Every product's dough is ordered, once, and no other.
   claim every order in orders {
     any mix in result { mix.dough == order.product.dough }
+  }
+
+  claim every mix in result {
+    any order in orders { mix.dough == order.product.dough }
   }
 
   claim every i in 0..result.size {
@@ -43,6 +47,10 @@ pub fn mixes(orders: [Order]) -> List<Mix> {
 
 fn doughs_of(orders: [Order]) -> List<Dough> {
   claim every order in orders { result.has(order.product.dough) }
+  claim every dough in result {
+    any order in orders { dough == order.product.dough }
+  }
+
   claim every i in 0..result.size {
     every j in 0..i { result[i] != result[j] }
   }

@@ -3,7 +3,7 @@ import time { Date }
 import ./history { History }
 import ./line { Kept, Line, Nudge, open_shops }
 import ./mixing { Order }
-import ./products { Product }
+import ./products { Product, has_clear_names }
 import ./shops { is_closed, open_names }
 
 pub type Plan {
@@ -18,7 +18,7 @@ pub type Plan {
       and line.forecasts.map(forecast => forecast.shop) == @shops
   }
   // The sheets and the saved decisions go by name, so no name stands for two things.
-  claim @lines.all_distinct(line => line.product.name) and @shops.all_distinct(name => name)
+  claim has_clear_names(@lines.map(line => line.product)) and @shops.all_distinct(name => name)
   claim every name in @closed_shops { not @shops.has(name) }
   // No decision adds, drops or moves a product or a shop.
   claim every method {
@@ -29,7 +29,7 @@ pub type Plan {
   }
 
 pub fn Plan.new(products: [Product], histories: [History], date: Date) -> Plan {
-  proved require products.all_distinct(product => product.name)
+  proved require has_clear_names(products)
   proved require histories.all_distinct(history => history.shop.name)
   claim result.date == date
 

@@ -14,6 +14,15 @@ pub data Dough { name: Text, batch_grams: BatchGrams }
 // `grams` is the dough that goes into one piece.
 pub data Product { name: Text, dough: Dough, grams: PieceGrams, per_tray: PerTray }
 
+// No name stands for two products, or for two doughs.
+pub spec fn has_clear_names(products: [Product]) -> Bool {
+  products.all_distinct(product => product.name) and every a in products {
+    every b in products {
+      if a.dough.name == b.dough.name { a.dough == b.dough }
+    }
+  }
+}
+
 data DoughRow { dough: Name, batch_kg: Kilograms }
 DoughRow is csv.Csv
 
@@ -24,14 +33,14 @@ pub const doughs_file = "doughs.csv"
 pub const products_file = "products.csv"
 
 pub fn read(doughs_csv: Str, products_csv: Str) -> List<Product> {
-  claim if succeeds {
-    not result.is_empty() and result.all_distinct(product => product.name)
-  }
+  claim if succeeds { not result.is_empty() and has_clear_names(result) }
 
   doughs = read_doughs(doughs_csv)
   var products = Map<Text, Product>()
   for (place, row) in records.read<ProductRow>(products_file, products_csv) {
-    invariant every name, product in products { product.name == name }
+    invariant every name, product in products {
+      product.name == name and doughs.get(product.dough.name) == product.dough
+    }
 
     name = row.product
     if products.has(name) { fail place.mistake("{name} is listed twice") }
@@ -47,6 +56,10 @@ pub fn read(doughs_csv: Str, products_csv: Str) -> List<Product> {
 }
 
 fn read_doughs(text: Str) -> Map<Text, Dough> {
+  claim if succeeds {
+    every name, dough in result { dough.name == name }
+  }
+
   var doughs = Map<Text, Dough>()
   for (place, row) in records.read<DoughRow>(doughs_file, text) {
     if doughs.has(row.dough) { fail place.mistake("{row.dough} is listed twice") }

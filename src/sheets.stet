@@ -1,71 +1,188 @@
 // The sheets for the bakers: mixing totals, trays to bake, and a packing list for each shop.
-import unicode
-import ./mixing { Order }
+import time { Date }
+import ./mixing { Mix, Order, dough_for }
 import ./plan { Plan }
-import ./wording { kilograms }
+import ./products { Dough, has_clear_names }
+import ./section { Section }
+import ./wording { is_weight, kilograms }
+
+pub type Sheets {
+  date: Date,
+  mixing: Section,
+  baking: Section,
+  packing: List<Section>,  // for each shop that's open
+  closed_shops: List<Text>,
+  spares: Section,
+}
+
+// Returns none until everything has been decided.
+pub fn Sheets.of(plan: Plan) -> Sheets? {
+  claim (result is none) == (plan.orders() is none)
+
+  // Each open shop has one list, under its own name, and a closed shop has none.
+  claim if result is some(sheets) {
+    sheets.date == plan.date
+      and sheets.closed_shops == plan.closed_shops
+      and sheets.packing.size == plan.shops.size
+      and every shop, name in plan.shops { sheets.packing[shop].title == "PACKING: {name}" }
+  }
+
+  // The sheets show the figures that the owner approved.
+  claim if result is some(sheets) and plan.orders() is some(orders) {
+    shows_dough(sheets.mixing, orders)
+      and shows_trays(sheets.baking, orders)
+      and shows_pieces(sheets.spares, orders, orders.map(order => order.bake.spares))
+      and every shop, list in sheets.packing {
+        shows_pieces(list, orders, orders.map(order => order.bake.quantities[shop]))
+      }
+  }
+
+  // Read off the sheets, what's packed plus the spares is exactly the trays that are baked.
+  claim if result is some(sheets) {
+    every line in plan.lines {
+      sheets.packing.sum(list => list.number(line.product.name, 1))
+          + sheets.spares.number(line.product.name, 1)
+        == sheets.baking.number(line.product.name, 1) * line.product.per_tray
+    }
+  }
+
+  orders = try plan.orders()
+  sheets = Sheets {
+    date: plan.date,
+    mixing: mixing_totals(orders),
+    baking: trays(orders),
+    packing: List.filled_by(plan.shops.size, shop => {
+      packing_list(
+        "PACKING: {plan.shops[shop]}",
+        orders,
+        orders.map(order => order.bake.quantities[shop]),
+      )
+    }),
+    closed_shops: plan.closed_shops,
+    spares: packing_list(
+      "SPARES, kept at the bakehouse",
+      orders,
+      orders.map(order => order.bake.spares),
+    ),
+  }
+
+  prove every order in orders {
+    sheets.packing.sum(list => list.number(order.product.name, 1)) == order.bake.quantities.sum()
+  } by {
+    prove sheets.packing.map(list => list.number(order.product.name, 1)) == order.bake.quantities
+  }
+
+  sheets
+}
 
 // Returns none until everything has been decided.
 pub fn printable(plan: Plan) -> Text? {
   claim (result is none) == (plan.orders() is none)
+  claim if Sheets.of(plan) is some(sheets) { result == sheets.text() }
 
-  orders = try plan.orders()
-  title = "Bake for {wording.long_date(plan.date)}\n"
-  [title, kitchen(orders), packing(plan, orders)].join("\n")
+  Sheets.of(plan).map(sheets => sheets.text())
 }
 
-pub fn kitchen(orders: [Order]) -> Text { "{mixing_totals(orders)}\n{trays(orders)}" }
+fn Sheets.text(self) -> Text {
+  ["Bake for {wording.long_date(@date)}\n", @kitchen_text(), @packing_text()].join("\n")
+}
 
-fn mixing_totals(orders: [Order]) -> Text {
-  mixes = mixing.mixes(orders).filter(mix => mix.batches > 0)
-  section("MIXING", ["Dough", "Batches", "Batch", "Mix", "Needed", "Over"], mixes.map(mix => [
+pub fn Sheets.kitchen_text(self) -> Text { "{@mixing.text()}\n{@baking.text()}" }
+
+pub fn Sheets.packing_text(self) -> Text {
+  closed: List<Text> = @closed_shops.map(name => "PACKING: {name}\nClosed\n")
+  (@packing.map(list => list.text()) + closed + [@spares.text()]).join("\n")
+}
+
+fn mixing_totals(orders: [Order]) -> Section {
+  proved require has_clear_names(orders.map(order => order.product))
+  claim shows_dough(result, orders)
+
+  mixes = mixing.mixes(orders)
+  prove mixes.all_distinct(mix => mix.dough.name)
+  section = Section.of(
+    "MIXING",
+    ["Dough", "Batches", "Batch", "Mix", "Needed", "Over"],
+    mixes.map(mix => mixing_row(mix)),
+  )
+  prove every mix in mixes { shows_batches(section, mix.dough, mix.needed_grams) }
+  section
+}
+
+fn mixing_row(mix: Mix) -> List<Text> {
+  [
     mix.dough.name,
     "{mix.batches}",
     kilograms(mix.dough.batch_grams),
     kilograms(mix.grams()),
     kilograms(mix.needed_grams),
     kilograms(mix.grams() - mix.needed_grams),
-  ]))
+  ]
 }
 
-fn trays(orders: [Order]) -> Text {
-  baked = orders.filter(order => order.bake.trays > 0)
-  section(
+fn trays(orders: [Order]) -> Section {
+  proved require orders.all_distinct(order => order.product.name)
+  claim shows_trays(result, orders)
+
+  Section.of(
     "BAKING",
     ["Product", "Trays", "Pieces", "To shops", "Spares", "Dough"],
-    baked.map(order => [
-      order.product.name,
-      "{order.bake.trays}",
-      "{order.bake.pieces()}",
-      "{order.bake.quantities.sum()}",
-      "{order.bake.spares}",
-      kilograms(order.grams()),
-    ]),
+    orders.map(order => baking_row(order)),
   )
 }
 
-pub fn packing(plan: Plan, orders: [Order]) -> Text {
-  var lists = List<Text>()
-  for shop, name in plan.shops {
-    lists.push(packing_list("PACKING: {name}", orders, order => order.bake.quantities[shop]))
-  }
-
-  for name in plan.closed_shops { lists.push("PACKING: {name}\nClosed\n") }
-  lists.push(packing_list("SPARES, kept at the bakehouse", orders, order => order.bake.spares))
-  lists.join("\n")
-}
-
-fn packing_list(title: Str, orders: [Order], quantity: fn(Order) -> Size) -> Text {
-  packed = orders.filter(order => quantity(order) > 0)
-  section(title, ["Product", "Pieces"], packed.map(order => [
+fn baking_row(order: Order) -> List<Text> {
+  [
     order.product.name,
-    "{quantity(order)}",
-  ]))
+    "{order.bake.trays}",
+    "{order.bake.pieces()}",
+    "{order.bake.quantities.sum()}",
+    "{order.bake.spares}",
+    kilograms(order.grams()),
+  ]
 }
 
-// The first column holds names, and the rest hold numbers.
-fn section(title: Str, take headings: List<Text>, rows: List<List<Text>>) -> Text {
-  if rows.is_empty() { return "{title}\nNothing\n" }
-  var alignments = List.filled(headings.size, unicode.Align.right)
-  alignments[0] = :left
-  "{title}\n{unicode.format_table([headings] + rows, alignments)}"
+// `pieces` has a number for each of the orders.
+fn packing_list(title: Str, orders: [Order], pieces: [Size]) -> Section {
+  proved require orders.all_distinct(order => order.product.name) and pieces.size == orders.size
+  claim result.title == title and shows_pieces(result, orders, pieces)
+
+  rows: List<List<Text>> =
+    List.filled_by(orders.size, at => [orders[at].product.name, "{pieces[at]}"])
+  Section.of(title, ["Product", "Pieces"], rows)
+}
+
+// Each dough has the fewest batches that cover all of its products, and the weights are theirs.
+spec fn shows_dough(section: Section, orders: [Order]) -> Bool {
+  opaque
+  section.lists_only(orders.map(order => order.product.dough.name)) and every order in orders {
+    shows_batches(section, order.product.dough, dough_for(orders, order.product.dough))
+  }
+}
+
+spec fn shows_batches(section: Section, dough: Dough, needed: Int) -> Bool {
+  mixed = section.number(dough.name, 1) * dough.batch_grams
+  needed <= mixed < needed + dough.batch_grams
+    and if needed > 0 {
+      is_weight(section.cell(dough.name, 2), dough.batch_grams)
+        and is_weight(section.cell(dough.name, 3), mixed)
+        and is_weight(section.cell(dough.name, 4), needed)
+    }
+}
+
+spec fn shows_trays(section: Section, orders: [Order]) -> Bool {
+  opaque
+  section.lists_only(orders.map(order => order.product.name)) and every order in orders {
+    section.number(order.product.name, 1) == order.bake.trays
+      and section.number(order.product.name, 2) == order.bake.trays * order.bake.per_tray
+      and section.number(order.product.name, 3) == order.bake.quantities.sum()
+      and section.number(order.product.name, 4) == order.bake.spares
+  }
+}
+
+spec fn shows_pieces(section: Section, orders: [Order], pieces: [Size]) -> Bool {
+  opaque
+  section.lists_only(orders.map(order => order.product.name))
+    and pieces.size == orders.size
+    and every at, order in orders { section.number(order.product.name, 1) == pieces[at] }
 }

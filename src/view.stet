@@ -4,10 +4,9 @@ import extra/tui { Color, Run, Style }
 import ./app { App, Page }
 import ./card
 import ./line { Line, Status }
-import ./mixing { Order }
 import ./past_days
 import ./plan { Plan }
-import ./sheets
+import ./sheets { Sheets }
 import ./wording
 
 // This runs again after every key or timer, so the state changes only inside a handler.
@@ -15,8 +14,8 @@ pub fn show(edit app: App) {
   title_bar(edit app)
   match app.page {
     :queue => queue_page(edit app)
-    :mixing => sheet_page(app.plan, app.page, orders => sheets.kitchen(orders))
-    :packing => sheet_page(app.plan, app.page, orders => sheets.packing(app.plan, orders))
+    :mixing => sheet_page(app.plan, app.page, sheets => sheets.kitchen_text())
+    :packing => sheet_page(app.plan, app.page, sheets => sheets.packing_text())
   }
 
   if ui.is_pressed(:char('q')) { ui.quit() }
@@ -34,10 +33,10 @@ fn title_bar(edit app: App) {
   })
 }
 
-fn sheet_page(plan: Plan, page: Page, text_of: fn([Order]) -> Text) {
+fn sheet_page(plan: Plan, page: Page, text_of: fn(Sheets) -> Text) {
   ui.panel(page.title, height: :fill, padding: (1, 0), () => {
-    if plan.orders() is some(orders) {
-      text = text_of(orders)
+    if Sheets.of(plan) is some(sheets) {
+      text = text_of(sheets)
       lines = text.lines()
       ui.scroll_list(page.name, lines.size, at => ui.label(lines[at]))
     } else {

@@ -17,10 +17,24 @@ pub fn short_date(date: Date) -> Text {
 
 // Nothing is rounded, so what's weighed out is never less than what's needed.
 pub fn kilograms(grams: Size) -> Text {
+  claim is_weight(result, grams)
+
   fraction = (grams % 1000).zero_pad(3)
   places = if grams % 100 == 0 { 1 } else if grams % 10 == 0 { 2 } else { 3 }
   "{grams / 1000}.{fraction.first_bytes(places)} kg"
 }
+
+// Whether `text` is this weight in kilograms, with nothing left off the end but zeros.
+pub spec fn is_weight(text: [u8], grams: Int) -> Bool {
+  opaque
+  whole = signed_decimal(grams / 1000) + "."
+  (tenths, hundredths, thousandths) = (digit(grams / 100), digit(grams / 10), digit(grams))
+  text == whole + [tenths, hundredths, thousandths] + " kg"
+    or (thousandths == '0' and text == whole + [tenths, hundredths] + " kg")
+    or (thousandths == '0' and hundredths == '0' and text == whole + [tenths] + " kg")
+}
+
+spec fn digit(number: Int) -> u8 { u8(48 + number.floor_mod(10)) }
 
 test "a weight is exact" {
   expect [0, 5, 12_500, 12_050].map(grams => kilograms(grams))
