@@ -3,6 +3,7 @@
 import json { Json }
 import ./line { Kept, Line }
 import ./plan { Plan }
+import ./products { Product }
 
 // No estimate comes near this. It keeps a damaged file from overflowing a total.
 type Quantity = Int where 0 <= it <= 1_000_000_000
@@ -14,11 +15,26 @@ data Decisions { products: List<Decision> }
 Decisions is Json { is_saved = true }
 
 pub fn encode(plan: Plan) -> Text {
+  claim if json.decode_saved<Decisions>(result) returns decisions {
+    is_saved(plan, decisions.products)
+  }
+
+  claim json.decode_saved<Decisions>(result) succeeds
+
+  json.encode(decisions_of(plan))
+}
+
+fn decisions_of(plan: Plan) -> Decisions {
+  claim is_saved(plan, result.products)
+
   touched = plan.lines.filter(line => line.status is :changed | :accepted)
-  json.encode(Decisions { products: touched.map(line => decision_of(line, plan.shops)) })
+  Decisions { products: touched.map(line => decision_of(line, plan.shops)) }
 }
 
 fn decision_of(line: Line, shops: [Text]) -> Decision {
+  proved require shops.size == line.bake.quantities.size and shops.all_distinct(name => name)
+  claim records(result, line, shops)
+
   var quantities = Map<Text, Quantity>()
   for shop, name in shops { quantities[name] = line.bake.quantities[shop] }
   Decision {
@@ -30,24 +46,115 @@ fn decision_of(line: Line, shops: [Text]) -> Decision {
 }
 
 pub fn restore(edit plan: Plan, saved: Str) {
-  decisions = json.decode_saved<Decisions>(saved).products
+  // A damaged file puts nothing back.
+  claim if fails { plan == old plan }
+  claim if json.decode_saved<Decisions>(saved) returns decisions {
+    succeeds and is_restored(plan, old plan, decisions.products)
+  }
+
+  put_back(edit plan, json.decode_saved<Decisions>(saved).products)
+}
+
+fn put_back(edit plan: Plan, decisions: [Decision]) {
+  claim is_restored(plan, old plan, decisions)
+
   for at in 0..plan.lines.size {
+    invariant plan.shops == old plan.shops and plan.lines.size == old plan.lines.size
+    invariant every done in 0..at {
+      is_put_back(plan.lines[done], old plan.lines[done], plan.shops, decisions)
+    }
+
+    invariant every later in at..plan.lines.size { plan.lines[later] == old plan.lines[later] }
+
     line = plan.lines[at]
     decision = decisions.first_where(each => each.product == line.product.name) else continue
     quantities = List.filled_by(plan.shops.size, shop => {
       Size(decision.shops.get(plan.shops[shop]) else line.bake.quantities[shop])
     })
 
-    is_same_setup = decision.per_tray == line.product.per_tray
-      and Set.of(decision.shops.keys()) == Set.of(plan.shops)
-    kept: Kept = if not is_same_setup {
-      :outdated
-    } else if decision.is_accepted {
-      :accepted
-    } else {
-      :changed
-    }
+    plan.restore(at, quantities, decision.standing(line.product, plan.shops))
+  }
+}
 
-    plan.restore(at, quantities, kept)
+fn Decision.standing(self, product: Product, shops: [Text]) -> Kept {
+  claim (result is :accepted) == (@is_accepted and has_setup(self, product, shops))
+  claim (result is :outdated) == not has_setup(self, product, shops)
+
+  if @per_tray != product.per_tray or Set.of(@shops.keys()) != Set.of(shops) { return :outdated }
+  if @is_accepted { :accepted } else { :changed }
+}
+
+spec fn decision_for(decisions: [Decision], line: Line) -> Decision? {
+  decisions[try decisions.find_where(decision => decision.product == line.product.name)]
+}
+
+// Whether the decision was made for this tray size and exactly these shops.
+spec fn has_setup(decision: Decision, product: Product, shops: [Text]) -> Bool {
+  decision.per_tray == product.per_tray
+    and (every name in shops { decision.shops.has(name) })
+    and every name, _ in decision.shops { shops.has(name) }
+}
+
+// Whether the decision says just what the line does.
+spec fn records(decision: Decision, line: Line, shops: [Text]) -> Bool {
+  decision.product == line.product.name
+    and decision.is_accepted == (line.status is :accepted)
+    and has_setup(decision, line.product, shops)
+    and every shop, name in shops {
+      decision.shops.get(name) is some(sent) and line.bake.quantities.get(shop) == sent
+    }
+}
+
+// Every figure that the owner has touched is saved as it stands, and nothing else is.
+spec fn is_saved(plan: Plan, decisions: [Decision]) -> Bool {
+  every line in plan.lines {
+    if line.status is :changed | :accepted {
+      decision_for(decisions, line) is some(decision) and records(decision, line, plan.shops)
+    } else {
+      decision_for(decisions, line) is none
+    }
+  }
+}
+
+spec fn is_restored(plan: Plan, before: Plan, decisions: [Decision]) -> Bool {
+  plan.shops == before.shops
+    and plan.lines.size == before.lines.size
+    and every at, line in plan.lines { is_put_back(line, before.lines[at], plan.shops, decisions) }
+}
+
+// Each shop gets what was saved under its name. A figure comes back accepted only if it was saved
+// as accepted, for the same trays and shops, and otherwise it waits.
+spec fn is_put_back(line: Line, before: Line, shops: [Text], decisions: [Decision]) -> Bool {
+  decision = decision_for(decisions, before) else return line == before
+  is_valid = decision.is_accepted and has_setup(decision, before.product, shops)
+  line.product == before.product
+    and line.status == (if is_valid { :accepted } else { :changed })
+    and every shop, name in shops {
+      if decision.shops.get(name) is some(sent) {
+        line.bake.quantities.get(shop) == sent
+      } else {
+        line.bake.quantities.get(shop) == before.bake.quantities.get(shop)
+      }
+    }
+}
+
+// Saving and resuming loses no decision and makes none up, even if the sales have changed in
+// between.
+pub proof fn nothing_is_lost(left: Plan, fresh: Plan, resumed: Plan, decisions: [Decision]) {
+  require is_saved(left, decisions), is_restored(resumed, fresh, decisions)
+  require fresh.shops == left.shops and fresh.lines.size == left.lines.size
+  require every at, line in left.lines { fresh.lines[at].product == line.product }
+  claim every at, line in left.lines {
+    if line.status is :changed | :accepted {
+      resumed.lines[at].status == line.status and resumed.lines[at].bake == line.bake
+    } else {
+      resumed.lines[at] == fresh.lines[at]
+    }
+  } by {
+    prove identical(decision_for(decisions, line), decision_for(decisions, fresh.lines[at]))
+    prove is_put_back(resumed.lines[at], fresh.lines[at], left.shops, decisions)
+    prove if line.status is :changed | :accepted {
+      resumed.lines[at].bake.quantities == line.bake.quantities
+    }
   }
 }
