@@ -8,20 +8,27 @@ pub table Page | key: Char | title: Str {
   packing      | '3'       | "Packing"
 }
 
-pub data App {
-  plan: Plan,
+pub type App {
+  pub readonly plan: Plan,
   // The positions of the plan's lines, in the order that they're listed. It stays as it was at the
   // start, so that nothing moves under the cursor.
-  queue: List<Size>,
-  row: Size = 0,
-  shop: Size = 0,
-  page: Page = :queue,
-  is_showing_past_days: Bool = false,
-  revision: Int = 0,  // goes up whenever the plan may have changed
+  pub readonly queue: List<Size>,
+  pub row: Size = 0,
+  pub readonly shop: Size = 0,
+  pub page: Page = :queue,
+  pub is_showing_past_days: Bool = false,
+  pub readonly revision: Int = 0,
 }
+  // Every product is in the list.
+  claim every at in 0..@plan.lines.size { @queue.has(at) }
+  // The desk saves when the revision has gone up, so no change may leave it behind.
+  claim every method {
+    @revision > old @revision or (@revision == old @revision and @plan == old @plan)
+  }
 
 pub fn App.new(take plan: Plan) -> App {
   require not plan.lines.is_empty() and not plan.shops.is_empty()
+  claim result.plan == old plan
 
   var app = App { queue: plan.queue(), plan }
   app.go_to_waiting()
@@ -33,6 +40,9 @@ pub fn App.line_at(self, row: Size) -> read Line { @plan.lines[@queue[row]] }
 pub fn App.line(self) -> read Line { @line_at(@row) }
 
 pub fn App.nudge(edit self, nudge: Nudge) {
+  // Only the product on the screen changes.
+  claim every at, line in @plan.lines { at == @queue[@row] or line == old @plan.lines[at] }
+
   @plan.nudge(@queue[@row], nudge)
   @revision += 1
 }
@@ -40,6 +50,15 @@ pub fn App.nudge(edit self, nudge: Nudge) {
 pub fn App.next_shop(edit self) { @shop = (@shop + 1) % @plan.shops.size }
 
 pub fn App.accept(edit self) {
+  // Only the product on the screen is accepted, with the figure that it had there.
+  claim every at, line in @plan.lines {
+    if at == old @queue[@row] {
+      line.status is :accepted and line.bake == old @plan.lines[at].bake
+    } else {
+      line == old @plan.lines[at]
+    }
+  }
+
   @plan.accept(@queue[@row])
   @revision += 1
   @go_to_waiting()

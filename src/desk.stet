@@ -28,6 +28,19 @@ pub fn Desk.show(edit self, bakery: Path) {
 
 // A failure is kept in `problem`, so that the owner can carry on deciding.
 pub fn Desk.save(edit self, bakery: Path) {
+  claim never uses files except [paperwork.save]
+
+  // What's written is the plan on the screen, under its own date.
+  claim before paperwork.save(folder, date, written) {
+    folder == bakery and date == old @app.plan.date and written == Paperwork.of(old @app.plan)
+  }
+
+  // Unless a problem is shown, the plan has been saved, either now or before.
+  claim if @problem is none {
+    @saved == Paperwork.of(@app.plan)
+      and (paperwork.save returned _ or (@saved == old @saved and old @problem is none))
+  }
+
   @tried_revision = @app.revision
   wanted = Paperwork.of(@app.plan)
 

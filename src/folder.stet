@@ -36,6 +36,11 @@ pub fn read_if_there(path: Path) -> Text? {
 
 // Invented sales must never be mixed with real ones, so the folder has to be new or empty.
 pub fn write_sample(folder: Path, date: Date) {
+  claim never uses files except [files.read, io.make_folders, io.save_new]
+  claim before io.save_new(_, _) {
+    any io.list_names(listed) returned names { listed == folder and names.is_empty() }
+  }
+
   io.make_folders(folder)
   if not io.list_names(folder).is_empty() { fail io.error(folder, :not_empty) }
   for (name, text) in sample.files(date) { io.save_new("{folder}/{name}", text) }

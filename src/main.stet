@@ -18,6 +18,15 @@ import ./plan { Plan }
 import ./sheets
 import ./wording
 
+// Only the desk writes decisions and sheets, and nothing changes the owner's records.
+claim never uses files except [
+  files.read,
+  io.lock,
+  folder.write_sample,
+  Desk.save,
+  paperwork.withdraw_sheets,
+]
+
 // Decides tomorrow's bake from the records in FOLDER.
 data Options {
   folder: cli.File,
@@ -72,6 +81,8 @@ fn run_on_screen(edit desk: Desk, bakery: Path) -> ui.Ending {
 
 // The bakers need their sheets tonight, so if those can't be saved, they're printed.
 fn finish(edit desk: Desk, bakery: Path) {
+  claim if succeeds { Desk.save called and desk.problem is none }
+
   desk.save(bakery)
   if desk.problem is some(reason) {
     if sheets.printable(desk.app.plan) is some(text) { Console.print(text) }

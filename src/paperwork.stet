@@ -14,6 +14,7 @@ pub data Paperwork { decisions: Text?, sheets: Text? }
 
 pub fn Paperwork.of(plan: Plan) -> Paperwork {
   claim (result.sheets is none) == (plan.orders() is none)
+  claim result.decisions == decisions.encode(plan) and result.sheets == sheets.printable(plan)
 
   Paperwork { decisions: decisions.encode(plan), sheets: sheets.printable(plan) }
 }
@@ -34,10 +35,41 @@ pub fn read(bakery: Path, date: Date) -> Paperwork {
 // Two files can't be replaced at once, so the old sheets go first and the new ones come last.
 // Wherever this is cut off, the bakers can't find sheets that disagree with the saved decisions.
 pub fn save(bakery: Path, date: Date, paperwork: Paperwork) {
+  claim never uses files except [io.make_folders, withdraw_sheets, io.save]
+  claim before withdraw_sheets(_, _) { not io.save called }
+  claim before io.save(path, contents, durable) {
+    durable
+      and withdraw_sheets(bakery, date) returned _
+      and ((path == decisions_path(bakery, date)
+          and holds(paperwork.decisions, contents)
+          and not io.save called)
+        or (path == sheets_path(bakery, date)
+          and holds(paperwork.sheets, contents)
+          and (paperwork.decisions is none or io.save returned _)))
+  }
+
+  // It succeeds only if it has done all of that.
+  claim if succeeds {
+    withdraw_sheets(bakery, date) returned _
+      and io.save never failed
+      and io.save.calls.size
+        == Int(paperwork.decisions is not none) + Int(paperwork.sheets is not none)
+  }
+
   io.make_folders("{bakery}/{orders_folder}")
   withdraw_sheets(bakery, date)
   if paperwork.decisions is some(text) { io.save(decisions_path(bakery, date), text) }
   if paperwork.sheets is some(text) { io.save(sheets_path(bakery, date), text) }
 }
 
-pub fn withdraw_sheets(bakery: Path, date: Date) { io.remove(sheets_path(bakery, date)) }
+spec fn holds(text: Text?, contents: [u8]) -> Bool {
+  text is some(wanted) and wanted.bytes == contents
+}
+
+pub fn withdraw_sheets(bakery: Path, date: Date) {
+  claim never uses files except [io.remove]
+  claim before io.remove(path, durable) { durable and path == sheets_path(bakery, date) }
+  claim if succeeds { io.remove returned _ }
+
+  io.remove(sheets_path(bakery, date))
+}
