@@ -1,5 +1,6 @@
 import ./helpers { bun, friday, loaf, shop }
 import ./history
+import ./products { BatchGrams, PieceGrams, Product }
 import ./shops { Shop }
 
 test "there are no sheets while a product is waiting" {
@@ -54,4 +55,103 @@ test "what isn't baked isn't listed" {
 
   text = printable(plan) else panic("nothing is waiting")
   expect text.count("Nothing") == 5 and not text.contains("Bun") and not text.contains("White")
+}
+
+// Names that are wide, long, or like the sheets' own words and numbers.
+const odd_names: [Str; 4] = ["食パン", "Pain au chocolat, extra large", "12", "Nothing much"]
+const shop_names: [Str; 3] = ["Quay", "Café 2", "Mill"]
+
+const spares_title = "SPARES, kept at the bakehouse"
+
+type SmallTray = Int where 1 <= it <= 30
+data Figure { is_rye: Bool, grams: PieceGrams, per_tray: SmallTray, sent: [u16; 3] }
+
+// Returns the rows of each table by its title, without the headings.
+fn tables_in(text: Str) -> Map<Text, List<List<Text>>> {
+  var tables = Map<Text, List<List<Text>>>()
+  for block in text.split_text("\n\n") {
+    lines = block.lines()
+    expect not tables.has(lines[0])
+    tables[lines[0]] = lines[min(2, lines.size)..].map(line => {
+      line.split_text("  ").map(cell => "{cell.trim()}").filter(cell => not cell.is_empty())
+    })
+  }
+
+  tables
+}
+
+fn weight(grams: Int) -> Text {
+  places = "{(grams % 1000).zero_pad(3)}".replace("0", " ").trim_end().replace(" ", "0")
+  "{grams / 1000}.{places.pad_end(1, '0')} kg"
+}
+
+// The proofs stop at the tables' cells, so this works out every row again and reads it off the
+// text.
+test "the printed text has every figure, in the right table and row" (
+  figures: [Figure; 4],
+  batch_grams: [BatchGrams; 2],
+  is_closed: [Bool; 2],
+) {
+  doughs = [
+    Dough { name: "White", batch_grams: batch_grams[0] },
+    Dough { name: "Dark rye", batch_grams: batch_grams[1] },
+  ]
+  listed = List.filled_by(4, at => Product {
+    name: odd_names[at],
+    dough: doughs[Int(figures[at].is_rye)],
+    grams: figures[at].grams,
+    per_tray: figures[at].per_tray,
+  })
+
+  open = [0, 1, 2].filter(at => is_closed.get(at) != true)
+  branches = List.filled_by(3, at => {
+    Shop { ..shop(shop_names[at]), closed_on: if open.has(at) { Set() } else { Set.of([friday]) } }
+  })
+
+  var plan = Plan.new(listed, history.read(helpers.sales_heading, branches, listed, friday), friday)
+  for at, figure in figures {
+    plan.restore(at, open.map(branch => Size(figure.sent[branch])), :accepted)
+  }
+
+  var expected = Map<Text, List<List<Text>>>(), needed = Map<Dough, Int>()
+  for title in ["Bake for Friday 8 January 2027", "MIXING", "BAKING", spares_title] {
+    expected[title] = []
+  }
+
+  for name in shop_names { expected["PACKING: {name}"] = [] }
+  for at, product in listed {
+    sent = open.sum(branch => Int(figures[at].sent[branch]))
+    tray_count = (sent + product.per_tray - 1) / product.per_tray
+    pieces = tray_count * product.per_tray
+    needed.get_or_insert(product.dough, 0) += pieces * product.grams
+    if pieces > 0 {
+      numbers: List<Text> = [tray_count, pieces, sent, pieces - sent].map(number => "{number}")
+      expected["BAKING"].push([product.name] + numbers + [weight(pieces * product.grams)])
+    }
+
+    if pieces > sent {
+      expected[spares_title].push([product.name, "{pieces - sent}"])
+    }
+
+    for branch in open {
+      packed = figures[at].sent[branch]
+      if packed > 0 {
+        expected["PACKING: {shop_names[branch]}"].push([product.name, "{packed}"])
+      }
+    }
+  }
+
+  for dough, grams in needed {
+    if grams == 0 { continue }
+    batches = (grams - 1) / dough.batch_grams + 1
+    mixed = batches * dough.batch_grams
+    weights = [dough.batch_grams, mixed, grams, mixed - grams].map(each => weight(each))
+    expected["MIXING"].push([dough.name, "{batches}"] + weights)
+  }
+
+  text = printable(plan) else panic("nothing is waiting")
+  expect tables_in(text) == expected
+  for at, name in shop_names {
+    expect text.contains("PACKING: {name}\nClosed") == not open.has(at)
+  }
 }
