@@ -46,3 +46,148 @@ test "nothing that's written for a closed day changes the plan" (strays: List<St
   closed = ["2026-12-11", "2027-01-05"]
   expect plan_with_mill_closed(closed, rows) == plan_with_mill_closed(closed, [])
 }
+
+// A plain model of NOTES.md's estimates, which goes from rows of sales to the usual order and
+// whether it's in doubt. It shares no code with the program.
+
+// Days before the bake: Fridays, a Friday that's too old, a Sunday, and two other weekdays.
+const days_ago = [63, 56, 28, 21, 14, 7, 5, 3, 1]
+const mill_holiday = 14
+
+type Small = Int where 0 <= it <= 9
+type SelloutHour = Int where 8 <= it <= 19
+
+// `left` is ignored if it has a sellout time.
+data Entry { sold: Small, left: Small, sold_out: SelloutHour? }
+
+// One shop's rows for buns and for loaves, on each of `days_ago`.
+type Ledger = [(Entry?, Entry?); 9]
+
+fn Entry.delivered(self) -> Int {
+  if @sold_out is none { @sold + @left } else { @sold }
+}
+
+fn Entry.has_lasted(self) -> Bool { @sold_out is none and @left > 0 }
+
+fn rows_of(name: Str, ledger: Ledger) -> List<Text> {
+  var rows = List<Text>()
+  for at, (buns, loaves) in ledger {
+    day = friday.plus_days(-days_ago[at]) else panic("that's a date")
+    for (product, noted) in [("Bun", buns), ("Loaf", loaves)] {
+      entry = noted else continue
+      sold_out = entry.sold_out.map(hour => "{hour}:00") else ""
+      left = entry.delivered() - entry.sold
+      rows.push("{day},{name},{product},{entry.delivered()},{left},{sold_out}")
+    }
+  }
+
+  rows
+}
+
+data OpenDay { is_friday: Bool, loaves: Entry? }
+
+fn open_days(ledger: Ledger, holiday: Int?) -> List<OpenDay> {
+  var days = List<OpenDay>()
+  for at, (buns, loaves) in ledger {
+    ago = days_ago[at]
+    if ago > 56 or ago == 5 or ago == holiday { continue }
+    if (buns?.sold else 0) + (loaves?.sold else 0) == 0 { continue }
+    is_delivered = loaves is some(entry) and entry.delivered() > 0
+    days.push(OpenDay { is_friday: ago % 7 == 0, loaves: if is_delivered { loaves } else { none } })
+  }
+
+  days
+}
+
+data Expected { usual: Int = 0, wanted: List<Int> = [], is_unsure: Bool = false }
+
+fn expected_of(days: [OpenDay]) -> Expected {
+  if days.is_empty() { return Expected { is_unsure: true } }
+  since = days[days.find_where(day => day.loaves is not none) else return Expected {}..]
+  is_unsure = not since.any(day => day.is_friday)
+  alike = since.filter(day => is_unsure or day.is_friday)
+  orders = alike.last_items(3).map(day => day.loaves.map(entry => entry.delivered()) else 0)
+  if orders.sum() == 0 { return Expected {} }
+
+  entries = alike.filter_map(day => day.loaves)
+  paced = if entries.any(entry => entry.has_lasted()) {
+    entries
+  } else {
+    days.filter_map(day => day.loaves)
+  }
+
+  lasted = paced.filter(entry => entry.has_lasted())
+  Expected {
+    usual: if orders.size == 3 { orders.sorted()[1] } else { orders[orders.size - 1] },
+    wanted: entries.map(entry => entry.sold + missed(entry, lasted)),
+    is_unsure,
+  }
+}
+
+// The shops are open for the ten hours from 8:00.
+fn missed(entry: Entry, lasted: [Entry]) -> Int {
+  empty = max(18 - (entry.sold_out else 18), 0)
+  if not lasted.is_empty() {
+    return nearest(lasted.sum(day => day.sold) * empty, 10 * lasted.size)
+  }
+
+  if empty == 10 { entry.sold } else { min(nearest(entry.sold * empty, 10 - empty), entry.sold) }
+}
+
+fn nearest(numerator: Int, denominator: Int) -> Int {
+  numerator / denominator + Int(2 * (numerator % denominator) >= denominator)
+}
+
+// Losses are in these parts of a wasted piece, which any number of days divides.
+const parts = 840
+
+fn loss_of(sent: [Int], expected: [Expected]) -> Int {
+  var total = (-sent.sum()).floor_mod(loaf.per_tray) * parts
+  for at, each in expected {
+    for wanted in each.wanted {
+      total += max(sent[at] - wanted, 2 * (wanted - sent[at])) * parts / each.wanted.size
+    }
+  }
+
+  total
+}
+
+// Tries every way to supply the shops that have anything to go on.
+fn least_loss(expected: [Expected]) -> Int {
+  var least = Int.max_value()
+  for quay in 0..=(expected[0].wanted.max() else 0) {
+    for mill in 0..=(expected[1].wanted.max() else 0) {
+      least = min(least, loss_of([quay, mill], expected))
+    }
+  }
+
+  least
+}
+
+test "the usual order, the demand and the doubt agree with a plain model" (
+  quay: Ledger,
+  mill: Ledger,
+) {
+  branches = [shop("Quay"), Shop { ..shop("Mill"), closed_on: Set.of([date("2026-12-25")]) }]
+  sales = sales_heading + (rows_of("Mill", mill) + rows_of("Quay", quay)).reversed().join("\n")
+  line = Plan.new([bun, loaf], history.read(sales, branches, [bun, loaf], friday), friday).lines[1]
+
+  days = [open_days(quay, none), open_days(mill, mill_holiday)]
+  expected = days.map(each => expected_of(each))
+  for at, forecast in line.forecasts {
+    expect line.usual.quantities[at] == expected[at].usual
+    expect forecast.days.map(day => Int(day.wanted)) == expected[at].wanted
+  }
+
+  least = least_loss(expected)
+  expect loss_of(line.suggested.quantities.map(sent => Int(sent)), expected) == least
+
+  usual = expected.map(each => each.usual)
+  saving = loss_of(usual, expected) - least
+  is_in_doubt = expected.any(each => each.is_unsure)
+    or days.all(each => each.all(day => day.loaves is none))
+    or (2 * saving >= loaf.per_tray * parts
+      and 20 * saving >= usual.sum().round_up(loaf.per_tray) * parts)
+  expect line.is_waiting() == is_in_doubt
+  expect line.bake == if is_in_doubt { line.suggested } else { line.usual }
+}
