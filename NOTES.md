@@ -60,6 +60,7 @@
   each start, and the sheets are rewritten if they come out differently, even for a past date.
 - A kept figure has to be accepted again if its tray size or the open shops have changed.
 - The sheets' file is removed whenever a product goes back to waiting.
+- If the day's files are changed or removed while it's open, they're written again at the next key.
 - A save that fails is shown and tried again. If it still fails at the end, any sheets are printed
   to the terminal, and the exit code is 1.
 - Only one copy can have a folder open. `--sample` refuses a folder that has anything in it.

@@ -20,32 +20,40 @@ pub fn Desk.new(take app: App, take saved: Paperwork) -> Desk { Desk { app, save
 
 pub fn Desk.show(edit self, bakery: Path) {
   view.show(edit @app)
-  is_retry_due = @problem is not none and ui.every("retry", retry_interval)
-  if @tried_revision != @app.revision or is_retry_due { @save(bakery) }
+  is_due = if @problem is none {
+    not @is_on_disk(bakery)
+  } else {
+    ui.every("retry", retry_interval)
+  }
+
+  if @tried_revision != @app.revision or is_due { @save(bakery) }
   (status, color) = @status()
   ui.label(" {status}", style: Style { color })
 }
 
 // A failure is kept in `problem`, so that the owner can carry on deciding.
 pub fn Desk.save(edit self, bakery: Path) {
-  claim never uses files except [paperwork.save]
+  claim never uses files except [files.read, paperwork.save]
 
   // What's written is the plan on the screen, under its own date.
   claim before paperwork.save(folder, date, written) {
     folder == bakery and date == old @app.plan.date and written == Paperwork.of(old @app.plan)
   }
 
-  // Unless a problem is shown, the plan has been saved, either now or before.
+  // Unless a problem is shown, the plan has just been saved, or just been found on the disk.
   claim if @problem is none {
     @saved == Paperwork.of(@app.plan)
-      and (paperwork.save returned _ or (@saved == old @saved and old @problem is none))
+      and (paperwork.save returned _
+        or (old @problem is none and any paperwork.read(from, date) returned found {
+          from == bakery and date == @app.plan.date and found == @saved
+        }))
   }
 
   @tried_revision = @app.revision
   wanted = Paperwork.of(@app.plan)
 
   // After a failure, the files may be anywhere between two versions.
-  if wanted == @saved and @problem is none { return }
+  if wanted == @saved and @problem is none and @is_on_disk(bakery) { return }
   if @saved.sheets is not none and @saved.sheets != wanted.sheets { @has_replaced_sheets = true }
   paperwork.save(bakery, @app.plan.date, wanted) catch e {
     @problem = "{e.unquoted()}"
@@ -53,6 +61,13 @@ pub fn Desk.save(edit self, bakery: Path) {
   }
 
   (@saved, @problem) = (wanted, none)
+}
+
+// After a panic, the screen's library puts the desk back as it was before that key, but not the
+// files. So `saved` can't be trusted without a look. Files that can't be read are written again.
+fn Desk.is_on_disk(self, bakery: Path) -> Bool {
+  found = paperwork.read(bakery, @app.plan.date) catch _ { return false }
+  found == @saved
 }
 
 pub fn Desk.status(self) -> (Text, Color) {

@@ -1,6 +1,7 @@
 // This runs several copies of the real main on one simulated machine.
 import extra/tui
-import server/scenarios { HostProcess, becomes_true, start_command }
+import server/scenarios { HostProcess, becomes_true, read_file, start_command, write_file }
+import ./helpers
 import ./main
 
 fn shows(process: HostProcess, expected: Str) -> Bool {
@@ -24,4 +25,73 @@ test "a second copy is turned away, and a kill loses nothing" with scenarios {
     _ = first.wait_for_exit(5s)
     expect shows(start_command("demo --date 2027-01-08", has_terminal: true), "4 to decide")
   })
+}
+
+test "a kill, a power cut or a bad disk in the middle of a change leaves an evening that resumes"
+    with scenarios {
+  scenarios.run(main.main, autostart: false, () => {
+    hours = ",8:00-18:00".repeat(6)
+    write_file("shop/shops.csv", "shop,mon,tue,wed,thu,fri,sat,sun\nQuay{hours},\nMill{hours},\n")
+    write_file("shop/doughs.csv", "dough,batch_kg\nWhite,10\n")
+    write_file(
+      "shop/products.csv",
+      "product,dough,grams,per_tray\nBun,White,100,10\nLoaf,White,900,4\n",
+    )
+    write_file("shop/sales.csv", helpers.sales_heading + helpers.two_shop_sales().join("\n"))
+    expect evening("\r") == :has_sheets and quay_loaves() == (10, 10)
+
+    // One more loaf is sent to the Quay, and accepted.
+    may_panic = each(false, true)
+    outcome = if may_panic {
+      simulate(() => evening("1+\r"))
+    } else {
+      simulate(except: [:task_panic], () => evening("1+\r"))
+    }
+
+    (decided, packed) = quay_loaves()
+    expect decided is 10 | 11 and (packed is none or packed == decided)
+    expect outcome is :failed or (outcome is :has_sheets) == (packed is not none)
+
+    // Only a panic, which undoes its key, can lose the change in a run that ends well.
+    expect outcome is :failed or may_panic or packed == 11
+    expect evening("1\r") == :has_sheets and quay_loaves() == (decided, decided)
+  })
+}
+
+type Outcome = has_sheets | no_sheets | failed
+
+// Runs the program with these keys and then q, and returns what it tells the owner at the end.
+fn evening(keys: Str) -> Outcome {
+  process = start_command("shop --date 2027-01-08", has_terminal: true)
+  _ = shows(process, "Bake for")
+  process.type_text("{keys}q")
+
+  // A panic can undo the q too, and then she presses it again.
+  for _ in 0..3 {
+    if process.wait_for_exit(1h) is none { process.type_text("q") }
+  }
+
+  exit_code = process.wait_for_exit(1h) else panic("it doesn't quit")
+  if exit_code != 0 { return :failed }
+  last_words = process.terminal_output().split_text("\x1b[?1049l").last() else ""
+  if last_words.contains("orders/2027-01-08.txt") { :has_sheets } else { :no_sheets }
+}
+
+// The Quay's loaves in the saved decisions, and on its packing list if there are sheets.
+fn quay_loaves() -> (Int, Int?) {
+  saved = read_file("shop/orders/2027-01-08.json") else panic("the decisions are gone")
+  printed = read_file("shop/orders/2027-01-08.txt")
+  (
+    number_after(saved, [`"Loaf"`, `"Quay":`]),
+    printed.map(text => number_after(text, ["PACKING: Quay", "Loaf"])),
+  )
+}
+
+fn number_after(text: Str, marks: [Str]) -> Int {
+  var rest = text
+  for mark in marks {
+    rest = rest.cut_text(mark).1 else panic("there's no {mark} in {text}")
+  }
+
+  rest.trim_start().first_bytes(2).to_int() else panic("there's no number in {rest}")
 }

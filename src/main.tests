@@ -4,6 +4,7 @@ import system { FakeDisk, FakeEnv, FakeLog, FakeStdin, FakeStdout }
 import tasks
 import unix { FakeTerminal }
 import ./helpers
+import ./paperwork { Paperwork }
 
 fn bakery_disk() -> FakeDisk {
   var disk = FakeDisk.new()
@@ -159,4 +160,84 @@ test "without --date, it's for tomorrow where the bakery is" {
   _ = tasks.sleep(helpers.friday.start_of_day() + 24h * 364 - 4h - Clock.now())
   _ = evening("")
   expect Stdout.out.contains("Bake for {local_day}")
+}
+
+table Key   | bytes: Str {
+  enter     | "\r"
+  left      | "\x1b[D"
+  right     | "\x1b[C"
+  up        | "\x1b[A"
+  down      | "\x1b[B"
+  tab       | "\t"
+  plus      | "+"
+  minus     | "-"
+  usual     | "u"
+  suggested | "s"
+  queue     | "1"
+}
+
+type Event =
+  | press(Key)
+  | accept_all
+  | fill_disk
+  | free_disk
+  | fail_sync(after: u8)
+  | power_cut(seed: u8)
+
+type Events = List<Event> where it.size <= 20
+
+fn reopen() -> Desk { resume("shop", folder.read_plan("shop", helpers.friday)) }
+
+fn draw(edit session: ui.Session, edit desk: Desk) -> Text {
+  session.render((edit provider) => with ui.View = edit provider { desk.show("shop") }).text()
+}
+
+test "if a key is undone after its save, as a panic would undo it, the files are put back too" {
+  _ = evening("\r")
+  var desk = reopen(), session = ui.Session.new((80, 24))
+  _ = draw(edit session, edit desk)
+  before = paperwork.read("shop", helpers.friday)
+
+  var draft = copy desk
+  session.send_keys(each("1+", "1+\r"))
+  _ = draw(edit session, edit draft)
+  expect paperwork.read("shop", helpers.friday) != before
+
+  if each(true, false) { _ = draw(edit session, edit desk) } else { finish(edit desk, "shop") }
+  expect paperwork.read("shop", helpers.friday) == before
+}
+
+test "all evening, the disk has what's on the screen, or the screen says that it doesn't" (
+  events: Events,
+) {
+  set_time_limit(120s)
+  var desk = reopen(), session = ui.Session.new((80, 24))
+  _ = draw(edit session, edit desk)
+  for event in events {
+    match event {
+      :press(key) => session.send_keys(key.bytes)
+      :accept_all => session.send_keys("1\r1\r")
+      :fill_disk => Fs.free_bytes = 0
+      :fail_sync(after) => Fs.syncs_before_failure = Int(after % 8)
+      :free_disk => {
+        (Fs.free_bytes, Fs.syncs_before_failure) = (1_000_000, none)
+        session.advance(2s)
+      }
+      :power_cut(seed) => {
+        Disk.restart(Int(seed))
+        expect desk.problem is not none or reopen().app.plan == desk.app.plan
+        (desk, session) = (reopen(), ui.Session.new((80, 24)))
+      }
+    }
+
+    screen = draw(edit session, edit desk)
+    on_disk = paperwork.read("shop", helpers.friday)
+    expect on_disk.sheets is none or on_disk.sheets == sheets.printable(reopen().app.plan)
+    if screen.contains("Not saved") {
+      expect event is not :free_disk
+    } else {
+      expect on_disk == Paperwork.of(desk.app.plan) and reopen().app.plan == desk.app.plan
+      expect screen.contains(".txt") == (on_disk.sheets is not none)
+    }
+  }
 }
