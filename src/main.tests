@@ -33,7 +33,7 @@ with Env = FakeEnv { vars: Map(), arguments: ["shop", "--date", "2027-01-08"] },
 test "q quits, and the terminal is put back" {
   // If the q were lost, the program would rightly keep running.
   run_as_written()
-  Stdin.after(2s, "q")
+  Stdin.after(2s, each("q", "2q", "hq"))
   expect main() == 0 and Terminal.mode is :normal
   expect Stdout.out.contains("Bun")
 }

@@ -1,6 +1,6 @@
 // A Session runs the view with no terminal.
 import ./bake { Bake }
-import ./helpers
+import ./helpers { bun, friday, fridays, histories }
 
 const up = "\x1b[A"
 const down = "\x1b[B"
@@ -12,8 +12,10 @@ fn render(edit session: ui.Session, edit app: App) -> tui.Frame {
 }
 
 // Returns the state after these keys, and the screen's text with each run of spaces as one.
-fn after(keys: Str) -> (App, Text) {
-  var app = App.new(helpers.two_shop_plan()), session = ui.Session.new((80, 24))
+fn after(keys: Str) -> (App, Text) { after_in(helpers.two_shop_plan(), keys) }
+
+fn after_in(plan: Plan, keys: Str) -> (App, Text) {
+  var app = App.new(plan), session = ui.Session.new((80, 24))
   session.send_keys(keys)
   screen = render(edit session, edit app).text().words().list().join(" ")
   (app, screen)
@@ -39,6 +41,41 @@ test "the first doubt is shown, with the waste and shortage for a tray either wa
       "Spares 0 1 1.0",
     )
   )
+}
+
+// Both shops have had the same three Fridays running, or no deliveries if that's none.
+fn buns(quay: Str?, mill: Str?) -> Plan {
+  var rows = List<Text>()
+  if quay is some(counts) { rows += fridays("Quay", "Bun", [counts; 3]) }
+  if mill is some(counts) { rows += fridays("Mill", "Bun", [counts; 3]) }
+  Plan.new([bun], histories(["Quay", "Mill"], rows), friday)
+}
+
+fn card_of(plan: Plan) -> Text { after_in(plan, "1").1 }
+
+test "the card gives the right reason for each doubt" {
+  expect card_of(buns("21,1,", "19,2,")).contains("The usual order looks about right.")
+  expect card_of(buns("30,21,", "20,1,")).contains("The usual order looks too large.")
+  expect card_of(buns("20,0,16:00", "20,6,")).contains("The trays look right, but not who gets")
+  expect card_of(buns("20,1,", none)).contains("Mill has no recent sales")
+  expect card_of(buns(none, none)).contains("No shop has had this in 8 weeks")
+
+  var plan = Plan.new([bun], histories(["Quay"], ["2027-01-07,Quay,Bun,20,1,"]), friday)
+  expect card_of(plan).contains("Quay hasn't had this on a Friday yet")
+  plan.restore(0, [20], :outdated)
+  expect card_of(plan).contains("The tray size or the open shops have changed")
+}
+
+test "a shop with nothing to go on shows no estimate, rather than one of no waste" {
+  plan = buns("20,1,", none)
+  expect card_of(plan).contains("Quay 20 19 0.0 0.0") and card_of(plan).contains("Mill 0 0 ? ?")
+  expect after_in(plan, "\th").1.contains("There are no recent deliveries to go on.")
+}
+
+test "the mark says whether a figure is in doubt, changed or accepted" {
+  expect after("").1.contains("? Loaf") and after("").1.contains("│ Bun 4")
+  expect after("+").1.contains("* Loaf") and after("+\r1").1.contains("✓ Loaf")
+  expect after("{down}").1.contains("▸ As usual")
 }
 
 test "the arrows move a tray, and give what the card said they would" {
@@ -73,11 +110,15 @@ test "keys on a sheet don't change a figure that can't be seen" {
   expect after("2{left}+u\r").0.plan == helpers.two_shop_plan()
 }
 
+test "nor do keys while the past days cover the card" {
+  expect after("h{each(left, right, "+", "-", "u", "\r")}").0.plan == helpers.two_shop_plan()
+}
+
 test "h shows the days behind a shop's figure" {
   (_, screen) = after("h")
   expect screen.contains("Loaf at Quay") and screen.contains("Fri 1 Jan 6 0 14:00 6 4 10")
   expect after("h\t").1.contains("Fri 18 Dec 6 1 5 5")
-  expect not after("hh").1.contains("Loaf at Quay")
+  expect not after(each("hh", "h\x1b")).1.contains("Loaf at Quay")
 }
 
 test "whatever is pressed, on a screen of any size, every tray is accounted for" (
