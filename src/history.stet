@@ -156,7 +156,10 @@ fn read_day(rows: [(Place, Row)], hours: Hours, known: Set<Text>) -> Map<Text, S
 }
 
 fn read_sales(place: Place, row: Row, hours: Hours) -> Sales {
-  claim if succeeds { result.sold == row.delivered - row.left }
+  claim if succeeds {
+    result.sold == row.delivered - row.left and result.delivered() == row.delivered
+  }
+
   claim if succeeds and row.delivered > 0 { says(row, hours, result) }
 
   if row.left > row.delivered { fail place.mistake("more is left than was delivered") }

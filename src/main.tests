@@ -131,7 +131,7 @@ test "sheets that can't be saved are printed at the end" {
   run_as_written()
   Fs.free_bytes = 0
   Stdin.after(1s, "\r")
-  Stdin.after(2s, "q")
+  Stdin.after(2s, each("q", "\x03"))
   expect main() == 1 and saved_sheets() is none
   expect Stdout.out.contains("Not saved") and Stdout.out.contains("PACKING: Quay")
 }
@@ -150,6 +150,14 @@ test "damaged decisions are left alone" {
   before = Fs.files
   expect main() == 1 and Fs.files == before
   expect Log.lines.any(line => line.contains("orders/2027-01-08.json is damaged"))
+}
+
+test "a file that's there but can't be read isn't taken to be missing" {
+  name = each("closed.csv", "orders/2027-01-08.json")
+  Fs.write_file("shop/{name}", [0xff])
+  before = Fs.files
+  Stdin.after(1s, "q")
+  expect main() == 1 and Fs.files == before and Log.lines.any(line => line.contains(name))
 }
 
 test "without --date, it's for tomorrow where the bakery is" {

@@ -15,6 +15,11 @@ test "the costliest mistake comes first" {
   expect Plan.new([bun, loaf], histories(["Quay"], rows), friday).queue() == [1, 0]
 }
 
+test "a mistake is measured in trays, so that small pieces don't crowd out large ones" {
+  rows = fridays("Quay", "Bun", ["20,10,"; 3]) + fridays("Quay", "Loaf", ["20,8,"; 3])
+  expect Plan.new([bun, loaf], histories(["Quay"], rows), friday).queue() == [1, 0]
+}
+
 fn plan_with_mill_closed(on: [Str], rows: [Text]) -> Plan {
   mill = Shop { ..shop("Mill"), closed_on: Set.of(on.map(day => date(day))) }
   sales = sales_heading + (helpers.two_shop_sales() + rows).join("\n")

@@ -18,6 +18,13 @@ test "a shop keeps its weekly hours, except when it's listed as closed" {
   expect mill.hours_on(date("2027-01-01")) is not none
 }
 
+test "each weekday has the hours from its own column" {
+  week = "1:00-9:00,2:00-9:00,3:00-9:00,4:00-9:00,5:00-9:00,6:00-9:00,7:00-9:00"
+  quay = read("{heading}Quay,{week}", none)[0]
+  day = each(1..=7)
+  expect quay.hours_on(date("2027-02-0{day}")) == Hours { opens: day * 60, closes: 540 }
+}
+
 test "a time reads back as it's shown" (minute: Minute) {
   expect parse_minute(clock_text(minute)) == minute
 }

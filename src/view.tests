@@ -1,6 +1,7 @@
 // A Session runs the view with no terminal.
 import ./bake { Bake }
 import ./helpers { bun, friday, fridays, histories }
+import ./products { Product }
 
 const up = "\x1b[A"
 const down = "\x1b[B"
@@ -85,7 +86,49 @@ test "the arrows move a tray, and give what the card said they would" {
 
 test "Tab chooses a shop, and - and + move a piece" {
   expect loaves_after("--\t+=") == Bake.of(4, [8, 7])
+  expect loaves_after("\t-") == Bake.of(4, [10, 4])
   expect loaves_after("\t\t+") == Bake.of(4, [11, 5])
+}
+
+test "the chosen shop is in sight, even if they don't all fit" {
+  names = List.filled_by(20, at => "Shop {Char(u8(65 + at))}")
+  plan = Plan.new([bun], histories(names.map(name => name[..]), []), friday)
+  expect not after_in(plan, "").1.contains("Shop T")
+  expect after_in(plan, "\t".repeat(19) + "+").1.contains("Shop T 0 1")
+}
+
+table Key    | bytes: Str {
+  tray_less  | left
+  tray_more  | right
+  previous   | up
+  next       | down
+  next_shop  | "\t"
+  piece_more | "+"
+  piece_less | "-"
+  usual      | "u"
+}
+
+type Keys = List<Key> where it.size <= 12
+
+test "what Enter accepts is what the card shows" (keys: Keys) {
+  typed = keys.map(key => key.bytes).join("")
+  (app, screen) = after(typed)
+  line = after("{typed}\r").0.line_at(app.row)
+  (name, bake, usual) = (line.product.name, line.bake, line.usual)
+  expect line.status is :accepted and screen.contains("{name}, {bake.per_tray} to a tray")
+  expect ["As usual", "As suggested", "Your figure"].any(
+    title => screen.contains("▸ {title} {bake.trays} {bake.pieces()} ")
+  )
+  expect screen.contains("Quay {usual.quantities[0]} {bake.quantities[0]} ")
+  expect screen.contains("Mill {usual.quantities[1]} {bake.quantities[1]} ")
+  expect screen.contains("Spares {usual.spares} {bake.spares} ")
+  expect screen.contains(
+    if bake.trays == usual.trays {
+      "{name} {bake.trays} "
+    } else {
+      "{name} {usual.trays}→{bake.trays} "
+    }
+  )
 }
 
 test "u and s go back to the usual order and the suggestion" {
@@ -98,6 +141,13 @@ test "Enter accepts, and goes on to whatever still waits" {
   expect app.line().product.name == "Loaf" and screen.contains("✓ Bun")
   expect after("{down}+{up}\r").0.line().product.name == "Bun"
   expect after("\r").0.plan.waiting_count() == 0
+}
+
+test "Enter carries on down the queue before it goes back for what was skipped" {
+  scone = Product { ..bun, name: "Scone" }
+  plan = Plan.new([bun, helpers.loaf, scone], histories(["Quay"], []), friday)
+  expect after_in(plan, "{down}\r").0.line().product.name == "Scone"
+  expect after_in(plan, "{down}\r\r").0.line().product.name == "Bun"
 }
 
 test "the totals are held back until the last product is accepted, and then shown" {
