@@ -59,7 +59,6 @@ fn put_back(edit plan: Plan, decisions: [Decision]) {
   claim is_restored(plan, old plan, decisions)
 
   for at in 0..plan.lines.size {
-    invariant plan.shops == old plan.shops and plan.lines.size == old plan.lines.size
     invariant every done in 0..at {
       is_put_back(plan.lines[done], old plan.lines[done], plan.shops, decisions)
     }

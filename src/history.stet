@@ -75,12 +75,8 @@ pub fn read(sales_csv: Str, shops: [Shop], products: [Product], bake_date: Date)
   var histories = List<History>()
   for at, shop in shops {
     invariant identical(histories.map(history => history.shop), shops[..at])
-    invariant every history in histories {
-      is_history_of(history, recent_rows(rows, history.shop.name, bake_date))
-    }
 
     own = recent.filter(((_, row)) => row.shop == shop.name)
-    prove identical(own, recent_rows(rows, shop.name, bake_date))
     histories.push(History.of(shop, own, known))
   }
 

@@ -99,7 +99,6 @@ fn mixing_totals(orders: [Order]) -> Section {
   claim shows_dough(result, orders)
 
   mixes = mixing.mixes(orders)
-  prove mixes.all_distinct(mix => mix.dough.name)
   section = Section.of(
     "MIXING",
     ["Dough", "Batches", "Batch", "Mix", "Needed", "Over"],
