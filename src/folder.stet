@@ -8,6 +8,8 @@ import ./sample
 import ./shops { open_names }
 
 pub fn read_plan(folder: Path, date: Date) -> Plan {
+  claim if succeeds { result.date == date }
+
   // The plan is for exactly the products and the shops that were read from the owner's files.
   claim if succeeds {
     any products.read(_, _) returned listed { result.lines.map(line => line.product) == listed }

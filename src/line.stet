@@ -138,6 +138,8 @@ pub type Nudge =
 // Returns what the figure would be after this nudge.
 pub fn Line.after(self, nudge: Nudge) -> Bake {
   claim result.per_tray == @product.per_tray and result.quantities.size == @forecasts.size
+  claim if nudge is :tray_more { result.trays == @bake.trays + 1 }
+  claim if nudge is :tray_less { result.trays == max(@bake.trays - 1, 0) }
 
   match nudge {
     :tray_more => advice.one_tray_more(@bake, @forecasts)
