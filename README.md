@@ -56,24 +56,55 @@ figures are worked out.
 
 ## What's proved and what's tested
 
-Proved, for every input:
+The proofs cover every input, but only runs that don't panic. Each area says where its proofs stop.
 
-- No day's estimated demand is less than what it sold, and nothing is added to a day that lasted.
-- A shop's history holds no day when it was closed, and every day in a forecast is from that history.
-- The shops' quantities plus the spares equal the whole trays, with less than a tray of spares.
-  A tray more or less changes the bake by exactly one tray, down to none.
-- Every approved product's dough is mixed, in the fewest batches that cover all the pieces made from
-  it, spares included.
-- There are no orders or sheets to save until every product is accepted, or is an untouched usual
-  order that isn't in doubt. A figure that's nudged has to be accepted again.
+**The records**
 
-Only tested:
+- Proved: a shop's history is exactly what its own rows say about the last eight weeks, for the days
+  when it was open and sold something. No such day or delivery is dropped or repeated, and no closed
+  day is in it.
+- Only tested: reading the CSV text, its times and its dates, and which files are refused. Also that
+  rows for closed days change nothing in the whole plan, on generated rows.
 
-- Reading the files, how many sales were missed, the waste and shortage, and which orders are in doubt.
-- That rows for closed days change nothing in the whole plan, on generated rows.
-- That the suggestion is the best bake for the past days, against trying every one on small cases.
-- The screen, the keys, and the text of the sheets, whose sums a script adds up again.
-- Saving and resuming, including crashes and disk failures during a save, and two copies at once.
+**The estimates**
+
+- Proved: no day's demand is less than what it sold, and nothing is added to a day that lasted. What's
+  added to a sellout is the empty time at the pace that NOTES.md gives, to the nearest piece.
+- Proved: a shop that has had a product on any of its last three open days on that weekday is forecast
+  from all of its deliveries on that weekday, once each. Other days stand in only if there are none.
+- Only tested: the usual order, the waste and shortage, the suggestion, and whether an order looks
+  wrong. They're compared with plain models on small generated cases, trying every possible bake.
+
+**The queue**
+
+- Proved: there's exactly one line for each product, all evening. Each has one quantity for each open
+  shop, in the shops' order, and none for a closed one.
+- Proved: the shops' quantities plus the spares equal the whole trays, with less than a tray of
+  spares. A tray more or less changes the bake by exactly one tray, down to none.
+- Proved: there are no sheets until every product is accepted, or is an untouched usual order that
+  isn't in doubt. A product waits if no shop has had it, or if an open shop's figure rests on no
+  records or on other weekdays. A figure that's nudged has to be accepted again, and accepting one
+  product accepts no other.
+- Only tested: the screen and the keys, including that the card shows the figure that Enter accepts.
+
+**The sheets**
+
+- Proved: in the sheets' tables, each open shop has one packing list with the quantities approved for
+  it, and what's packed plus the spares equals the trays shown. Nothing is listed twice.
+- Proved: each dough shows the fewest batches that cover all the pieces made from it, spares included.
+  Its Batch, Mix and Needed weights are exact.
+- Only tested: the headings, the Over and Dough weights, and laying the tables out as text. That text
+  is read back for generated bakeries, and a script adds up the built program's again.
+
+**Saving**
+
+- Proved: the saved decisions read back as the same figures, accepted or not. A figure comes back
+  accepted only if it was saved as accepted, for the same tray size and the same open shops.
+- Proved: a save removes the old sheets first, then writes the decisions, and writes the new sheets
+  last. Both come from the plan as it stands. Nothing else writes a file, apart from `--sample`, which
+  adds files only to a folder that it found empty.
+- Only tested: that every key is followed by a save, that an evening resumes from those files, and
+  what a kill, a power cut, a failing disk, a panic or a second copy does.
 
 The estimates have been tried only on invented sales. The ranges of the numbers in the files are
 checked as they're read. Ten years of four shops and 60 products open in about a second, in 200 MB.
