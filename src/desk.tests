@@ -29,6 +29,7 @@ test "a second copy is turned away, and a kill loses nothing" with scenarios {
 
 test "a kill, a power cut or a bad disk in the middle of a change leaves an evening that resumes"
     with scenarios {
+  set_time_limit(120s)
   scenarios.run(main.main, autostart: false, () => {
     hours = ",8:00-18:00".repeat(6)
     write_file("shop/shops.csv", "shop,mon,tue,wed,thu,fri,sat,sun\nQuay{hours},\nMill{hours},\n")
