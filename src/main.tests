@@ -127,6 +127,32 @@ test "closing one shop or all of them withdraws sheets that were already written
   expect saved_sheets() is none
 }
 
+test "a closure that's entered by mistake and taken back loses no figure" {
+  _ = evening("++\r")
+  approved = saved_sheets()
+  Fs.write_file("shop/closed.csv", "date,shop\n2027-01-08,Quay")
+  _ = evening("")
+  Fs.write_file("shop/closed.csv", "date,shop")
+  _ = evening("")
+  expect reopen().app.plan.lines[1].bake.quantities == [12, 5] and saved_sheets() == approved
+}
+
+fn replace_in_records(from: Str, to: Str) {
+  for name in ["shops.csv", "products.csv", "sales.csv"] {
+    Fs.write_file("shop/{name}", Fs.files["shop/{name}"].replace(from, to))
+  }
+}
+
+test "a figure for a product that has been renamed is kept, and the owner is told" {
+  _ = evening("u\r")
+  replace_in_records("Loaf", "Cob")
+  _ = evening("\r")
+  expect Fs.files["shop/orders/2027-01-08.json"].contains("Loaf")
+
+  // It's said on the screen, and again at the end.
+  expect Stdout.out.utf8_lossy().count("Not in products.csv, so your figure isn't used: Loaf") == 2
+}
+
 test "sheets that can't be saved are printed at the end" {
   run_as_written()
   Fs.free_bytes = 0
