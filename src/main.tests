@@ -275,3 +275,35 @@ test "all evening, the disk has what's on the screen, or the screen says that it
     }
   }
 }
+
+type Slip = close_shop | rename_shop | rename_bun | rename_loaf | change_tray | change_sales
+type Slips = List<Slip> where it.size <= 4
+type Keys = List<Key> where it.size <= 10
+
+test "whatever the records say in between, only a key changes what was decided" (
+  keys: Keys,
+  slips: Slips,
+) {
+  set_time_limit(120s)
+  _ = evening(keys.map(key => key.bytes).join(""))
+  Fs.write_file("shop/closed.csv", "date,shop")
+  (decided, files) = (reopen().app.plan, Fs.files)
+  for slip in slips {
+    match slip {
+      :close_shop => Fs.write_file("shop/closed.csv", "date,shop\n2027-01-08,Quay")
+      :rename_shop => replace_in_records("Mill", "Pier")
+      :rename_bun => replace_in_records("Bun", "Bap")
+      :rename_loaf => replace_in_records("Loaf", "Cob")
+      :change_tray => replace_in_records("900,4", "900,6")
+      :change_sales => replace_in_records("6,0,14:00", "6,1,")
+    }
+
+    _ = evening("")
+  }
+
+  for name, bytes in files {
+    if name.ends_with(".csv") { Fs.write_file(name, bytes) }
+  }
+
+  expect reopen().app.plan == decided
+}
