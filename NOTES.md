@@ -58,7 +58,10 @@
 - A shop that's closed tomorrow gets nothing. If all are, there's no queue and there are no sheets.
 - Figures that the owner has touched are kept, in orders/DATE.json. The rest are worked out again at
   each start, and the sheets are rewritten if they come out differently, even for a past date.
-- A kept figure has to be accepted again if its tray size or the open shops have changed.
+- A kept figure has to be accepted again if its tray size or the open shops have changed. It stays
+  saved as it was until she touches it, so undoing that change brings it back.
+- A kept figure whose product has been renamed or removed stays saved but isn't used, and the program
+  says so. Under its new name, the product starts afresh.
 - The sheets' file is removed whenever a product goes back to waiting.
 - If the day's files are changed or removed while it's open, they're written again at the next key.
 - A save that fails is shown and tried again. If it still fails at the end, any sheets are printed

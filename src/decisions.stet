@@ -1,7 +1,7 @@
 // The figures that the owner has touched, in the form that's saved. Everything else is worked out
 // again from the records.
 import json { Json }
-import ./line { Kept, Line }
+import ./line { Kept, Line, Status }
 import ./plan { Plan }
 import ./products { Product }
 
@@ -9,26 +9,37 @@ import ./products { Product }
 type Quantity = Int where 0 <= it <= 1_000_000_000
 
 // Products and shops go by name, so that the owner's files can be reordered.
-data Decision { product: Text, per_tray: Int, shops: Map<Text, Quantity>, is_accepted: Bool }
+pub data Decision { product: Text, per_tray: Int, shops: Map<Text, Quantity>, is_accepted: Bool }
 
 data Decisions { products: List<Decision> }
 Decisions is Json { is_saved = true }
 
-pub fn encode(plan: Plan) -> Text {
+// `earlier` is what had been saved when the program started. Each of those is kept until the owner
+// replaces it, even if it doesn't fit today's records, since the mistake may be in the records.
+pub fn encode(plan: Plan, earlier: [Decision]) -> Text {
   claim if json.decode_saved<Decisions>(result) returns decisions {
-    is_saved(plan, decisions.products)
+    is_saved(plan, earlier, decisions.products)
+  } by {
+    equal_is_saved(
+      plan,
+      earlier,
+      decisions_of(plan, earlier).products,
+      json.decode_saved<Decisions>(result).products,
+    )
   }
 
   claim json.decode_saved<Decisions>(result) succeeds
 
-  json.encode(decisions_of(plan))
+  json.encode(decisions_of(plan, earlier))
 }
 
-fn decisions_of(plan: Plan) -> Decisions {
-  claim is_saved(plan, result.products)
+fn decisions_of(plan: Plan, earlier: [Decision]) -> Decisions {
+  claim is_saved(plan, earlier, result.products)
 
   touched = plan.lines.filter(line => line.status is :changed | :accepted)
-  Decisions { products: touched.map(line => decision_of(line, plan.shops)) }
+  made = touched.map(line => decision_of(line, plan.shops))
+  kept = earlier.filter(decision => not made.any(newer => newer.product == decision.product))
+  Decisions { products: made + kept }
 }
 
 fn decision_of(line: Line, shops: [Text]) -> Decision {
@@ -45,14 +56,24 @@ fn decision_of(line: Line, shops: [Text]) -> Decision {
   }
 }
 
-pub fn restore(edit plan: Plan, saved: Str) {
+// Returns all that was saved, whether or not the plan could use it.
+pub fn restore(edit plan: Plan, saved: Str) -> List<Decision> {
   // A damaged file puts nothing back.
   claim if fails { plan == old plan }
   claim if json.decode_saved<Decisions>(saved) returns decisions {
-    succeeds and is_restored(plan, old plan, decisions.products)
+    succeeds and identical(result, decisions.products) and is_restored(plan, old plan, result)
   }
 
-  put_back(edit plan, json.decode_saved<Decisions>(saved).products)
+  earlier = json.decode_saved<Decisions>(saved).products
+  put_back(edit plan, earlier)
+  earlier
+}
+
+// Returns the products that have a decision, but are no longer in the plan.
+pub fn unused(plan: Plan, earlier: [Decision]) -> List<Text> {
+  earlier
+    .map(decision => decision.product)
+    .filter(name => not plan.lines.any(line => line.product.name == name))
 }
 
 fn put_back(edit plan: Plan, decisions: [Decision]) {
@@ -83,8 +104,8 @@ fn Decision.standing(self, product: Product, shops: [Text]) -> Kept {
   if @is_accepted { :accepted } else { :changed }
 }
 
-spec fn decision_for(decisions: [Decision], line: Line) -> Decision? {
-  decisions[try decisions.find_where(decision => decision.product == line.product.name)]
+spec fn decision_for(decisions: [Decision], product: Str) -> Decision? {
+  decisions[try decisions.find_where(decision => decision.product == product)]
 }
 
 // Whether the decision was made for this tray size and exactly these shops.
@@ -104,14 +125,40 @@ spec fn records(decision: Decision, line: Line, shops: [Text]) -> Bool {
     }
 }
 
-// Every figure that the owner has touched is saved as it stands, and nothing else is.
-spec fn is_saved(plan: Plan, decisions: [Decision]) -> Bool {
-  every line in plan.lines {
+// Every figure that the owner has touched is saved as it stands. Any other product keeps the
+// decision that it had, or stays without one.
+spec fn is_saved(plan: Plan, earlier: [Decision], decisions: [Decision]) -> Bool {
+  opaque
+  (every line in plan.lines {
     if line.status is :changed | :accepted {
-      decision_for(decisions, line) is some(decision) and records(decision, line, plan.shops)
-    } else {
-      decision_for(decisions, line) is none
+      decision_for(decisions, line.product.name) is some(decision)
+        and records(decision, line, plan.shops)
     }
+  })
+    and every product: Text {
+      is_touched(plan, product)
+        or decision_for(decisions, product) == decision_for(earlier, product)
+    }
+}
+
+// What's read back is equal to what was written, though its maps may be in another order.
+proof fn equal_is_saved(plan: Plan, earlier: [Decision], written: [Decision], found: [Decision]) {
+  require is_saved(plan, earlier, written), found == written
+  claim is_saved(plan, earlier, found)
+
+  prove every product: Text {
+    found.find_where(decision => decision.product == product)
+      == written.find_where(decision => decision.product == product)
+  }
+
+  prove every product: Text {
+    decision_for(found, product) == decision_for(written, product)
+  }
+}
+
+spec fn is_touched(plan: Plan, product: Str) -> Bool {
+  any line in plan.lines {
+    line.product.name == product and line.status is :changed | :accepted
   }
 }
 
@@ -124,10 +171,11 @@ spec fn is_restored(plan: Plan, before: Plan, decisions: [Decision]) -> Bool {
 // Each shop gets what was saved under its name. A figure comes back accepted only if it was saved
 // as accepted, for the same trays and shops, and otherwise it waits.
 spec fn is_put_back(line: Line, before: Line, shops: [Text], decisions: [Decision]) -> Bool {
-  decision = decision_for(decisions, before) else return line == before
-  is_valid = decision.is_accepted and has_setup(decision, before.product, shops)
+  decision = decision_for(decisions, before.product.name) else return line == before
+  saved_as: Status = if decision.is_accepted { :accepted } else { :changed }
   line.product == before.product
-    and line.status == (if is_valid { :accepted } else { :changed })
+    and line.status
+      == (if has_setup(decision, before.product, shops) { saved_as } else { :outdated })
     and every shop, name in shops {
       if decision.shops.get(name) is some(sent) {
         line.bake.quantities.get(shop) == sent
@@ -139,18 +187,27 @@ spec fn is_put_back(line: Line, before: Line, shops: [Text], decisions: [Decisio
 
 // Saving and resuming loses no decision and makes none up, even if the sales have changed in
 // between.
-pub proof fn nothing_is_lost(left: Plan, fresh: Plan, resumed: Plan, decisions: [Decision]) {
-  require is_saved(left, decisions), is_restored(resumed, fresh, decisions)
+pub proof fn nothing_is_lost(
+  left: Plan,
+  fresh: Plan,
+  resumed: Plan,
+  earlier: [Decision],
+  decisions: [Decision],
+) {
+  require is_saved(left, earlier, decisions), is_restored(resumed, fresh, decisions)
   require fresh.shops == left.shops and fresh.lines.size == left.lines.size
   require every at, line in left.lines { fresh.lines[at].product == line.product }
   claim every at, line in left.lines {
     if line.status is :changed | :accepted {
       resumed.lines[at].status == line.status and resumed.lines[at].bake == line.bake
     } else {
-      resumed.lines[at] == fresh.lines[at]
+      is_put_back(resumed.lines[at], fresh.lines[at], left.shops, earlier)
     }
   } by {
-    prove identical(decision_for(decisions, line), decision_for(decisions, fresh.lines[at]))
+    prove identical(
+      decision_for(decisions, line.product.name),
+      decision_for(decisions, fresh.lines[at].product.name),
+    )
     prove is_put_back(resumed.lines[at], fresh.lines[at], left.shops, decisions)
     prove if line.status is :changed | :accepted {
       resumed.lines[at].bake.quantities == line.bake.quantities

@@ -6,7 +6,7 @@ fn saved() -> Text {
   var plan = two_shop_plan()
   plan.nudge(1, :piece_more(0))
   plan.accept(1)
-  encode(plan)
+  encode(plan, [])
 }
 
 fn restored(products: [Product], shops: [Str]) -> Plan {
@@ -16,7 +16,7 @@ fn restored(products: [Product], shops: [Str]) -> Plan {
     shops.filter_map(name => all.first_where(each => each.shop.name == name)),
     friday,
   )
-  restore(edit plan, saved())
+  _ = restore(edit plan, saved())
   plan
 }
 
@@ -35,7 +35,7 @@ test "a plan comes back exactly as it was left" (steps: List<(Bool, Step)>) {
     }
   }
 
-  restore(edit again, encode(plan))
+  _ = restore(edit again, encode(plan, []))
   expect again == plan
 }
 

@@ -2,21 +2,26 @@
 import extra/term_ui as ui
 import extra/tui { Color, Style }
 import ./app { App }
+import ./decisions { Decision }
 import ./paperwork { Paperwork }
+import ./products { products_file }
 import ./view
 
 const retry_interval = 2s
 
 pub type Desk {
   pub readonly app: App,
-  saved: Paperwork,  // what the files held after the last save that worked
+  earlier: List<Decision>,  // what had been decided when the program started
+  saved: Paperwork,         // what the files held after the last save that worked
   tried_revision: Int? = none,
   pub readonly problem: Text? = none,
   // Sheets that the owner may have printed have since been changed or withdrawn.
   has_replaced_sheets: Bool = false,
 }
 
-pub fn Desk.new(take app: App, take saved: Paperwork) -> Desk { Desk { app, saved } }
+pub fn Desk.new(take app: App, take earlier: List<Decision>, take saved: Paperwork) -> Desk {
+  Desk { app, earlier, saved }
+}
 
 pub fn Desk.show(edit self, bakery: Path) {
   view.show(edit @app)
@@ -27,6 +32,7 @@ pub fn Desk.show(edit self, bakery: Path) {
   }
 
   if @tried_revision != @app.revision or is_due { @save(bakery) }
+  if @warning() is some(warning) { ui.label(" {warning}", style: Style { color: :yellow }) }
   (status, color) = @status()
   ui.label(" {status}", style: Style { color })
 }
@@ -37,12 +43,14 @@ pub fn Desk.save(edit self, bakery: Path) {
 
   // What's written is the plan on the screen, under its own date.
   claim before paperwork.save(folder, date, written) {
-    folder == bakery and date == old @app.plan.date and written == Paperwork.of(old @app.plan)
+    folder == bakery
+      and date == old @app.plan.date
+      and written == Paperwork.of(old @app.plan, old @earlier)
   }
 
   // Unless a problem is shown, the plan has just been saved, or just been found on the disk.
   claim if @problem is none {
-    @saved == Paperwork.of(@app.plan)
+    @saved == Paperwork.of(@app.plan, @earlier)
       and (paperwork.save returned _
         or (old @problem is none and any paperwork.read(from, date) returned found {
           from == bakery and date == @app.plan.date and found == @saved
@@ -50,7 +58,7 @@ pub fn Desk.save(edit self, bakery: Path) {
   }
 
   @tried_revision = @app.revision
-  wanted = Paperwork.of(@app.plan)
+  wanted = Paperwork.of(@app.plan, @earlier)
 
   // After a failure, the files may be anywhere between two versions.
   if wanted == @saved and @problem is none and @is_on_disk(bakery) { return }
@@ -68,6 +76,12 @@ pub fn Desk.save(edit self, bakery: Path) {
 fn Desk.is_on_disk(self, bakery: Path) -> Bool {
   found = paperwork.read(bakery, @app.plan.date) catch _ { return false }
   found == @saved
+}
+
+pub fn Desk.warning(self) -> Text? {
+  unused = decisions.unused(@app.plan, @earlier)
+  if unused.is_empty() { return none }
+  "Not in {products_file}, so your figure isn't used: {unused.join(", ")}"
 }
 
 pub fn Desk.status(self) -> (Text, Color) {

@@ -21,6 +21,7 @@ pub type Status =
   | standing  // The usual order looks right, and hasn't been touched.
   | proposed  // The usual order is in doubt, and the suggestion hasn't been touched.
   | changed   // The figure has been nudged, and not accepted since.
+  | outdated  // The figure was set for other trays or shops, and hasn't been touched since.
   | accepted
 
 pub type Line {
@@ -119,7 +120,7 @@ pub fn Line.stakes(self) -> F64 {
   gain(@usual, @suggested, @forecasts) / F64(@product.per_tray)
 }
 
-pub fn Line.is_waiting(self) -> Bool { @status is :proposed | :changed }
+pub fn Line.is_waiting(self) -> Bool { @status is :proposed | :changed | :outdated }
 
 pub fn Line.accept(edit self) {
   claim @status is :accepted and @bake == old @bake
@@ -165,19 +166,16 @@ pub fn Line.nudge(edit self, nudge: Nudge) {
 }
 
 // How a figure from earlier in the evening stands now.
-pub type Kept =
-  | accepted
-  | changed
-  | outdated  // The same quantities make a different bake if the trays or the shops have changed.
+pub type Kept = Status where it is :changed | :outdated | :accepted
 
 // Puts back a figure from earlier in the evening.
 pub fn Line.restore(edit self, take quantities: List<Size>, kept: Kept) {
   require quantities.size == @forecasts.size
   claim @bake.quantities == quantities
-  claim @status == if kept is :accepted { :accepted } else { :changed }
+  claim @status == kept
   claim @doubt == if kept is :outdated { :setup_changed } else { old @doubt }
 
-  @status = if kept is :accepted { :accepted } else { :changed }
+  @status = kept
   @bake = Bake.of(@product.per_tray, quantities)
   if kept is :outdated { @doubt = :setup_changed }
 }

@@ -53,14 +53,15 @@ fn tomorrow() -> Date {
 // Picks up whatever was decided earlier for the same day.
 fn resume(bakery: Path, take plan: Plan) -> Desk {
   saved = paperwork.read(bakery, plan.date)
+  var earlier = List<decisions.Decision>()
   if saved.decisions is some(text) {
-    decisions.restore(edit plan, text) catch e {
+    earlier = decisions.restore(edit plan, text) catch e {
       name = paperwork.decisions_name(plan.date)
       fail Failure { message: "{name} is damaged ({e}). Remove it to decide that day again." }
     }
   }
 
-  Desk.new(App.new(plan), saved)
+  Desk.new(App.new(plan), earlier, saved)
 }
 
 // Takes over the terminal, runs the view until it ends, and then puts the terminal back.
@@ -89,6 +90,7 @@ fn finish(edit desk: Desk, bakery: Path) {
     fail Failure { message: "your decisions weren't saved: {reason}" }
   }
 
+  if desk.warning() is some(warning) { Console.print(warning) }
   Console.print(desk.status().0)
 }
 

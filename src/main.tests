@@ -137,6 +137,17 @@ test "a closure that's entered by mistake and taken back loses no figure" {
   expect reopen().app.plan.lines[1].bake.quantities == [12, 5] and saved_sheets() == approved
 }
 
+test "an outdated figure says why it waits at every start, until a new one replaces it" {
+  _ = evening("\r")
+  replace_in_records("900,4", "900,6")
+  _ = evening("")
+  expect reopen().app.plan.lines[1].doubt == :setup_changed
+  _ = evening("+\r")
+  line = reopen().app.plan.lines[1]
+  expect line.status is :accepted and line.bake.quantities == [11, 5]
+  expect Fs.files["shop/orders/2027-01-08.json"].utf8_lossy().count("Loaf") == 1
+}
+
 fn replace_in_records(from: Str, to: Str) {
   for name in ["shops.csv", "products.csv", "sales.csv"] {
     Fs.write_file("shop/{name}", Fs.files["shop/{name}"].replace(from, to))
@@ -270,7 +281,7 @@ test "all evening, the disk has what's on the screen, or the screen says that it
     if screen.contains("Not saved") {
       expect event is not :free_disk
     } else {
-      expect on_disk == Paperwork.of(desk.app.plan) and reopen().app.plan == desk.app.plan
+      expect on_disk == Paperwork.of(desk.app.plan, []) and reopen().app.plan == desk.app.plan
       expect screen.contains(".txt") == (on_disk.sheets is not none)
     }
   }

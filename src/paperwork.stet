@@ -2,7 +2,7 @@
 // them. The sheets are there only while every product is decided.
 import io
 import time { Date }
-import ./decisions
+import ./decisions { Decision }
 import ./folder { read_if_there }
 import ./plan { Plan }
 import ./sheets
@@ -12,11 +12,12 @@ const orders_folder = "orders"
 // What the two files hold. None means that there's no such file.
 pub data Paperwork { decisions: Text?, sheets: Text? }
 
-pub fn Paperwork.of(plan: Plan) -> Paperwork {
+pub fn Paperwork.of(plan: Plan, earlier: [Decision]) -> Paperwork {
   claim (result.sheets is none) == (plan.orders() is none)
-  claim result.decisions == decisions.encode(plan) and result.sheets == sheets.printable(plan)
+  claim result.decisions == decisions.encode(plan, earlier)
+    and result.sheets == sheets.printable(plan)
 
-  Paperwork { decisions: decisions.encode(plan), sheets: sheets.printable(plan) }
+  Paperwork { decisions: decisions.encode(plan, earlier), sheets: sheets.printable(plan) }
 }
 
 pub fn decisions_name(date: Date) -> Text { "{orders_folder}/{date}.json" }

@@ -8,7 +8,7 @@ fn after_extra_trays(trays: Size, is_accepted: Bool) -> Paperwork {
   var plan = helpers.two_shop_plan()
   for _ in 0..trays { plan.nudge(1, :tray_more) }
   if is_accepted { plan.accept(1) }
-  Paperwork.of(plan)
+  Paperwork.of(plan, [])
 }
 
 test "the sheets are there only while everything is decided" {

@@ -86,7 +86,7 @@ pub fn Plan.accept(edit self, at: Size) {
 pub fn Plan.restore(edit self, at: Size, take quantities: List<Size>, kept: Kept) {
   require at < @lines.size and quantities.size == @shops.size
   claim @lines[at].bake.quantities == quantities
-  claim @lines[at].status == if kept is :accepted { :accepted } else { :changed }
+  claim @lines[at].status == kept
   claim every other, line in @lines { other == at or line == old @lines[other] }
 
   @lines[at].restore(quantities, kept)

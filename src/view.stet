@@ -107,6 +107,7 @@ table badge(status: Status) -> (Str, Color) {
   :standing => (" ", :usual)
   :proposed => ("?", :yellow)
   :changed  => ("*", :yellow)
+  :outdated => ("*", :yellow)
   :accepted => ("✓", :green)
 }
 
