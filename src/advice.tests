@@ -48,6 +48,11 @@ test "a shop with no forecast keeps what it was given by hand" {
   expect one_tray_less(Bake.of(5, [5, 10]), shops).quantities == [5, 5]
 }
 
+test "a tray less drops the spares before it touches what was given by hand" {
+  expect one_tray_less(Bake.of(12, [13]), [selling([])]).quantities == [12]
+  expect one_tray_less(Bake.of(12, [11, 2]), [selling([]), selling([2])]).quantities == [11, 1]
+}
+
 test "with nothing to go on, a tray is shared evenly" {
   expect one_tray_more(Bake.of(12, [0, 0, 0]), List.filled(3, selling([]))).quantities == [4, 4, 4]
 }
