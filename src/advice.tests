@@ -92,3 +92,16 @@ test "no way of sharing any number of trays beats the suggestion" (
     }
   }
 }
+
+test "a shop with no forecast loses only what the remaining trays can't hold" (
+  per_tray: SmallTray,
+  shops: [(Few, SomeDays?); 3],
+) {
+  forecasts =
+    shops.map(((_, days)) => selling((days.map(known => known.map(day => Size(day))) else [])))
+  bake = Bake.of(per_tray, shops.map(((sent, _)) => Size(sent)))
+  less = one_tray_less(bake, forecasts)
+  by_hand = [0, 1, 2].filter(shop => shops[shop].1 is none)
+  expect by_hand.sum(shop => less.quantities[shop])
+    == min(by_hand.sum(shop => bake.quantities[shop]), less.pieces())
+}
