@@ -50,7 +50,8 @@
 - A product is also in doubt if no shop has had it, if a figure comes from other weekdays, or if an
   open shop has no records.
 - An extra tray goes where it's likeliest to sell, and a dropped one comes from where it's least
-  likely to. Either also sends out any spares that might sell.
+  likely to. Either also sends out any spares that might sell. Shops with nothing to go on lose only
+  what the remaining trays can't hold.
 
 ### The evening
 

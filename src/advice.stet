@@ -74,7 +74,12 @@ pub fn one_tray_less(bake: Bake, forecasts: [Forecast]) -> Bake {
   for removed in 0..min(bake.per_tray, bake.quantities.sum()) {
     invariant quantities.sum() == bake.quantities.sum() - removed
 
-    quantities[likeliest_waster(quantities, forecasts)] -= 1
+    shop = likeliest_waster(quantities, forecasts)
+
+    // A shop with no forecast is never sent spares, so it gives up only what it has to.
+    is_tray_dropped = bake.spares + removed >= bake.per_tray
+    if is_tray_dropped and not forecasts[shop].is_known() { break }
+    quantities[shop] -= 1
   }
 
   with_spares_sent(Bake.of(bake.per_tray, quantities), forecasts)
