@@ -182,6 +182,22 @@ test "a save that failed is tried again" {
   expect Stdout.out.contains("Not saved") and Stdout.out.utf8_lossy().count("ready to print") == 2
 }
 
+fn write_loaves(quay: Int, mill: Int) {
+  shops = `{"Quay":` + "{quay}" + `,"Mill":` + "{mill}" + `}`
+  Fs.write_file(
+    "shop/orders/2027-01-08.json",
+    `{"products":[{"product":"Loaf","per_tray":4,"is_accepted":false,"shops":` + shops + `}]}`,
+  )
+}
+
+test "+ does nothing to the largest figure that can be saved" {
+  write_loaves(1_000_000_000, 5)
+  var desk = reopen(), session = ui.Session.new((80, 24))
+  session.send_keys("+")
+  _ = draw(edit session, edit desk)
+  expect desk.app.line().bake.quantities == [1_000_000_000, 5]
+}
+
 test "damaged decisions are left alone" {
   Fs.write_file("shop/orders/2027-01-08.json", "shopping list")
   before = Fs.files
