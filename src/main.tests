@@ -334,3 +334,20 @@ test "whatever the records say in between, only a key changes what was decided" 
 
   expect reopen().app.plan == decided
 }
+
+type NearLimit = Int where 999_999_990 <= it <= 1_000_000_000
+
+test "whatever the keys make of a figure that was read can be saved and read again" (
+  quay: NearLimit,
+  mill: NearLimit,
+  keys: Keys,
+) {
+  set_time_limit(120s)
+  write_loaves(quay, mill)
+  var desk = reopen(), session = ui.Session.new((80, 24))
+  for key in keys {
+    session.send_keys(key.bytes)
+    _ = draw(edit session, edit desk)
+    expect reopen().app.plan == desk.app.plan
+  }
+}
