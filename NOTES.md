@@ -33,7 +33,7 @@
   delivered, leftovers after a sellout, or a sellout before opening. So a retired product stays in
   products.csv until its sales are eight weeks old.
 - A delivery is at most 100,000 pieces, a tray 10,000 pieces, a piece 100 kg and a batch 10,000 kg.
-  A shop's hours can't run past midnight.
+  A shop's hours can't run past midnight. A key that would send a shop over a billion does nothing.
 
 ### The estimates
 

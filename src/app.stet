@@ -1,4 +1,5 @@
 // Where the owner is in the queue, and what she can do there.
+import ./decisions
 import ./line { Line, Nudge }
 import ./plan { Plan }
 
@@ -43,6 +44,15 @@ pub fn App.nudge(edit self, nudge: Nudge) {
   // Only the product on the screen changes.
   claim every at, line in @plan.lines { at == @queue[@row] or line == old @plan.lines[at] }
 
+  // It gets the figure that the card showed for this nudge, unless that's too large to save.
+  spec shown = (old @plan.lines[@queue[@row]]).after(nudge)
+  claim if decisions.can_save(shown) {
+    @plan.lines[@queue[@row]].bake == shown
+  } else {
+    @plan == old @plan
+  }
+
+  if not decisions.can_save(@line().after(nudge)) { return }
   @plan.nudge(@queue[@row], nudge)
   @revision += 1
 }

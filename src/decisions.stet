@@ -1,6 +1,7 @@
 // The figures that the owner has touched, in the form that's saved. Everything else is worked out
 // again from the records.
 import json { Json }
+import ./bake { Bake }
 import ./line { Kept, Line, Status }
 import ./plan { Plan }
 import ./products { Product }
@@ -13,6 +14,12 @@ pub data Decision { product: Text, per_tray: Int, shops: Map<Text, Quantity>, is
 
 data Decisions { products: List<Decision> }
 Decisions is Json { is_saved = true }
+
+pub fn can_save(bake: Bake) -> Bool {
+  claim result == every sent in bake.quantities { sent <= 1_000_000_000 }
+
+  bake.quantities.all(sent => Quantity.of(sent) is not none)
+}
 
 // `earlier` is what had been saved when the program started. Each of those is kept until the owner
 // replaces it, even if it doesn't fit today's records, since the mistake may be in the records.
