@@ -156,6 +156,19 @@ test "the totals are held back until the last product is accepted, and then show
   expect after("\r3").1.contains("PACKING: Mill")
 }
 
+// An approved bake of 1,234 buns, under this name for the product and its dough.
+fn approved_as(name: Str) -> Plan {
+  product = Product { ..bun, name, dough: products.Dough { ..bun.dough, name } }
+  var plan = Plan.new([product], histories(["Quay"], []), friday)
+  plan.restore(0, [1234], :accepted)
+  plan
+}
+
+test "a long name doesn't push the weights off the mixing page" {
+  (_, screen) = after_in(approved_as("Wholemeal sourdough with toasted seeds"), "2")
+  expect screen.contains("13 10.0 kg 130.0 kg 124.0 kg 6.0 kg")
+}
+
 test "keys on a sheet don't change a figure that can't be seen" {
   expect after("2{left}+u\r").0.plan == helpers.two_shop_plan()
 }
