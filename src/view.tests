@@ -169,6 +169,27 @@ test "a long name doesn't push the weights off the mixing page" {
   expect screen.contains("13 10.0 kg 130.0 kg 124.0 kg 6.0 kg")
 }
 
+type Columns = Int where 60 <= it <= 120
+
+test "no name is so long that it hides a figure, on any page" (
+  letters: u8,
+  is_wide: Bool,
+  columns: Columns,
+) {
+  name = (if is_wide { "食" } else { "x" }).repeat(1 + Int(letters))
+  var app = App.new(approved_as(name)), session = ui.Session.new((columns, 24))
+  for (key, figures) in [
+    ("1", "0→124"),
+    ("1", "124 1240 ? ?"),
+    ("2", "13 10.0 kg 130.0 kg 124.0 kg 6.0 kg"),
+    ("2", "124 1240 1234 6 124.0 kg"),
+    ("3", "1234"),
+  ] {
+    session.send_keys(key)
+    expect render(edit session, edit app).text().words().list().join(" ").contains(" {figures} ")
+  }
+}
+
 test "keys on a sheet don't change a figure that can't be seen" {
   expect after("2{left}+u\r").0.plan == helpers.two_shop_plan()
 }
