@@ -18,11 +18,30 @@ pub fn Section.of(title: Str, headings: [Text], rows: [List<Text>]) -> Section {
   Section { title, headings, rows: rows.filter(row => row[1] != "0") }
 }
 
-pub fn Section.text(self) -> Text {
+// A screen has only so many `columns`, and there a long name gives way, so that no number is cut.
+pub fn Section.text(self, columns: Size?) -> Text {
   if @rows.is_empty() { return "{@title}\nNothing\n" }
   var alignments = List.filled(@headings.size, unicode.Align.right)
   alignments[0] = :left
-  "{@title}\n{unicode.format_table([@headings] + @rows, alignments)}"
+  var rows = [@headings] + @rows
+  if columns is some(room) {
+    name_width = max(room - numbers_width(rows), 1)
+    for edit row in rows { row[0] = unicode.truncate(row[0], name_width) }
+  }
+
+  "{@title}\n{unicode.format_table(rows, alignments)}"
+}
+
+// Counts the two spaces before each column.
+fn numbers_width(rows: [List<Text>]) -> Int {
+  var width = 0
+  for column in 1..rows[0].size {
+    widest =
+      rows.map(row => unicode.display_width(row[column])).max() else panic("there are headings")
+    width += 2 + widest
+  }
+
+  width
 }
 
 // Each row is for one of these names, and no name has two rows.

@@ -84,14 +84,16 @@ pub fn printable(plan: Plan) -> Text? {
 }
 
 fn Sheets.text(self) -> Text {
-  ["Bake for {wording.long_date(@date)}\n", @kitchen_text(), @packing_text()].join("\n")
+  ["Bake for {wording.long_date(@date)}\n", @kitchen_text(none), @packing_text(none)].join("\n")
 }
 
-pub fn Sheets.kitchen_text(self) -> Text { "{@mixing.text()}\n{@baking.text()}" }
+pub fn Sheets.kitchen_text(self, columns: Size?) -> Text {
+  "{@mixing.text(columns)}\n{@baking.text(columns)}"
+}
 
-pub fn Sheets.packing_text(self) -> Text {
+pub fn Sheets.packing_text(self, columns: Size?) -> Text {
   closed: List<Text> = @closed_shops.map(name => "PACKING: {name}\nClosed\n")
-  (@packing.map(list => list.text()) + closed + [@spares.text()]).join("\n")
+  (@packing.map(list => list.text(columns)) + closed + [@spares.text(columns)]).join("\n")
 }
 
 fn mixing_totals(orders: [Order]) -> Section {

@@ -14,8 +14,8 @@ pub fn show(edit app: App) {
   title_bar(edit app)
   match app.page {
     :queue => queue_page(edit app)
-    :mixing => sheet_page(app.plan, app.page, sheets => sheets.kitchen_text())
-    :packing => sheet_page(app.plan, app.page, sheets => sheets.packing_text())
+    :mixing => sheet_page(app.plan, app.page, (sheets, columns) => sheets.kitchen_text(columns))
+    :packing => sheet_page(app.plan, app.page, (sheets, columns) => sheets.packing_text(columns))
   }
 
   if ui.is_pressed(:char('q')) { ui.quit() }
@@ -33,12 +33,15 @@ fn title_bar(edit app: App) {
   })
 }
 
-fn sheet_page(plan: Plan, page: Page, text_of: fn(Sheets) -> Text) {
+fn sheet_page(plan: Plan, page: Page, text_of: fn(Sheets, Size) -> Text) {
   ui.panel(page.title, height: :fill, padding: (1, 0), () => {
     if Sheets.of(plan) is some(sheets) {
-      text = text_of(sheets)
-      lines = text.lines()
-      ui.scroll_list(page.name, lines.size, at => ui.label(lines[at]))
+      ui.with_size((columns, _) => {
+        // The list keeps its last column for a scrollbar.
+        text = text_of(sheets, max(columns - 1, 0))
+        lines = text.lines()
+        ui.scroll_list(page.name, lines.size, at => ui.label(lines[at]))
+      })
     } else {
       waiting = plan.waiting_count().with_noun("product", "products")
       ui.text("You still have {waiting} to decide. Press 1 for the queue.")

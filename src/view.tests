@@ -190,6 +190,13 @@ test "no name is so long that it hides a figure, on any page" (
   }
 }
 
+test "a sheet that's longer than the screen scrolls" {
+  var plan = Plan.new([bun], histories(["A", "B", "C", "D", "E", "F", "G"], []), friday)
+  plan.accept(0)
+  expect not after_in(plan, "3").1.contains("SPARES")
+  expect after_in(plan, "3{down.repeat(5)}").1.contains("SPARES")
+}
+
 test "keys on a sheet don't change a figure that can't be seen" {
   expect after("2{left}+u\r").0.plan == helpers.two_shop_plan()
 }
