@@ -30,6 +30,7 @@ test "a time reads back as it's shown" (minute: Minute) {
 }
 
 expect parse_minute("13:05:00") == 785
+expect parse_minute("24:00:00") == 1440
 expect parse_minute(each("", "7", "7:5", "25:00", "12:60", "2pm")) is none
 
 test "mistakes are refused" {
