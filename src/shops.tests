@@ -29,6 +29,14 @@ test "a time reads back as it's shown" (minute: Minute) {
   expect parse_minute(clock_text(minute)) == minute
 }
 
+test "every time of day can be written with seconds, or without its first zero" {
+  for minute in 0..=24 * 60 {
+    for written in [clock_text(minute), "{minute / 60}:{(minute % 60).zero_pad(2)}"] {
+      expect parse_minute(written) == minute and parse_minute("{written}:00") == minute
+    }
+  }
+}
+
 expect parse_minute("13:05:00") == 785
 expect parse_minute("24:00:00") == 1440
 expect parse_minute(each("", "7", "7:5", "25:00", "12:60", "2pm")) is none
