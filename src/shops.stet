@@ -32,7 +32,7 @@ pub fn Shop.hours_on(self, date: Date) -> Hours? {
 // Reads a time on the 24-hour clock, such as 7:30 or 18:00. Spreadsheets add seconds, which are
 // dropped.
 pub fn parse_minute(text: Str) -> Minute? {
-  if text == "24:00" { return 24 * 60 }
+  if text is "24:00" | "24:00:00" { return 24 * 60 }
   padded: Text = if text.find(':') == 1 { "0{text}" } else { text }
   clock = try time.TimeOfDay.parse(padded)
   clock.hour * 60 + clock.minute
