@@ -13,6 +13,19 @@ test "a product knows its dough" {
     == [Product { name: "Loaf", dough: rye, grams: 900, per_tray: 6 }]
 }
 
+test "a weight may have three places in a file with semicolons too" {
+  listed = read("dough;batch_kg\nRye;7.125", "product,dough,grams,per_tray\nLoaf,Rye,900,6")
+  expect listed[0].dough.batch_grams == 7125
+}
+
+test "a comma in a weight, or a point in a count, is refused and not guessed at" {
+  (kg, grams) = each(("7,5", "900"), ("7,500", "900"), ("7", "1.000"), ("7", "1,000"))
+  expect read(
+    "dough;batch_kg\nRye;{kg}",
+    "product;dough;grams;per_tray\nLoaf;Rye;{grams};6",
+  ) fails _
+}
+
 test "mistakes are refused" {
   expect complaint("Rye,1", "Bun,Ry,90,6") == "products.csv, line 2: Ry isn't in doughs.csv"
   expect complaint("Rye,1", "Bun,Rye,90,6\nBun,Rye,80,6")
