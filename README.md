@@ -51,8 +51,8 @@ The files are UTF-8 CSV with a row of headings. `--sample` writes a set to copy 
 | doughs.csv | dough, batch_kg | `Laminated,7.5` |
 | closed.csv, if needed | date, shop | `2026-12-25,Harbour` |
 
-Leave `sold_out` blank if the stock lasted. `grams` is the dough in one piece. NOTES.md says how the
-figures are worked out.
+Leave `sold_out` blank if the stock lasted. `grams` is the dough in one piece. Write a fraction with
+a point, and don't mark thousands. NOTES.md says how the figures are worked out.
 
 ## What's proved and what's tested
 

@@ -36,7 +36,7 @@ pub fn read<Row: csv.Csv + Owned>(file: Str, text: Str) -> List<(Place, Row)> {
     while reader.next() {
       // Spreadsheets save an empty row as a line of commas.
       if reader.row.all(cell => cell.is_blank()) { continue }
-      row = reader.decode<Row>(csv.RecordOptions { trim_cells: true })
+      row = reader.decode<Row>(csv.RecordOptions { trim_cells: true, decimal_mark: :point })
       rows.push((Place { file, line: reader.line }, row))
     }
   } catch e {
