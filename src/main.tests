@@ -198,6 +198,14 @@ test "+ does nothing to the largest figure that can be saved" {
   expect desk.app.line().bake.quantities == [1_000_000_000, 5]
 }
 
+test "damaged sheets are written again, whatever they hold" {
+  _ = evening("\r")
+  approved = saved_sheets()
+  Fs.write_file(sheets_file, [each(u8('x'), u8(0xff))])
+  expect evening("").ends_with("The sheets have changed. Print orders/2027-01-08.txt again.")
+  expect saved_sheets() == approved
+}
+
 test "damaged decisions are left alone" {
   Fs.write_file("shop/orders/2027-01-08.json", "shopping list")
   before = Fs.files
