@@ -2,6 +2,7 @@
 import io
 import time { Date }
 import ./history
+import ./line { Line }
 import ./plan { Plan }
 import ./products
 import ./sample
@@ -17,6 +18,14 @@ pub fn read_plan(folder: Path, date: Date) -> Plan {
 
   claim if succeeds {
     any shops.read(_, _) returned branches { result.shops == open_names(branches, date) }
+  }
+
+  // Its figures come from the sales of the weeks before that same date.
+  claim if succeeds {
+    any history.read(_, _, listed, bake_date) returned histories {
+      bake_date == date
+        and every at, product in listed { result.lines[at] == Line.new(product, histories, date) }
+    }
   }
 
   listed = products.read(

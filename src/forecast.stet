@@ -44,7 +44,7 @@ pub fn Forecast.of(history: History, product: Str, bake_date: Date) -> Forecast 
   // A shop that has had the product on one of the last three such weekdays is never passed over.
   claim (result.basis is :no_records) == history.days.is_empty()
   claim every at, day in weekdays {
-    if at >= weekdays.size - 3 and delivered_on(day, product) > 0 { result.basis is :same_weekday }
+    if at >= weekdays.size - 3 and has_had(day, product) { result.basis is :same_weekday }
   }
 
   shop = history.shop.name
@@ -93,6 +93,12 @@ fn demand_on(days: [Day], product: Str, pace: demand.Pace?) -> List<Demand> {
   }
 
   days.filter_map(day => Demand.estimate(day.date, day.hours, try day.sales.get(product), pace))
+}
+
+// Whether any of the product was sold or left over.
+spec fn has_had(day: Day, product: Str) -> Bool {
+  sales = day.sales.get(product) else return false
+  sales.sold > 0 or (sales.ending is :lasted(left) and left > 0)
 }
 
 spec fn is_recorded(used: Demand, days: [Day], product: Str) -> Bool {
