@@ -9,6 +9,22 @@
   twice as bad, for every product.
 - **Is there a standing order?** The spec names none among the inputs, so the usual order is worked
   out from recent deliveries.
+- **Should a product that stops or comes back be asked about?** One that was dropped a week ago is
+  still baked as usual, unasked. One that's back after three weeks away gets none on each weekday,
+  also unasked. Either could wait in the queue instead.
+- **Should old records be asked about?** A shop whose last row is seven weeks old still gets its usual
+  order, unasked. It could wait, as a shop with no records does.
+- **Do the hours change with the seasons?** The present hours are applied to past days too. So after
+  a move to an earlier closing, later sellouts count as missing nothing, and after a move to a later
+  opening, an earlier sellout stops the program. shops.csv could give the date that hours apply from.
+- **Should a day that's been baked be read-only?** Opening it works it out again from today's records,
+  which can rewrite or remove its sheets.
+- **Should the evening run past midnight?** At 00:30 it opens the day after the coming morning's bake.
+  It could change days at, say, 04:00.
+- **Are the records edited while it's open?** They're read only at the start, so until the next one,
+  a new weight or closure doesn't reach the sheets. It could watch them and warn.
+- **Is dough that's left over waste?** It isn't counted, and the card doesn't say when one tray more
+  starts a new batch.
 
 ## Rules that must always hold
 
@@ -23,9 +39,9 @@
 
 ### The records
 
-- Only the eight weeks before the bake are used. Other rows need only be well formed.
-- A shop is closed if its hours or closed.csv say so, or if it sold nothing at all that day. The
-  present hours are applied to past days too.
+- Only the eight weeks before the bake are used. Other rows of sales need only be well formed, but
+  every row of closed.csv has to name a shop in shops.csv.
+- A shop is closed if its hours or closed.csv say so, or if it sold nothing at all that day.
 - A product with no row, or with none delivered, says nothing about that day's demand.
 - Nothing left and no sellout time means that it sold out at closing. A time after closing also
   misses nothing.
@@ -41,7 +57,8 @@
   weekday when it lasted, or failing that on any day when it lasted. If it never lasted, the day's
   own pace is used, up to as much again as was sold.
 - Tomorrow is taken to be like any one of the past days on the same weekday. A product or a shop
-  that hasn't had that weekday yet goes by its other days.
+  that hasn't had that weekday yet goes by its other days, if any of the shop's last three had a
+  delivery of it.
 - A shop's usual order is the middle of its last three on that weekday, or the latest if there are
   fewer. If all three were nothing, none is suggested.
 - Spares count as waste. Pieces for a shop with nothing to go on count as neither waste nor shortage.

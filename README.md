@@ -30,14 +30,15 @@ Waste is the pieces likely to be left over, and Short is the sales likely to be 
 | ← → | One tray less or more |
 | Tab, then - + | Chooses a shop, and sends it one piece less or more |
 | u, s | Goes back to the usual order, or to the suggestion |
-| h | Shows the past days behind the chosen shop's figure |
+| h | Shows the past days behind the chosen shop's figure. PgUp and PgDn scroll them |
 | ↑ ↓ | Another product, including those that look right |
 | 1 2 3 | The queue, the mixing totals, the packing lists |
 | q | Quits |
 
 A product is marked `?` if it's in doubt, `*` if you've changed it but not accepted it, and `✓` once
 it's accepted. An unmarked one goes ahead as usual. Every change is saved at once. When nothing
-waits, the sheets to print are in `orders/DATE.txt`, in the bakery's folder.
+waits, the sheets to print are in `orders/DATE.txt`, in the bakery's folder. The screen is laid out
+for at least 80 columns and 24 rows.
 
 ## The bakery's folder
 
@@ -99,7 +100,8 @@ The proofs cover every input, but only runs that don't panic. Each area says whe
 **Saving**
 
 - Proved: the saved decisions read back as the same figures, accepted or not. A figure comes back
-  accepted only if it was saved as accepted, for the same tray size and the same open shops.
+  accepted only if it was saved as accepted, for the same tray size and the same open shops. A save
+  keeps every earlier decision that you haven't touched, even if its product or shop has gone.
 - Proved: a save removes the old sheets first, then writes the decisions, and writes the new sheets
   last. Both come from the plan as it stands. Nothing else writes a file, apart from `--sample`, which
   adds files only to a folder that it found empty.
