@@ -54,3 +54,13 @@ pub fn two_shop_sales() -> List<Text> {
 pub fn two_shop_plan() -> Plan {
   Plan.new([bun, loaf], histories(["Quay", "Mill"], two_shop_sales()), friday)
 }
+
+// Returns a row of sales.csv for the Harbour on each of these dates, ending in `counts`.
+pub fn daily(
+  product: Str,
+  counts: Str = "12,1,",
+  from: Str = "2026-11-13",
+  to: Str = "2027-01-07",
+) -> List<Text> {
+  date(from).through(date(to)).map(day => "{day},Harbour,{product},{counts}")
+}

@@ -3,7 +3,7 @@ import sockets { FakeSignals }
 import system { FakeDisk, FakeEnv, FakeLog, FakeStdin, FakeStdout }
 import tasks
 import unix { FakeTerminal }
-import ./helpers
+import ./helpers { daily }
 import ./paperwork { Paperwork }
 
 fn bakery_disk() -> FakeDisk {
@@ -358,4 +358,37 @@ test "whatever the keys make of a figure that was read can be saved and read aga
     _ = draw(edit session, edit desk)
     expect reopen().app.plan == desk.app.plan
   }
+}
+
+// Replaces the records with those of one shop that opens every day, and sells loaves and pies.
+fn write_harbour(rows: [Text]) {
+  hours = ",07:00-18:00".repeat(7)
+  Fs.write_file("shop/shops.csv", "shop,mon,tue,wed,thu,fri,sat,sun\nHarbour{hours}\n")
+  Fs.write_file(
+    "shop/products.csv",
+    "product,dough,grams,per_tray\nLoaf,White,900,6\nPie,White,100,6\n",
+  )
+  Fs.write_file("shop/sales.csv", helpers.sales_heading + rows.join("\n"))
+}
+
+// The screen after these keys, with each run of spaces as one.
+fn screen_after(keys: Str) -> Text {
+  var desk = reopen(), session = ui.Session.new((80, 24))
+  session.send_keys(keys)
+  draw(edit session, edit desk).words().list().join(" ")
+}
+
+test "one dead day doesn't hide a product that always sells out" {
+  (left, missed, suggested) =
+    each((11, 12, "4 24 2.9 0.0"), (7, 12, "4 24 2.4 0.0"), (6, 4, "3 18 3.2 0.0"))
+  write_harbour(
+    daily("Pie")
+      + daily("Loaf", "12,0,10:00", to: "2026-12-17")
+      + ["2026-12-18,Harbour,Loaf,12,{left},"]
+      + daily("Loaf", "12,0,10:00", from: "2026-12-19")
+  )
+  expect screen_after("h").count("12 0 10:00 12 {missed} {12 + missed} ") == 7
+  screen = screen_after("")
+  expect screen.contains("? Loaf") and screen.contains("The usual order looks too small.")
+  expect screen.contains("As suggested {suggested}")
 }
