@@ -49,6 +49,12 @@ pub fn Demand.estimate(date: Date, hours: Hours, sales: Sales, pace: Pace?) -> D
   claim result.date == date and result.sales == sales
   claim is_estimate(result, hours, pace?.sold else 0, pace?.minutes else 0)
 
+  // However slow the other days were, they can't hide a sellout. To the nearest piece, the empty
+  // time is worth at least half its share of what this day sold.
+  claim if sales.ending is :sold_out(at) and at >= hours.opens {
+    (2 * result.missed() + 1) * (hours.closes - hours.opens) >= sales.sold * (hours.closes - at)
+  }
+
   missed = match sales.ending {
     :lasted(_) => 0
     :sold_out(at) if at >= hours.closes => 0
