@@ -55,7 +55,8 @@
 
 - Missed sales are the time that the shelf was empty, at that shop's pace for that product on the same
   weekday when it lasted, or failing that on any day when it lasted. If it never lasted, the day's
-  own pace is used, up to as much again as was sold.
+  own pace is used, up to as much again as was sold. The same goes if the day's whole opening hours,
+  at that first pace, come to less than half of what it sold.
 - Tomorrow is taken to be like any one of the past days on the same weekday. A product or a shop
   that hasn't had that weekday yet goes by its other days, if any of the shop's last three had a
   delivery of it.

@@ -58,7 +58,7 @@ pub fn Demand.estimate(date: Date, hours: Hours, sales: Sales, pace: Pace?) -> D
   missed = match sales.ending {
     :lasted(_) => 0
     :sold_out(at) if at >= hours.closes => 0
-    :sold_out(at) => if pace is some(known) {
+    :sold_out(at) => if pace is some(known) and known.is_credible_for(hours, sales.sold) {
       known.sales_in(hours.closes - at)
     } else {
       guess_missed(hours, sales.sold, at)
@@ -69,14 +69,16 @@ pub fn Demand.estimate(date: Date, hours: Hours, sales: Sales, pace: Pace?) -> D
 }
 
 // What's added is the time that the shelf was empty, at the pace of `sold` pieces in `minutes`. If
-// no day lasted, it's at the day's own pace, up to as much again as was sold.
+// no day lasted, or a whole day at that pace is under half of what was sold, it's at the day's own
+// pace, up to as much again as was sold.
 pub spec fn is_estimate(day: Demand, hours: Hours, sold: Int, minutes: Int) -> Bool {
   opaque
   added = day.wanted - day.sales.sold
   :sold_out(at) = day.sales.ending else return added == 0
   if at >= hours.closes { return added == 0 }
   (in_stock, empty) = (at - hours.opens, hours.closes - at)
-  if minutes > 0 { return is_nearest(added, sold * empty, minutes) }
+  is_too_slow = 2 * sold * (in_stock + empty) < day.sales.sold * minutes
+  if minutes > 0 and not is_too_slow { return is_nearest(added, sold * empty, minutes) }
   if empty >= in_stock {
     added == day.sales.sold
   } else {
@@ -94,7 +96,12 @@ pub fn Demand.missed(self) -> Size { @wanted - @sales.sold }
 // Rounds to the nearest piece.
 fn Pace.sales_in(self, minutes: Size) -> Size { (2 * @sold * minutes + @minutes) / (2 * @minutes) }
 
-// With no day that lasted, the day's own pace is all there is to go on. One large order at opening
+// A pace that wouldn't sell even half as much in the whole day says nothing about that day.
+fn Pace.is_credible_for(self, hours: Hours, sold: Size) -> Bool {
+  2 * @sold * (hours.closes - hours.opens) >= sold * @minutes
+}
+
+// With no credible pace, the day's own pace is all there is to go on. One large order at opening
 // would make that absurd, so the guess is at most as much again as was sold.
 fn guess_missed(hours: Hours, sold: Size, sold_out_at: Minute) -> Size {
   require sold_out_at < hours.closes

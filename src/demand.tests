@@ -29,8 +29,14 @@ test "the hours with an empty shelf are filled at that pace" {
 }
 
 test "a slow pace doesn't pull a busy day below what it sold" {
-  expect wanted(500, 17, six_an_hour) == 506
-  expect wanted(500, 9, Pace { sold: 0, minutes: 600 }) == 500
+  expect wanted(500, 17, six_an_hour) == 556
+  expect wanted(500, 9, Pace { sold: 0, minutes: 600 }) == 1000
+}
+
+test "a pace is used only if a whole day of it is at least half of what was sold, unrounded" {
+  expect wanted(120, 16, six_an_hour) == 132
+  expect wanted(121, 16, six_an_hour) == 151
+  expect wanted(120, 16, Pace { sold: 599, minutes: 6000 }) == 150
 }
 
 test "missed sales are rounded to the nearest piece" {

@@ -380,7 +380,7 @@ fn screen_after(keys: Str) -> Text {
 
 test "one dead day doesn't hide a product that always sells out" {
   (left, missed, suggested) =
-    each((11, 12, "4 24 2.9 0.0"), (7, 12, "4 24 2.4 0.0"), (6, 4, "3 18 3.2 0.0"))
+    each((11, 12, "4 24 2.9 0.0"), (7, 12, "4 24 2.4 0.0"), (6, 4, "3 18 3.3 0.0"))
   write_harbour(
     daily("Pie")
       + daily("Loaf", "12,0,10:00", to: "2026-12-17")

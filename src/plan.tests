@@ -132,8 +132,9 @@ fn expected_of(days: [OpenDay]) -> Expected {
 // The shops are open for the ten hours from 8:00.
 fn missed(entry: Entry, lasted: [Entry]) -> Int {
   empty = max(18 - (entry.sold_out else 18), 0)
-  if not lasted.is_empty() {
-    return nearest(lasted.sum(day => day.sold) * empty, 10 * lasted.size)
+  sold = lasted.sum(day => day.sold)
+  if not lasted.is_empty() and 2 * sold >= entry.sold * lasted.size {
+    return nearest(sold * empty, 10 * lasted.size)
   }
 
   if empty == 10 { entry.sold } else { min(nearest(entry.sold * empty, 10 - empty), entry.sold) }
