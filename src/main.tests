@@ -392,3 +392,40 @@ test "one dead day doesn't hide a product that always sells out" {
   expect screen.contains("? Loaf") and screen.contains("The usual order looks too small.")
   expect screen.contains("As suggested {suggested}")
 }
+
+test "a product that has stopped waits, and can be taken off" {
+  write_harbour(daily("Loaf") + daily("Pie", to: "2026-12-24"))
+  Fs.write_file("shop/closed.csv", "date,shop\n2026-12-25,Harbour\n2027-01-01,Harbour")
+  screen = screen_after("")
+  expect screen.contains("1 to decide") and screen.contains("? Pie 2 ")
+  expect screen.contains("Harbour last had this on 24 December")
+  _ = evening("")
+  expect saved_sheets() is none
+
+  _ = evening("{Key.left.bytes.repeat(2)}\r")
+  expect saved_sheets() is some(text)
+    and text.contains("Loaf 2 12 12 0")
+    and not text.contains("Pie")
+}
+
+test "the last week is the seven dates before the bake" {
+  write_harbour(daily("Loaf") + daily("Pie", to: "2026-12-31"))
+  expect screen_after("").contains("? Pie 2 ") and saved_sheets() is none
+
+  write_harbour(daily("Loaf") + daily("Pie", to: "2027-01-01"))
+  _ = evening("")
+  expect saved_sheets() is some(text) and text.contains("Harbour Product Pieces Loaf 12 Pie 12")
+}
+
+test "everything waits if the records ended over a week ago" {
+  write_harbour(daily("Loaf", to: "2026-12-09") + daily("Pie", to: "2026-12-09"))
+  for keys in ["", Key.down.bytes] {
+    screen = screen_after(keys)
+    expect screen.contains("? Loaf 2 ") and screen.contains("? Pie 2 ")
+    expect screen.contains("Harbour's records end on 9 December")
+  }
+
+  // The suggestion keeps the twelfth piece as a spare, since it has never sold.
+  _ = evening("\r\r")
+  expect saved_sheets() is some(text) and text.contains("Loaf 2 12 11 1 10.8 kg Pie 2 12 11 1")
+}
