@@ -43,6 +43,10 @@ pub type Line {
   claim @suggested.quantities.size == @forecasts.size and @bake.quantities.size == @forecasts.size
   // The owner's decisions change the figure, and never what it's a figure for.
   claim every method { @product == old @product and @forecasts == old @forecasts }
+  // Once a figure has waited, only accepting it lets it go ahead.
+  claim every method {
+    if @status is :standing { old @status is :standing }
+  }
 
 // `histories` has every shop, including any that's closed on `date`.
 pub fn Line.new(product: Product, histories: [History], date: Date) -> Line {
@@ -67,6 +71,13 @@ pub fn Line.new(product: Product, histories: [History], date: Date) -> Line {
     }
   }
 
+  // No shop is sent a product unasked, unless it has had some in the last week.
+  claim every at, history in histories.filter(history => history.shop.hours_on(date) is not none) {
+    if result.status is :standing and result.bake.quantities[at] > 0 {
+      has_had(history, product.name, date, 1, 7)
+    }
+  }
+
   forecasts = histories
     .filter(history => history.shop.hours_on(date) is not none)
     .map(history => Forecast.of(history, product.name, date))
@@ -84,6 +95,13 @@ pub fn Line.new(product: Product, histories: [History], date: Date) -> Line {
 
 pub spec fn open_shops(histories: [History], date: Date) -> [Text] {
   histories.filter(history => not is_closed(history.shop, date)).map(history => history.shop.name)
+}
+
+// Whether the shop had the product between `nearest` and `furthest` days before `date`.
+spec fn has_had(history: History, product: Str, date: Date, nearest: Int, furthest: Int) -> Bool {
+  any day in history.days {
+    nearest <= time.days_between(day.date, date) <= furthest and day.sales.has(product)
+  }
 }
 
 fn missing_evidence(product: Product, histories: [History], forecasts: [Forecast]) -> Doubt? {
