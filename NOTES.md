@@ -9,11 +9,8 @@
   twice as bad, for every product.
 - **Is there a standing order?** The spec names none among the inputs, so the usual order is worked
   out from recent deliveries.
-- **Should a product that stops or comes back be asked about?** One that was dropped a week ago is
-  still baked as usual, unasked. One that's back after three weeks away gets none on each weekday,
-  also unasked. Either could wait in the queue instead.
-- **Should old records be asked about?** A shop whose last row is seven weeks old still gets its usual
-  order, unasked. It could wait, as a shop with no records does.
+- **Should a product that comes back be asked about?** One that's back after three weeks away gets
+  none on each weekday, unasked. It could wait in the queue instead.
 - **Do the hours change with the seasons?** The present hours are applied to past days too. So after
   a move to an earlier closing, later sellouts count as missing nothing, and after a move to a later
   opening, an earlier sellout stops the program. shops.csv could give the date that hours apply from.
@@ -34,6 +31,7 @@
 4. The dough that's ordered covers every approved product.
 5. An order that looks wrong doesn't reach the bakers until I've accepted a figure for it.
 6. What I've decided isn't lost, and the sheets on disk never disagree with it.
+7. No shop is sent a product that it hasn't had in the last week, unless I've accepted that figure.
 
 ## Other rules
 
@@ -67,6 +65,9 @@
   suggestion beats it by at least half a tray, and by at least a twentieth of the usual bake.
 - A product is also in doubt if no shop has had it, if a figure comes from other weekdays, or if an
   open shop has no records.
+- "The last week" is the seven dates before the bake. A product waits if an open shop's usual order is
+  above nothing, but it had none in the last week. The card gives the date that it last had any, or
+  where its records end if it sold nothing at all that week.
 - An extra tray goes where it's likeliest to sell, and a dropped one comes from where it's least
   likely to. Either also sends out any spares that might sell. Shops with nothing to go on lose only
   what the remaining trays can't hold.

@@ -40,6 +40,10 @@ fn reason(line: Line, date: Date) -> Text {
     :untried_weekday(shop) =>
       "{shop} hasn't had this on a {weekday} yet, so its figure comes from other days."
     :no_records(shop) => "{shop} has no recent sales, so set its figure by hand."
+    :stopped(shop, last_had) =>
+      "{shop} last had this on {wording.day_and_month(last_had)}, over a week before this bake."
+    :records_ended(shop, last_sale) =>
+      "{shop}'s records end on {wording.day_and_month(last_sale)}, over a week before this bake."
     :setup_changed => "The tray size or the open shops have changed since you set this figure."
   }
 }

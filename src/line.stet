@@ -3,7 +3,7 @@ import time { Date }
 import ./advice
 import ./bake { Bake }
 import ./forecast { Forecast }
-import ./history { History }
+import ./history { Day, History }
 import ./products { Product }
 import ./shops { is_closed }
 
@@ -15,6 +15,8 @@ pub type Doubt =
   | never_delivered
   | untried_weekday(shop: Text)
   | no_records(shop: Text)
+  | stopped(shop: Text, last_had: Date)
+  | records_ended(shop: Text, last_sale: Date)
   | setup_changed
 
 pub type Status =
@@ -78,12 +80,13 @@ pub fn Line.new(product: Product, histories: [History], date: Date) -> Line {
     }
   }
 
-  forecasts = histories
-    .filter(history => history.shop.hours_on(date) is not none)
-    .map(history => Forecast.of(history, product.name, date))
+  open = histories.filter(history => history.shop.hours_on(date) is not none)
+  forecasts = open.map(history => Forecast.of(history, product.name, date))
   usual = Bake.of(product.per_tray, forecasts.map(forecast => forecast.usual))
   suggested = advice.suggest(product.per_tray, forecasts)
-  doubt = missing_evidence(product, histories, forecasts) else misfit(usual, suggested, forecasts)
+  doubt = missing_evidence(product, histories, forecasts)
+    else first_stock_change(product, open, usual, date)
+    else misfit(usual, suggested, forecasts)
   (bake, status): (Bake, Status) = if doubt is none {
     (usual, :standing)
   } else {
@@ -116,6 +119,39 @@ fn missing_evidence(product: Product, histories: [History], forecasts: [Forecast
       :same_weekday | :not_stocked => none
     })
     .first()
+}
+
+// The usual order takes weeks to follow a change in what a shop stocks, so it's checked against the
+// last week.
+fn first_stock_change(product: Product, open: [History], usual: Bake, date: Date) -> Doubt? {
+  require usual.quantities.size == open.size
+  claim (result is none) == every shop, history in open {
+    if usual.quantities[shop] > 0 { has_had(history, product.name, date, 1, 7) }
+  }
+
+  for shop, history in open {
+    if usual.quantities[shop] > 0 and stoppage(history, product.name, date) is some(doubt) {
+      return doubt
+    }
+  }
+
+  none
+}
+
+fn stoppage(history: History, product: Str, date: Date) -> Doubt? {
+  if history.days.any(day => is_in_last_week(day, date) and day.sales.has(product)) { return none }
+  last_had = history.days.last_where(day => day.sales.has(product))
+    else panic("a usual order comes from deliveries")
+  latest = history.days[history.days.size - 1]
+  if is_in_last_week(latest, date) {
+    :stopped(history.shop.name, last_had.date)
+  } else {
+    :records_ended(history.shop.name, latest.date)
+  }
+}
+
+fn is_in_last_week(day: Day, bake_date: Date) -> Bool {
+  1 <= time.days_between(day.date, bake_date) <= 7
 }
 
 // A few weeks of sales are noisy, and more so for a big seller. So a change has to save half a tray

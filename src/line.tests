@@ -1,4 +1,4 @@
-import ./helpers { bun, friday, fridays, histories, loaf }
+import ./helpers { bun, date, friday, fridays, histories, loaf }
 
 // Buns come ten to a tray. Each shop has had the same three Fridays running.
 fn buns(quay: Str, mill: Str) -> Line {
@@ -43,6 +43,29 @@ test "the owner is asked when there's little to go on" {
   expect Line.new(bun, histories(["Quay", "Mill"], rows), friday).doubt == :no_records("Mill")
   expect Line.new(bun, histories(["Quay"], ["2027-01-07,Quay,Bun,20,1,"]), friday).doubt
     == :untried_weekday("Quay")
+}
+
+// The shop had buns on two Fridays, but not on the last.
+fn until_christmas(shop: Str, counts: Str) -> List<Text> {
+  ["2026-12-18,{shop},Bun,{counts}", "2026-12-25,{shop},Bun,{counts}"]
+}
+
+test "a stoppage is the reason given, even if the order is also too small or too large" {
+  (counts, wanted): (Str, Size) = each(("20,0,13:00", 40), ("30,21,", 9))
+  rows = fridays("Quay", "Bun", ["21,1,"; 3])
+    + until_christmas("Mill", counts)
+    + ["2027-01-07,Mill,Bun,0,0,", "2027-01-07,Mill,Loaf,4,1,"]
+  line = Line.new(bun, histories(["Quay", "Mill"], rows), friday)
+  expect line.doubt == :stopped("Mill", date("2026-12-25"))
+  expect line.bake.quantities == [20, wanted]
+}
+
+test "the first shop's records end at its last sale of anything, whatever a closed day says" {
+  rows = until_christmas("Quay", "20,1,")
+    + until_christmas("Mill", "20,1,")
+    + ["2026-12-29,Quay,Loaf,4,1,", "2027-01-03,Quay,Bun,20,1,", "2027-01-07,Quay,Bun,20,20,"]
+  expect Line.new(bun, histories(["Quay", "Mill"], rows), friday).doubt
+    == :records_ended("Quay", date("2026-12-29"))
 }
 
 test "a nudge reopens a figure, whether it was accepted or standing" {

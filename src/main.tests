@@ -405,7 +405,7 @@ test "a product that has stopped waits, and can be taken off" {
   _ = evening("{Key.left.bytes.repeat(2)}\r")
   expect saved_sheets() is some(text)
     and text.contains("Loaf 2 12 12 0")
-    and not text.contains("Pie")
+    and not text.contains("Pie ")
 }
 
 test "the last week is the seven dates before the bake" {

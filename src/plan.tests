@@ -32,6 +32,12 @@ test "a shop that's closed tomorrow gets nothing" {
   expect plan.lines.map(line => line.bake.quantities) == [[20], [10]]
 }
 
+test "nor is it asked about, however old its records are" {
+  branches = [Shop { ..shop("Mill"), closed_on: Set.of([friday]) }, shop("Quay")]
+  sales = sales_heading + "2026-12-18,Mill,Bun,20,1,\n2027-01-01,Quay,Bun,20,1,"
+  expect Plan.new([bun], history.read(sales, branches, [bun], friday), friday).waiting_count() == 0
+}
+
 // The Mill was closed on a Friday and a Tuesday, and both shops close on Sundays.
 table ClosedDay   | start: Str {
   holiday_friday  | "2026-12-11,Mill"
@@ -55,8 +61,8 @@ test "nothing that's written for a closed day changes the plan" (strays: List<St
 // A plain model of NOTES.md's estimates, which goes from rows of sales to the usual order and
 // whether it's in doubt. It shares no code with the program.
 
-// Days before the bake: Fridays, a Friday that's too old, a Sunday, and two other weekdays.
-const days_ago = [63, 56, 28, 21, 14, 7, 5, 3, 1]
+// Days before the bake: Fridays, a Friday that's too old, a Sunday, and other weekdays.
+const days_ago = [63, 56, 28, 22, 21, 14, 8, 7, 5, 3, 1]
 const mill_holiday = 14
 
 type Small = Int where 0 <= it <= 9
@@ -66,7 +72,7 @@ type SelloutHour = Int where 8 <= it <= 19
 data Entry { sold: Small, left: Small, sold_out: SelloutHour? }
 
 // One shop's rows for buns and for loaves, on each of `days_ago`.
-type Ledger = [(Entry?, Entry?); 9]
+type Ledger = [(Entry?, Entry?); 11]
 
 fn Entry.delivered(self) -> Int {
   if @sold_out is none { @sold + @left } else { @sold }
@@ -89,7 +95,7 @@ fn rows_of(name: Str, ledger: Ledger) -> List<Text> {
   rows
 }
 
-data OpenDay { is_friday: Bool, loaves: Entry? }
+data OpenDay { ago: Int, is_friday: Bool, loaves: Entry? }
 
 fn open_days(ledger: Ledger, holiday: Int?) -> List<OpenDay> {
   var days = List<OpenDay>()
@@ -98,7 +104,11 @@ fn open_days(ledger: Ledger, holiday: Int?) -> List<OpenDay> {
     if ago > 56 or ago == 5 or ago == holiday { continue }
     if (buns?.sold else 0) + (loaves?.sold else 0) == 0 { continue }
     is_delivered = loaves is some(entry) and entry.delivered() > 0
-    days.push(OpenDay { is_friday: ago % 7 == 0, loaves: if is_delivered { loaves } else { none } })
+    days.push(OpenDay {
+      ago,
+      is_friday: ago % 7 == 0,
+      loaves: if is_delivered { loaves } else { none },
+    })
   }
 
   days
@@ -127,6 +137,10 @@ fn expected_of(days: [OpenDay]) -> Expected {
     wanted: entries.map(entry => entry.sold + missed(entry, lasted)),
     is_unsure,
   }
+}
+
+fn has_stopped(days: [OpenDay]) -> Bool {
+  expected_of(days).usual > 0 and days.all(day => day.ago > 7 or day.loaves is none)
 }
 
 // The shops are open for the ten hours from 8:00.
@@ -192,6 +206,7 @@ test "the usual order, the demand and the doubt agree with a plain model" (
   saving = loss_of(usual, expected) - least
   is_in_doubt = expected.any(each => each.is_unsure)
     or days.all(each => each.all(day => day.loaves is none))
+    or days.any(each => has_stopped(each))
     or (2 * saving >= loaf.per_tray * parts
       and 20 * saving >= usual.sum().round_up(loaf.per_tray) * parts)
   expect line.is_waiting() == is_in_doubt

@@ -67,6 +67,13 @@ test "the card gives the right reason for each doubt" {
   expect card_of(plan).contains("The tray size or the open shops have changed")
 }
 
+test "a shop's long name leaves room for the date when it last had the product" {
+  name = "The Old Corn Exchange in Lower Market Street"
+  rows: List<Text> = ["2026-12-25,{name},Bun,20,1,", "2027-01-07,{name},Loaf,4,1,"]
+  screen = card_of(Plan.new([bun], histories([name], rows), friday))
+  expect screen.contains(name) and screen.contains("this on 25 December")
+}
+
 test "a shop with nothing to go on shows no estimate, rather than one of no waste" {
   plan = buns("20,1,", none)
   expect card_of(plan).contains("Quay 20 19 0.0 0.0") and card_of(plan).contains("Mill 0 0 ? ?")

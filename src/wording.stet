@@ -7,9 +7,9 @@ const weekday_names: [Str; 7] = [
 
 pub fn weekday(date: Date) -> Text { weekday_names[date.weekday() - 1] }
 
-pub fn long_date(date: Date) -> Text {
-  "{weekday(date)} {date.day} {time.month_names[date.month - 1]} {date.year}"
-}
+pub fn day_and_month(date: Date) -> Text { "{date.day} {time.month_names[date.month - 1]}" }
+
+pub fn long_date(date: Date) -> Text { "{weekday(date)} {day_and_month(date)} {date.year}" }
 
 pub fn short_date(date: Date) -> Text {
   "{weekday(date).first_bytes(3)} {date.day} {time.month_names[date.month - 1].first_bytes(3)}"
