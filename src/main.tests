@@ -429,3 +429,20 @@ test "everything waits if the records ended over a week ago" {
   _ = evening("\r\r")
   expect saved_sheets() is some(text) and text.contains("Loaf 2 12 11 1 10.8 kg Pie 2 12 11 1")
 }
+
+test "a product that has come back waits for its figure" {
+  write_harbour(daily("Loaf") + daily("Pie", to: "2026-12-17") + daily("Pie", from: "2027-01-07"))
+  screen = screen_after("")
+  expect screen.contains("1 to decide") and screen.contains("? Pie 0 ")
+  expect screen.contains("This is back at Harbour, so set its figure.")
+  _ = evening("{Key.right.bytes}\r")
+  expect saved_sheets() is some(text) and text.contains("Harbour Product Pieces Loaf 12 Pie 6 ")
+}
+
+test "a product that's only for Thursdays hasn't come back" {
+  thursdays = daily("Pie").chunks(7).map(week => week[6])
+  expect thursdays.size == 8 and thursdays[7].starts_with("2027-01-07")
+  write_harbour(daily("Loaf") + thursdays)
+  _ = evening("")
+  expect saved_sheets() is some(text) and not text.contains("Pie ")
+}
