@@ -143,6 +143,14 @@ fn has_stopped(days: [OpenDay]) -> Bool {
   expected_of(days).usual > 0 and days.all(day => day.ago > 7 or day.loaves is none)
 }
 
+fn has_come_back(days: [OpenDay]) -> Bool {
+  latest = days.last() else return false
+  expected_of(days).usual == 0
+    and latest.ago <= 7
+    and latest.loaves is not none
+    and days.all(day => day.loaves is none or day.ago is not 8..=21)
+}
+
 // The shops are open for the ten hours from 8:00.
 fn missed(entry: Entry, lasted: [Entry]) -> Int {
   empty = max(18 - (entry.sold_out else 18), 0)
@@ -206,9 +214,24 @@ test "the usual order, the demand and the doubt agree with a plain model" (
   saving = loss_of(usual, expected) - least
   is_in_doubt = expected.any(each => each.is_unsure)
     or days.all(each => each.all(day => day.loaves is none))
-    or days.any(each => has_stopped(each))
+    or days.any(each => has_stopped(each) or has_come_back(each))
     or (2 * saving >= loaf.per_tray * parts
       and 20 * saving >= usual.sum().round_up(loaf.per_tray) * parts)
   expect line.is_waiting() == is_in_doubt
   expect line.bake == if is_in_doubt { line.suggested } else { line.usual }
+}
+
+// This tries every pattern of deliveries on the days around the edges of the last three weeks.
+test "apart from being too small, a steady seller is in doubt just when it stops or comes back" {
+  steady: Entry? = Entry { sold: 4, left: 0, sold_out: none }
+  var ledger: Ledger = [(steady, steady); 11]
+  for at, ago in days_ago {
+    if ago <= 22 and ago != 5 and each(true, false) { ledger[at] = (steady, none) }
+    if ago == 1 and each(true, false) { ledger[at] = (none, none) }
+  }
+
+  days = open_days(ledger, none)
+  line = Line.new(loaf, histories(["Quay"], rows_of("Quay", ledger)), friday)
+  expect (line.is_waiting() and line.doubt != :too_few)
+    == (has_stopped(days) or has_come_back(days))
 }
