@@ -9,8 +9,6 @@
   twice as bad, for every product.
 - **Is there a standing order?** The spec names none among the inputs, so the usual order is worked
   out from recent deliveries.
-- **Should a product that comes back be asked about?** One that's back after three weeks away gets
-  none on each weekday, unasked. It could wait in the queue instead.
 - **Do the hours change with the seasons?** The present hours are applied to past days too. So after
   a move to an earlier closing, later sellouts count as missing nothing, and after a move to a later
   opening, an earlier sellout stops the program. shops.csv could give the date that hours apply from.
@@ -68,6 +66,11 @@
 - "The last week" is the seven dates before the bake. A product waits if an open shop's usual order is
   above nothing, but it had none in the last week. The card gives the date that it last had any, or
   where its records end if it sold nothing at all that week.
+- A product waits as back if an open shop's usual order is nothing, though it had some on its latest
+  open day in the last week, and none in the fourteen dates before that week.
+- A card gives one reason, and names the first shop that it applies to. Having little to go on comes
+  first, then having stopped or come back, and then being too small, too large or badly shared.
+  Whatever the reason, the figure starts at the suggestion.
 - An extra tray goes where it's likeliest to sell, and a dropped one comes from where it's least
   likely to. Either also sends out any spares that might sell. Shops with nothing to go on lose only
   what the remaining trays can't hold.

@@ -44,6 +44,7 @@ fn reason(line: Line, date: Date) -> Text {
       "{shop} last had this on {wording.day_and_month(last_had)}, over a week before this bake."
     :records_ended(shop, last_sale) =>
       "{shop}'s records end on {wording.day_and_month(last_sale)}, over a week before this bake."
+    :came_back(shop) => "This is back at {shop}, so set its figure."
     :setup_changed => "The tray size or the open shops have changed since you set this figure."
   }
 }

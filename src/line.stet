@@ -17,6 +17,7 @@ pub type Doubt =
   | no_records(shop: Text)
   | stopped(shop: Text, last_had: Date)
   | records_ended(shop: Text, last_sale: Date)
+  | came_back(shop: Text)
   | setup_changed
 
 pub type Status =
@@ -126,13 +127,21 @@ fn missing_evidence(product: Product, histories: [History], forecasts: [Forecast
 fn first_stock_change(product: Product, open: [History], usual: Bake, date: Date) -> Doubt? {
   require usual.quantities.size == open.size
   claim (result is none) == every shop, history in open {
-    if usual.quantities[shop] > 0 { has_had(history, product.name, date, 1, 7) }
+    if usual.quantities[shop] > 0 {
+      has_had(history, product.name, date, 1, 7)
+    } else {
+      comeback(history, product.name, date) is none
+    }
   }
 
   for shop, history in open {
-    if usual.quantities[shop] > 0 and stoppage(history, product.name, date) is some(doubt) {
-      return doubt
+    doubt = if usual.quantities[shop] > 0 {
+      stoppage(history, product.name, date)
+    } else {
+      comeback(history, product.name, date)
     }
+
+    if doubt is not none { return doubt }
   }
 
   none
@@ -150,8 +159,25 @@ fn stoppage(history: History, product: Str, date: Date) -> Doubt? {
   }
 }
 
+fn comeback(history: History, product: Str, date: Date) -> Doubt? {
+  latest = try history.days.last()
+  if not (is_in_last_week(latest, date) and latest.sales.has(product)) { return none }
+
+  // A weekly special hasn't been away, so it isn't asked about on the day after each outing.
+  if history.days.any(day => is_in_fortnight_before(day, date) and day.sales.has(product)) {
+    return none
+  }
+
+  :came_back(history.shop.name)
+}
+
 fn is_in_last_week(day: Day, bake_date: Date) -> Bool {
   1 <= time.days_between(day.date, bake_date) <= 7
+}
+
+// The fourteen dates before the last week.
+fn is_in_fortnight_before(day: Day, bake_date: Date) -> Bool {
+  8 <= time.days_between(day.date, bake_date) <= 21
 }
 
 // A few weeks of sales are noisy, and more so for a big seller. So a change has to save half a tray

@@ -68,6 +68,15 @@ test "the first shop's records end at its last sale of anything, whatever a clos
     == :records_ended("Quay", date("2026-12-29"))
 }
 
+test "a return is the reason given, even if the order is also too small" {
+  rows = fridays("Quay", "Bun", ["21,1,"; 4])
+    + fridays("Mill", "Bun", ["20,1,", "0,0,", "0,0,", "20,1,"])
+    + fridays("Mill", "Loaf", ["4,1,"; 4])
+  line = Line.new(bun, histories(["Quay", "Mill"], rows), friday)
+  expect line.doubt == :came_back("Mill")
+  expect line.usual.quantities == [21, 0] and line.bake.quantities == [20, 19]
+}
+
 test "a nudge reopens a figure, whether it was accepted or standing" {
   var line = buns("21,1,", "19,2,")
   if each(true, false) { line.accept() }
