@@ -1,4 +1,5 @@
 // These tests run the real main on a fake terminal. Time is simulated, so waiting takes no time.
+import clock { FakeClock }
 import sockets { FakeSignals }
 import system { FakeDisk, FakeEnv, FakeLog, FakeStdin, FakeStdout }
 import tasks
@@ -22,7 +23,12 @@ fn bakery_disk() -> FakeDisk {
   disk
 }
 
-with Env = FakeEnv { vars: Map(), arguments: ["shop", "--date", "2027-01-08"] },
+fn utc_ms(moment: Str) -> Int {
+  (time.parse("{moment}:00Z") else panic("that's not a time")).ms()
+}
+
+with Clock = FakeClock { ms: utc_ms("2027-01-07T20:00") },
+  Env = FakeEnv { vars: Map(), arguments: ["shop", "--date", "2027-01-08"] },
   Fs, Disk, FileInfo, FileControl = bakery_disk(),
   Log = FakeLog.new(),
   Signals = FakeSignals.new(),
@@ -445,4 +451,22 @@ test "a product that's only for Thursdays hasn't come back" {
   write_harbour(daily("Loaf") + thursdays)
   _ = evening("")
   expect saved_sheets() is some(text) and not text.contains("Pie ")
+}
+
+test "looking back at a day that has been baked prints its sheets, and changes nothing" {
+  write_harbour(daily("Loaf") + daily("Pie"))
+  Env.arguments = ["shop", "--date", "2027-01-05"]
+  _ = evening("")
+  if each(true, false) {
+    replace_in_records("Pie,White,100,6", "Pie,White,100,6\nScone,White,80,12")
+  } else {
+    Fs.write_file("shop/closed.csv", "date,shop\n2027-01-05,Harbour")
+  }
+
+  before = Fs.files
+  Stdout.out = []
+  last_line = evening("")
+  expect Fs.files == before
+  expect Stdout.out.starts_with(before["shop/orders/2027-01-05.txt"])
+  expect last_line == "Tuesday 5 January 2027 has been baked, so its sheets stay as they are."
 }
