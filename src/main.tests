@@ -321,6 +321,17 @@ type Slip = close_shop | rename_shop | rename_bun | rename_loaf | change_tray | 
 type Slips = List<Slip> where it.size <= 4
 type Keys = List<Key> where it.size <= 10
 
+fn make(slip: Slip) {
+  match slip {
+    :close_shop => Fs.write_file("shop/closed.csv", "date,shop\n2027-01-08,Quay")
+    :rename_shop => replace_in_records("Mill", "Pier")
+    :rename_bun => replace_in_records("Bun", "Bap")
+    :rename_loaf => replace_in_records("Loaf", "Cob")
+    :change_tray => replace_in_records("900,4", "900,6")
+    :change_sales => replace_in_records("6,0,14:00", "6,1,")
+  }
+}
+
 test "whatever the records say in between, only a key changes what was decided" (
   keys: Keys,
   slips: Slips,
@@ -330,15 +341,7 @@ test "whatever the records say in between, only a key changes what was decided" 
   Fs.write_file("shop/closed.csv", "date,shop")
   (decided, files) = (reopen().app.plan, Fs.files)
   for slip in slips {
-    match slip {
-      :close_shop => Fs.write_file("shop/closed.csv", "date,shop\n2027-01-08,Quay")
-      :rename_shop => replace_in_records("Mill", "Pier")
-      :rename_bun => replace_in_records("Bun", "Bap")
-      :rename_loaf => replace_in_records("Loaf", "Cob")
-      :change_tray => replace_in_records("900,4", "900,6")
-      :change_sales => replace_in_records("6,0,14:00", "6,1,")
-    }
-
+    make(slip)
     _ = evening("")
   }
 
@@ -469,4 +472,30 @@ test "looking back at a day that has been baked prints its sheets, and changes n
   expect Fs.files == before
   expect Stdout.out.starts_with(before["shop/orders/2027-01-05.txt"])
   expect last_line == "Tuesday 5 January 2027 has been baked, so its sheets stay as they are."
+}
+
+table Damage | file: Str {
+  sales      | "sales.csv"
+  decisions  | "orders/2027-01-08.json"
+  sheets     | "orders/2027-01-08.txt"
+}
+
+test "from midnight after a bake, its sheets are printed as they are, whatever any file holds" (
+  minutes_later: u32,
+  slips: Slips,
+  damage: (Damage, List<u8>)?,
+  keys: Keys,
+) {
+  set_time_limit(120s)
+  Env.vars["TZ"] = "JST-9"
+  _ = evening("\r")
+  for slip in slips { make(slip) }
+  if damage is some((damaged, bytes)) { Fs.write_file("shop/{damaged.file}", bytes) }
+
+  Clock.ms = utc_ms("2027-01-08T15:00") + Int(minutes_later) * 60_000
+  before = Fs.files
+  Stdout.out = []
+  expect evening(keys.map(key => key.bytes).join(""))
+    .starts_with("Friday 8 January 2027 has been baked")
+  expect Fs.files == before and Stdout.out.starts_with(before[sheets_file])
 }
