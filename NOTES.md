@@ -12,8 +12,6 @@
 - **Do the hours change with the seasons?** The present hours are applied to past days too. So after
   a move to an earlier closing, later sellouts count as missing nothing, and after a move to a later
   opening, an earlier sellout stops the program. shops.csv could give the date that hours apply from.
-- **Should a day that's been baked be read-only?** Opening it works it out again from today's records,
-  which can rewrite or remove its sheets.
 - **Should the evening run past midnight?** At 00:30 it opens the day after the coming morning's bake.
   It could change days at, say, 04:00.
 - **Are the records edited while it's open?** They're read only at the start, so until the next one,
@@ -30,6 +28,7 @@
 5. An order that looks wrong doesn't reach the bakers until I've accepted a figure for it.
 6. What I've decided isn't lost, and the sheets on disk never disagree with it.
 7. No shop is sent a product that it hasn't had in the last week, unless I've accepted that figure.
+8. Opening a date before today never changes or removes sheets that it already has.
 
 ## Other rules
 
@@ -80,7 +79,10 @@
 - Tomorrow goes by the computer's local date, so after midnight the owner needs `--date`.
 - A shop that's closed tomorrow gets nothing. If all are, there's no queue and there are no sheets.
 - Figures that the owner has touched are kept, in orders/DATE.json. The rest are worked out again at
-  each start, and the sheets are rewritten if they come out differently, even for a past date.
+  each start, and the sheets are rewritten if they come out differently, unless the day has been baked.
+- A day has been baked if it has sheets and is before the local date when the program starts. A window
+  that was opened earlier can go on changing it. An unknown time zone stops the program, even with
+  `--date`.
 - A kept figure has to be accepted again if its tray size or the open shops have changed. It stays
   saved as it was until she touches it, so undoing that change brings it back.
 - A kept figure whose product has been renamed or removed stays saved but isn't used, and the program
@@ -89,4 +91,5 @@
 - If the day's files are changed or removed while it's open, they're written again at the next key.
 - A save that fails is shown and tried again. If it still fails at the end, any sheets are printed
   to the terminal, and the exit code is 1.
-- Only one copy can have a folder open. `--sample` refuses a folder that has anything in it.
+- Only one copy can have a folder open, though others may print a day that has been baked.
+- `--sample` refuses a folder that has anything in it.

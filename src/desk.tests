@@ -12,8 +12,13 @@ fn shows(process: HostProcess, expected: Str) -> Bool {
   })
 }
 
+fn go_to_eve_of_bake() {
+  scenarios.move_clock(helpers.friday.start_of_day() - 4h - Clock.now())
+}
+
 test "a second copy is turned away, and a kill loses nothing" with scenarios {
   scenarios.run(main.main, autostart: false, () => {
+    go_to_eve_of_bake()
     first = start_command("demo --sample --date 2027-01-08", has_terminal: true)
     expect shows(first, "6 to decide")
     second = start_command("demo --date 2027-01-08", has_terminal: true)
@@ -27,10 +32,23 @@ test "a second copy is turned away, and a kill loses nothing" with scenarios {
   })
 }
 
+test "a second copy may look back at a baked day, even with no terminal" with scenarios {
+  scenarios.run(main.main, autostart: false, () => {
+    go_to_eve_of_bake()
+    expect shows(start_command("demo --sample", has_terminal: true), "Bake for Friday 8 January")
+    write_file("demo/orders/2027-01-05.txt", "12 pies\n")
+    baked = scenarios.run_command("demo --date 2027-01-05")
+    expect baked.exit_code == 0 and baked.stdout.starts_with("12 pies\n\nTuesday 5 January")
+    unbaked = scenarios.run_command("demo --date 2027-01-04")
+    expect unbaked.exit_code == 1 and unbaked.stderr.contains("already open in another window")
+  })
+}
+
 test "a kill, a power cut or a bad disk in the middle of a change leaves an evening that resumes"
     with scenarios {
   set_time_limit(120s)
   scenarios.run(main.main, autostart: false, () => {
+    go_to_eve_of_bake()
     hours = ",8:00-18:00".repeat(6)
     write_file("shop/shops.csv", "shop,mon,tue,wed,thu,fri,sat,sun\nQuay{hours},\nMill{hours},\n")
     write_file("shop/doughs.csv", "dough,batch_kg\nWhite,10\n")

@@ -45,10 +45,9 @@ Failure is Shown {
   fn text(self) -> Text { @message }
 }
 
-fn tomorrow() -> Date {
-  today = zone.local(system.time_zone()).to_local(Clock.now()).date
-  today.plus_days(1) else panic("it's before the year 10000")
-}
+fn local_time() -> zone.LocalTime { zone.local(system.time_zone()).to_local(Clock.now()) }
+
+fn day_after(date: Date) -> Date { date.plus_days(1) else panic("it's before the year 10000") }
 
 // Picks up whatever was decided earlier for the same day.
 fn resume(bakery: Path, take plan: Plan) -> Desk {
@@ -94,16 +93,7 @@ fn finish(edit desk: Desk, bakery: Path) {
   Console.print(desk.status().0)
 }
 
-fn run(options: Options) -> u8 {
-  bakery = options.folder.path()
-  date = options.date else tomorrow()
-  if options.sample { folder.write_sample(bakery, date) }
-
-  // Two copies would overwrite each other's decisions.
-  _lock = io.lock("{bakery}/", wait: 0s) catch io.Error { reason: :busy, .. } {
-    fail Failure { message: "that folder is already open in another window" }
-  }
-
+fn decide(bakery: Path, date: Date) -> u8 {
   plan = folder.read_plan(bakery, date)
   if plan.shops.is_empty() {
     // The day may have been approved before the closures were entered.
@@ -121,7 +111,38 @@ fn run(options: Options) -> u8 {
   }
 }
 
+fn print_baked(date: Date, printed: [u8]) {
+  io.write_stdout(printed)
+  Console.print("\n{wording.long_date(date)} has been baked, so its sheets stay as they are.")
+}
+
+fn run(options: Options, now: zone.LocalTime) -> u8 {
+  // A date before today is only ever written to if it was found to have no sheets.
+  claim never uses files except [files.read, io.lock, folder.write_sample, decide]
+  claim before decide(opened, day) {
+    day >= now.date or paperwork.read_sheets(opened, day) returned none
+  }
+
+  bakery = options.folder.path()
+  date = options.date else day_after(now.date)
+  if options.sample { folder.write_sample(bakery, date) }
+
+  // Two copies would overwrite each other's decisions, but a second one may look back. The lock
+  // comes first, so that no sheets can appear after they were found to be missing.
+  lock: io.Lock? = io.lock("{bakery}/", wait: 0s) catch io.Error { reason: :busy, .. } { none }
+  if date < now.date and paperwork.read_sheets(bakery, date) is some(printed) {
+    print_baked(date, printed)
+    return 0
+  }
+
+  if lock is none {
+    fail Failure { message: "that folder is already open in another window" }
+  }
+
+  decide(bakery, date)
+}
+
 pub fn main() -> u8 {
   options = cli.read<Options>("bake") catch e { return cli.report(e) }
-  run(options) catch e { io.report(1, "bake: {system.unquoted_line("{e}")}") }
+  run(options, local_time()) catch e { io.report(1, "bake: {system.unquoted_line("{e}")}") }
 }

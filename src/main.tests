@@ -499,3 +499,24 @@ test "from midnight after a bake, its sheets are printed as they are, whatever a
     .starts_with("Friday 8 January 2027 has been baked")
   expect Fs.files == before and Stdout.out.starts_with(before[sheets_file])
 }
+
+test "a bake can be changed until the end of its own day" {
+  Env.vars["TZ"] = "EST5"
+  _ = evening("\r")
+  Clock.ms = utc_ms("2027-01-09T04:59")
+  expect evening("1+\r").ends_with("The sheets have changed. Print orders/2027-01-08.txt again.")
+}
+
+test "a past date with decisions but no sheets can still be decided" {
+  _ = evening("++")
+  Clock.ms = utc_ms("2027-01-12T20:00")
+  _ = evening("\r")
+  expect saved_sheets() is some(text) and text.contains("White 3 10.0 kg 30.0 kg 22.0 kg")
+}
+
+test "if the time zone is unknown, so is today, and nothing is opened" {
+  Env.vars["TZ"] = "Nowhere/Land"
+  before = Fs.files
+  expect main() == 1 and Fs.files == before
+  expect Log.lines.any(line => line.starts_with("bake: ") and line.contains("zone"))
+}

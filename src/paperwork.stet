@@ -29,14 +29,15 @@ fn sheets_path(bakery: Path, date: Date) -> Path { "{bakery}/{orders_folder}/{da
 pub fn read(bakery: Path, date: Date) -> Paperwork {
   Paperwork {
     decisions: read_if_there(decisions_path(bakery, date)),
-    sheets: read_sheets(bakery, date),
+    // These are only compared with what they should be, so it doesn't matter if they aren't text.
+    sheets: read_sheets(bakery, date).map(bytes => bytes.utf8_lossy()),
   }
 }
 
-// These are only compared with what they should be, so it doesn't matter if they aren't text.
-fn read_sheets(bakery: Path, date: Date) -> Text? {
+// Returns none if the day has no sheets.
+pub fn read_sheets(bakery: Path, date: Date) -> List<u8>? {
   bytes = io.read(sheets_path(bakery, date)) catch io.Error { reason: :missing, .. } { return none }
-  bytes.utf8_lossy()
+  bytes
 }
 
 // Two files can't be replaced at once, so the old sheets go first and the new ones come last.
