@@ -520,3 +520,21 @@ test "if the time zone is unknown, so is today, and nothing is opened" {
   expect main() == 1 and Fs.files == before
   expect Log.lines.any(line => line.starts_with("bake: ") and line.contains("zone"))
 }
+
+test "the evening lasts until 04:00, and its sheets can be changed all through it" {
+  Env.arguments = ["shop"]
+  _ = evening("\r")
+  for moment in ["2027-01-07T23:59", "2027-01-08T00:00", "2027-01-08T03:59"] {
+    Clock.ms = utc_ms(moment)
+    expect evening("1+\r").ends_with("The sheets have changed. Print orders/2027-01-08.txt again.")
+  }
+
+  Clock.ms = utc_ms("2027-01-08T04:00")
+  _ = evening("")
+  expect Stdout.out.contains("Bake for Saturday 9 January 2027")
+}
+
+test "--date wins in the small hours too" {
+  Clock.ms = utc_ms("2027-01-07T00:30")
+  expect evening("\r").ends_with("The sheets are ready to print, in orders/2027-01-08.txt")
+}
