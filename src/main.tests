@@ -538,3 +538,21 @@ test "--date wins in the small hours too" {
   Clock.ms = utc_ms("2027-01-07T00:30")
   expect evening("\r").ends_with("The sheets are ready to print, in orders/2027-01-08.txt")
 }
+
+type MinuteOfYear = Int where 0 <= it < 365 * 24 * 60
+
+test "in any zone and season, the bake that opens is the one whose 04:00 comes next" (
+  minute: MinuteOfYear,
+) {
+  set_time_limit(120s)
+  rule = each("GMT0BST,M3.5.0/1,M10.5.0", "IST-5:30", "HST10")
+  Env.vars["TZ"] = rule
+  Env.arguments = ["shop"]
+  Clock.ms = utc_ms("2027-01-01T00:00") + minute * 60_000
+
+  here = zone.local(rule)
+  var moment = Clock.now()
+  while here.to_local(moment).time.hour != 3 { moment += 1h }
+  _ = evening("")
+  expect Stdout.out.contains(wording.long_date(here.to_local(moment + 1h).date))
+}
