@@ -12,8 +12,6 @@
 - **Do the hours change with the seasons?** The present hours are applied to past days too. So after
   a move to an earlier closing, later sellouts count as missing nothing, and after a move to a later
   opening, an earlier sellout stops the program. shops.csv could give the date that hours apply from.
-- **Should the evening run past midnight?** At 00:30 it opens the day after the coming morning's bake.
-  It could change days at, say, 04:00.
 - **Are the records edited while it's open?** They're read only at the start, so until the next one,
   a new weight or closure doesn't reach the sheets. It could watch them and warn.
 - **Is dough that's left over waste?** It isn't counted, and the card doesn't say when one tray more
@@ -76,7 +74,7 @@
 
 ### The evening
 
-- Tomorrow goes by the computer's local date, so after midnight the owner needs `--date`.
+- Without `--date`, it opens today's bake before 04:00 local time, and tomorrow's from then on.
 - A shop that's closed tomorrow gets nothing. If all are, there's no queue and there are no sheets.
 - Figures that the owner has touched are kept, in orders/DATE.json. The rest are worked out again at
   each start, and the sheets are rewritten if they come out differently, unless the day has been baked.

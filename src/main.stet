@@ -30,7 +30,7 @@ claim never uses files except [
 // Decides tomorrow's bake from the records in FOLDER.
 data Options {
   folder: cli.File,
-  date: Date?,   // the day to bake for, if it isn't tomorrow
+  date: Date?,   // the day to bake for, if it isn't tomorrow (or today, before 04:00)
   sample: Bool,  // first fill a new FOLDER with an invented bakery
 }
 
@@ -38,6 +38,9 @@ Options is cli.Cli { folder as "FOLDER", date as "--date YYYY-MM-DD" }
 
 // How long the program has to finish after a signal such as SIGTERM.
 const time_to_stop = 5s
+
+// Until this hour of the night, the coming bake is today's.
+const evening_end_hour = 4
 
 data Failure { message: Text }
 
@@ -47,7 +50,10 @@ Failure is Shown {
 
 fn local_time() -> zone.LocalTime { zone.local(system.time_zone()).to_local(Clock.now()) }
 
-fn day_after(date: Date) -> Date { date.plus_days(1) else panic("it's before the year 10000") }
+fn coming_bake(now: zone.LocalTime) -> Date {
+  if now.time.hour < evening_end_hour { return now.date }
+  now.date.plus_days(1) else panic("it's before the year 10000")
+}
 
 // Picks up whatever was decided earlier for the same day.
 fn resume(bakery: Path, take plan: Plan) -> Desk {
@@ -124,7 +130,7 @@ fn run(options: Options, now: zone.LocalTime) -> u8 {
   }
 
   bakery = options.folder.path()
-  date = options.date else day_after(now.date)
+  date = options.date else coming_bake(now)
   if options.sample { folder.write_sample(bakery, date) }
 
   // Two copies would overwrite each other's decisions, but a second one may look back. The lock
