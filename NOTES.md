@@ -2,20 +2,11 @@
 
 ## Open questions
 
-- **Is an even pace good enough?** The records have no sales by the hour, so a shop is taken to sell
-  evenly from opening to closing. That overstates what was missed of something that sells mostly in
-  the morning.
-- **How much worse is a missed sale than a wasted piece?** The spec gives no prices. It's taken to be
-  twice as bad, for every product.
-- **Is there a standing order?** The spec names none among the inputs, so the usual order is worked
-  out from recent deliveries.
-- **Do the hours change with the seasons?** The present hours are applied to past days too. So after
-  a move to an earlier closing, later sellouts count as missing nothing, and after a move to a later
-  opening, an earlier sellout stops the program. shops.csv could give the date that hours apply from.
-- **Are the records edited while it's open?** They're read only at the start, so until the next one,
-  a new weight or closure doesn't reach the sheets. It could watch them and warn.
-- **Is dough that's left over waste?** It isn't counted, and the card doesn't say when one tray more
-  starts a new batch.
+- **Should a product that has stopped start at its usual order?** It starts at the suggestion, like
+  any other that waits. So if 12 were delivered and 1 left every day, Enter bakes 12, but sends 11 and
+  keeps 1 spare. `u` sends all 12.
+- **Should having stopped or come back be shown before having little to go on?** It isn't. So while
+  one shop has no records, the card says so, and doesn't say that the product has stopped at another.
 
 ## Rules that must always hold
 
@@ -74,7 +65,6 @@
 
 ### The evening
 
-- Without `--date`, it opens today's bake before 04:00 local time, and tomorrow's from then on.
 - A shop that's closed tomorrow gets nothing. If all are, there's no queue and there are no sheets.
 - Figures that the owner has touched are kept, in orders/DATE.json. The rest are worked out again at
   each start, and the sheets are rewritten if they come out differently, unless the day has been baked.

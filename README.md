@@ -24,6 +24,9 @@ Waste is the pieces likely to be left over, and Short is the sales likely to be 
     tmp/main tmp/demo                 # any evening
     tmp/main tmp/demo --date 2027-01-11
 
+Without `--date`, it opens tomorrow's bake, or today's if it's before 04:00 local time. A date before
+today that has sheets has been baked, so they're printed as they are, and no file is changed.
+
 | Key | What it does |
 |-|-|
 | Enter | Accepts the figure, and goes to the next that waits |
@@ -39,6 +42,19 @@ A product is marked `?` if it's in doubt, `*` if you've changed it but not accep
 it's accepted. An unmarked one goes ahead as usual. Every change is saved at once. When nothing
 waits, the sheets to print are in `orders/DATE.txt`, in the bakery's folder. The screen is laid out
 for at least 80 columns and 24 rows.
+
+A product also waits if a shop usually gets it but had none in the seven dates before the bake, or
+if it's back at a shop whose usual order is nothing. The card names the shop.
+
+## Limits
+
+- A product that has stopped is baked as usual for up to a week, unless you take it off yourself.
+- The pace is taken to be even through the day, which overstates what was missed of a morning seller.
+- A missed sale counts as two wasted pieces, for every product.
+- The usual order comes from deliveries. There's no standing order.
+- The present opening hours apply to past days too, so changing them changes the estimates.
+- The records are read only at the start. After editing them, open the program again.
+- Dough that's left over isn't counted as waste.
 
 ## The bakery's folder
 
@@ -70,7 +86,8 @@ The proofs cover every input, but only runs that don't panic. Each area says whe
 **The estimates**
 
 - Proved: no day's demand is less than what it sold, and nothing is added to a day that lasted. What's
-  added to a sellout is the empty time at the pace that NOTES.md gives, to the nearest piece.
+  added to a sellout is the empty time at the pace that NOTES.md gives, to the nearest piece. However
+  slow the other days were, that pace is at least half of the day's own sales over its opening hours.
 - Proved: a shop that has had a product on any of its last three open days on that weekday is forecast
   from all of its deliveries on that weekday, once each. Other days stand in only if there are none.
 - Only tested: the usual order, the waste and shortage, the suggestion, and whether an order looks
@@ -86,7 +103,9 @@ The proofs cover every input, but only runs that don't panic. Each area says whe
   isn't in doubt. A product waits if no shop has had it, or if an open shop's figure rests on no
   records or on other weekdays. A figure that's nudged has to be accepted again, and accepting one
   product accepts no other.
-- Only tested: the screen and the keys, including that the card shows the figure that Enter accepts.
+- Proved: no shop is sent a product that it hasn't had in the last week, unless that's been accepted.
+- Only tested: that a product that has come back waits, and which reason, shop and date a card gives.
+  Also the screen and the keys, including that the card shows the figure that Enter accepts.
 
 **The sheets**
 
@@ -105,6 +124,8 @@ The proofs cover every input, but only runs that don't panic. Each area says whe
 - Proved: a save removes the old sheets first, then writes the decisions, and writes the new sheets
   last. Both come from the plan as it stands. Nothing else writes a file, apart from `--sample`, which
   adds files only to a folder that it found empty.
+- Proved: a date before today is opened for changes only after it was found to have no sheets.
+- Only tested: looking for those sheets and printing them, what today is, and which bake opens.
 - Only tested: that every key is followed by a save, that an evening resumes from those files, and
   what a kill, a power cut, a failing disk, a panic or a second copy does.
 
