@@ -77,7 +77,7 @@ pub fn Line.new(product: Product, histories: [History], date: Date) -> Line {
   // No shop is sent a product unasked, unless it has had some in the last week.
   claim every at, history in histories.filter(history => history.shop.hours_on(date) is not none) {
     if result.status is :standing and result.bake.quantities[at] > 0 {
-      has_had(history, product.name, date, 1, 7)
+      had_in_last_week(history, product.name, date)
     }
   }
 
@@ -101,10 +101,9 @@ pub spec fn open_shops(histories: [History], date: Date) -> [Text] {
   histories.filter(history => not is_closed(history.shop, date)).map(history => history.shop.name)
 }
 
-// Whether the shop had the product between `nearest` and `furthest` days before `date`.
-spec fn has_had(history: History, product: Str, date: Date, nearest: Int, furthest: Int) -> Bool {
+spec fn had_in_last_week(history: History, product: Str, date: Date) -> Bool {
   any day in history.days {
-    nearest <= time.days_between(day.date, date) <= furthest and day.sales.has(product)
+    1 <= time.days_between(day.date, date) <= 7 and day.sales.has(product)
   }
 }
 
@@ -128,7 +127,7 @@ fn first_stock_change(product: Product, open: [History], usual: Bake, date: Date
   require usual.quantities.size == open.size
   claim (result is none) == every shop, history in open {
     if usual.quantities[shop] > 0 {
-      has_had(history, product.name, date, 1, 7)
+      had_in_last_week(history, product.name, date)
     } else {
       comeback(history, product.name, date) is none
     }
