@@ -2,22 +2,22 @@
 
 ## Open questions
 
-- **Should a product that has stopped start at its usual order?** It starts at the suggestion, like
-  any other that waits. So if 12 were delivered and 1 left every day, Enter bakes 12, but sends 11 and
-  keeps 1 spare. `u` sends all 12.
-- **Should having stopped or come back be shown before having little to go on?** It isn't. So while
-  one shop has no records, the card says so, and doesn't say that the product has stopped at another.
+None.
 
 ## Rules that must always hold
 
 1. A day that sold out never shows less demand than was sold.
 2. A day when a shop was closed has no effect on any figure.
-3. What the shops get, plus the declared spares, is exactly the whole trays that are baked.
-4. The dough that's ordered covers every approved product.
+3. What the shops get, plus the customers' orders, plus the declared spares, is exactly the whole trays
+   that are baked.
+4. The dough that's ordered covers every approved product, customers' orders included.
 5. An order that looks wrong doesn't reach the bakers until I've accepted a figure for it.
 6. What I've decided isn't lost, and the sheets on disk never disagree with it.
 7. No shop is sent a product that it hasn't had in the last week, unless I've accepted that figure.
-8. Opening a date before today never changes or removes sheets that it already has.
+8. Opening a date before today never changes or removes sheets that it already has, whatever the order
+   book now says.
+9. Whatever I press or decided earlier, any sheets that are written give every customer exactly what's
+   due to them.
 
 ## Other rules
 
@@ -35,6 +35,18 @@
 - A delivery is at most 100,000 pieces, a tray 10,000 pieces, a piece 100 kg and a batch 10,000 kg.
   A shop's hours can't run past midnight. A key that would send a shop over a billion does nothing.
 
+### The order book
+
+- On its date, a dated row replaces that customer's standing order for that product, place included.
+- The program stops, naming the file and line, at a malformed row, an unknown product or shop, or a
+  repeat of the same when, customer and product. Rows dated before the bake need only be well formed.
+- It also stops if pieces due in this bake are to be collected at a closed shop. As with any mistake in
+  the records, sheets that were written earlier stay as they are until it's corrected.
+- A weekday can be in either case. Names are compared exactly, so Cafe and cafe are two customers.
+- A row of 0 isn't an order: it makes no list, no Customers row and no Ordered column.
+- Customers' lists go by place, in the shops' order with the bakehouse last, and then by the customer's
+  first row in the book, even if that row is past, cancelled or for another day. `o` has the same order.
+
 ### The estimates
 
 - Missed sales are the time that the shelf was empty, at that shop's pace for that product on the same
@@ -47,10 +59,14 @@
 - A shop's usual order is the middle of its last three on that weekday, or the latest if there are
   fewer. If all three were nothing, none is suggested.
 - Spares count as waste. Pieces for a shop with nothing to go on count as neither waste nor shortage.
+- Every figure is the fewest whole trays that hold the shops' quantities and the customers' orders.
+  Customers' pieces are never waste, shortage or a shop's stock, and no key changes them.
 - The suggestion has the least waste plus twice the shortage. The usual order is in doubt if the
-  suggestion beats it by at least half a tray, and by at least a twentieth of the usual bake.
+  suggestion beats it by at least half a tray, and by at least a twentieth of the usual bake as it
+  would be without customers.
 - A product is also in doubt if no shop has had it, if a figure comes from other weekdays, or if an
-  open shop has no records.
+  open shop has no records. The first of those doesn't apply to a product with a standing order above
+  nothing on any weekday, even one that's cancelled for this bake.
 - "The last week" is the seven dates before the bake. A product waits if an open shop's usual order is
   above nothing, but it had none in the last week. The card gives the date that it last had any, or
   where its records end if it sold nothing at all that week.
@@ -65,19 +81,23 @@
 
 ### The evening
 
-- A shop that's closed tomorrow gets nothing. If all are, there's no queue and there are no sheets.
+- A shop that's closed tomorrow gets nothing. If all are, there's no queue, and the saved figures
+  are left alone. The sheets then have just the customers' orders, even of a product that no shop has
+  had. If none are due, there are no sheets.
 - Figures that the owner has touched are kept, in orders/DATE.json. The rest are worked out again at
   each start, and the sheets are rewritten if they come out differently, unless the day has been baked.
 - A day has been baked if it has sheets and is before the local date when the program starts. A window
   that was opened earlier can go on changing it. An unknown time zone stops the program, even with
   `--date`.
-- A kept figure has to be accepted again if its tray size or the open shops have changed. It stays
-  saved as it was until she touches it, so undoing that change brings it back.
+- A kept figure has to be accepted again if its tray size, the open shops or its ordered total have
+  changed. The shops keep their quantities, and the card says what has changed. It stays saved as it
+  was until she touches it, so undoing that change brings it back. A figure that was saved with no
+  ordered total counts as having had no orders.
 - A kept figure whose product has been renamed or removed stays saved but isn't used, and the program
   says so. Under its new name, the product starts afresh.
 - The sheets' file is removed whenever a product goes back to waiting.
 - If the day's files are changed or removed while it's open, they're written again at the next key.
 - A save that fails is shown and tried again. If it still fails at the end, any sheets are printed
-  to the terminal, and the exit code is 1.
+  to the terminal, and the exit code is 1. With no queue, that happens at the first failure.
 - Only one copy can have a folder open, though others may print a day that has been baked.
 - `--sample` refuses a folder that has anything in it.
