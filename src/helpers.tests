@@ -21,6 +21,7 @@ pub fn shop(name: Str) -> Shop {
 }
 
 pub const sales_heading = "date,shop,product,delivered,left,sold_out\n"
+pub const book_heading = "when,customer,product,quantity,shop\n"
 
 // Returns the histories of shops with these names, from rows of sales.csv.
 pub fn histories(names: [Str], rows: [Text]) -> List<History> {
