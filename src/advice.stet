@@ -27,13 +27,14 @@ pub fn loss(bake: Bake, forecasts: [Forecast]) -> F64 {
   likely.waste + F64(shortage_weight) * likely.shortage
 }
 
-// Returns the bake with the least loss.
-pub fn suggest(per_tray: PerTray, forecasts: [Forecast]) -> Bake {
+// Returns the bake with the least loss, of those that include the `ordered` pieces.
+pub fn suggest(per_tray: PerTray, forecasts: [Forecast], ordered: Size = 0) -> Bake {
   claim result.per_tray == per_tray and result.quantities.size == forecasts.size
+  claim result.ordered == ordered
 
   // Each piece is less likely to sell than the one before, so the best number of trays is on one
   // side or the other of what the shops would get if there were no trays.
-  ideal = Bake.of(per_tray, forecasts.map(forecast => ideal_quantity(forecast)))
+  ideal = Bake.of(per_tray, forecasts.map(forecast => ideal_quantity(forecast)), ordered)
   above = with_spares_sent(ideal, forecasts)
   below = one_tray_less(above, forecasts)
   if loss(below, forecasts) < loss(above, forecasts) { below } else { above }
@@ -50,7 +51,7 @@ fn ideal_quantity(forecast: Forecast) -> Size {
 pub fn one_tray_more(bake: Bake, forecasts: [Forecast]) -> Bake {
   require bake.quantities.size == forecasts.size and not forecasts.is_empty()
   claim result.trays == bake.trays + 1 and result.per_tray == bake.per_tray
-  claim result.quantities.size == forecasts.size
+  claim result.quantities.size == forecasts.size and result.ordered == bake.ordered
 
   // No shop loses anything by it.
   claim every shop, sent in bake.quantities { result.quantities[shop] >= sent }
@@ -62,14 +63,16 @@ pub fn one_tray_more(bake: Bake, forecasts: [Forecast]) -> Bake {
     quantities[likeliest_seller(quantities, forecasts)] += 1
   }
 
-  with_spares_sent(Bake.of(bake.per_tray, quantities), forecasts)
+  with_spares_sent(bake.with_quantities(quantities), forecasts)
 }
 
 pub fn one_tray_less(bake: Bake, forecasts: [Forecast]) -> Bake {
   require bake.quantities.size == forecasts.size
-  claim result.trays == max(bake.trays - 1, 0) and result.per_tray == bake.per_tray
-  claim result.quantities.size == forecasts.size
+  claim result.trays == max(bake.trays - 1, bake.ordered.ceil_div(bake.per_tray))
+  claim result.per_tray == bake.per_tray
+  claim result.quantities.size == forecasts.size and result.ordered == bake.ordered
 
+  if not bake.can_drop_tray() { return bake }
   var quantities = bake.quantities
   for removed in 0..min(bake.per_tray, bake.quantities.sum()) {
     invariant quantities.sum() == bake.quantities.sum() - removed
@@ -82,13 +85,13 @@ pub fn one_tray_less(bake: Bake, forecasts: [Forecast]) -> Bake {
     quantities[shop] -= 1
   }
 
-  with_spares_sent(Bake.of(bake.per_tray, quantities), forecasts)
+  with_spares_sent(bake.with_quantities(quantities), forecasts)
 }
 
 // Sends out each spare that has any chance of selling.
 fn with_spares_sent(bake: Bake, forecasts: [Forecast]) -> Bake {
   claim result.trays == bake.trays and result.per_tray == bake.per_tray
-  claim result.quantities.size == bake.quantities.size
+  claim result.quantities.size == bake.quantities.size and result.ordered == bake.ordered
   claim every shop, sent in bake.quantities { result.quantities[shop] >= sent }
 
   var quantities = bake.quantities
@@ -100,7 +103,7 @@ fn with_spares_sent(bake: Bake, forecasts: [Forecast]) -> Bake {
     quantities[shop] += 1
   }
 
-  Bake.of(bake.per_tray, quantities)
+  bake.with_quantities(quantities)
 }
 
 // A shop that has no forecast gains or loses a piece only if no other shop can.

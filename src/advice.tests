@@ -61,13 +61,25 @@ test "there's nothing less than no trays" {
   expect one_tray_less(Bake.of(12, [0]), [selling([5])]) == Bake.of(12, [0])
 }
 
+test "nor less than the trays that hold the orders, and trying sends out no spares" {
+  shops = [selling([11])]
+  expect one_tray_less(Bake.of(6, [5], ordered: 8), shops) == Bake.of(6, [4], ordered: 8)
+  expect one_tray_less(Bake.of(6, [1], ordered: 8), shops) == Bake.of(6, [1], ordered: 8)
+}
+
+test "a customer's pieces aren't waste, but the spares that they cause are" {
+  shops = [selling([11])]
+  expect outlook(Bake.of(6, [12], ordered: 1), shops) == Outlook { waste: 6.0 }
+  expect suggest(6, shops, ordered: 8) == Bake.of(6, [10], ordered: 8)
+}
+
 type Few = Int where 0 <= it <= 12
 type SomeDays = List<Few> where 1 <= it.size <= 8
 type SmallTray = Int where 1 <= it <= 7
 
 // Works from the definition: the average over the days, with a missed sale counting twice.
-fn plain_loss(per_tray: Int, sent: [Int], wanted: [SomeDays]) -> F64 {
-  var total = F64((per_tray - sent.sum() % per_tray) % per_tray)
+fn plain_loss(per_tray: Int, sent: [Int], ordered: Int, wanted: [SomeDays]) -> F64 {
+  var total = F64((per_tray - (sent.sum() + ordered) % per_tray) % per_tray)
   for shop, days in wanted {
     for day in days {
       gap = sent[shop] - day
@@ -81,13 +93,15 @@ fn plain_loss(per_tray: Int, sent: [Int], wanted: [SomeDays]) -> F64 {
 test "no way of sharing any number of trays beats the suggestion" (
   per_tray: SmallTray,
   wanted: [SomeDays; 3],
+  booked: Few,
 ) {
-  best = suggest(per_tray, wanted.map(days => selling(days.map(day => Size(day)))))
-  least = plain_loss(per_tray, best.quantities.map(sent => Int(sent)), wanted)
+  ordered: Size = each(0, booked)
+  best = suggest(per_tray, wanted.map(days => selling(days.map(day => Size(day)))), ordered)
+  least = plain_loss(per_tray, best.quantities.map(sent => Int(sent)), ordered, wanted)
   for first in 0..=12 {
     for second in 0..=12 {
       for third in 0..=12 {
-        expect plain_loss(per_tray, [first, second, third], wanted) > least - 1e-9
+        expect plain_loss(per_tray, [first, second, third], ordered, wanted) > least - 1e-9
       }
     }
   }
@@ -96,12 +110,13 @@ test "no way of sharing any number of trays beats the suggestion" (
 test "a shop with no forecast loses only what the remaining trays can't hold" (
   per_tray: SmallTray,
   shops: [(Few, SomeDays?); 3],
+  booked: Few,
 ) {
   forecasts =
     shops.map(((_, days)) => selling((days.map(known => known.map(day => Size(day))) else [])))
-  bake = Bake.of(per_tray, shops.map(((sent, _)) => Size(sent)))
+  bake = Bake.of(per_tray, shops.map(((sent, _)) => Size(sent)), each(0, booked))
   less = one_tray_less(bake, forecasts)
   by_hand = [0, 1, 2].filter(shop => shops[shop].1 is none)
   expect by_hand.sum(shop => less.quantities[shop])
-    == min(by_hand.sum(shop => bake.quantities[shop]), less.pieces())
+    == min(by_hand.sum(shop => bake.quantities[shop]), less.pieces() - bake.ordered)
 }

@@ -219,7 +219,9 @@ pub type Nudge =
 pub fn Line.after(self, nudge: Nudge) -> Bake {
   claim result.per_tray == @product.per_tray and result.quantities.size == @forecasts.size
   claim if nudge is :tray_more { result.trays == @bake.trays + 1 }
-  claim if nudge is :tray_less { result.trays == max(@bake.trays - 1, 0) }
+  claim if nudge is :tray_less {
+    result.trays == max(@bake.trays - 1, @bake.ordered.ceil_div(@product.per_tray))
+  }
 
   match nudge {
     :tray_more => advice.one_tray_more(@bake, @forecasts)

@@ -11,10 +11,10 @@ pub data Mix { dough: Dough, needed_grams: Size, batches: Size }
 
 pub fn Mix.grams(self) -> Size { @batches * @dough.batch_grams }
 
-// The dough for every piece that goes to a shop or is kept as a spare.
+// The dough for every piece that goes to a shop or a customer, or is kept as a spare.
 pub spec fn dough_for(orders: [Order], dough: Dough) -> Int {
   orders.sum(order => if order.product.dough == dough {
-    (order.bake.quantities.sum() + order.bake.spares) * order.product.grams
+    (order.bake.quantities.sum() + order.bake.ordered + order.bake.spares) * order.product.grams
   } else {
     0
   })

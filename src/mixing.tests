@@ -13,6 +13,11 @@ test "spares need dough too" {
   expect mixes([order(loaf, 9)]) == [Mix { dough: white, needed_grams: 10_800, batches: 2 }]
 }
 
+test "so do customers' orders" {
+  expect mixes([Order { product: loaf, bake: Bake.of(4, [8], ordered: 3) }])
+    == [Mix { dough: white, needed_grams: 10_800, batches: 2 }]
+}
+
 test "an exact fit takes no extra batch, and nothing takes none" {
   expect mixes([order(bun, 100)])[0].batches == 1
   expect mixes([order(bun, 0)])[0].batches == 0
