@@ -1,5 +1,6 @@
 // Values that several modules' tests share.
 import time { Date }
+import ./customers { Book }
 import ./history { History }
 import ./plan { Plan }
 import ./products { Dough, Product }
@@ -35,6 +36,18 @@ pub fn histories(names: [Str], rows: [Text]) -> List<History> {
   }
 }
 
+// Returns the order book for the Quay and the Mill, from rows of customers.csv.
+pub fn book_of(rows: [Text]) -> Book {
+  customers.read(
+    book_heading + rows.join("\n"),
+    [shop("Quay"), shop("Mill")],
+    [bun, loaf],
+    friday,
+  ) catch e {
+    panic("{e}")
+  }
+}
+
 // Returns rows of sales.csv for the last few Fridays, oldest first. Each of `counts` is the end of
 // a row, such as "30,4,".
 pub fn fridays(shop_name: Str, product: Str, counts: [Str]) -> List<Text> {
@@ -52,8 +65,9 @@ pub fn two_shop_sales() -> List<Text> {
     + fridays("Mill", "Loaf", ["6,1,"; 3])
 }
 
-pub fn two_shop_plan() -> Plan {
-  Plan.new([bun, loaf], histories(["Quay", "Mill"], two_shop_sales()), friday)
+// `booked` has rows of customers.csv.
+pub fn two_shop_plan(booked: [Text] = []) -> Plan {
+  Plan.new([bun, loaf], histories(["Quay", "Mill"], two_shop_sales()), friday, book_of(booked))
 }
 
 // Returns a row of sales.csv for the Harbour on each of these dates, ending in `counts`.

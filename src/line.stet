@@ -2,6 +2,7 @@
 import time { Date }
 import ./advice
 import ./bake { Bake }
+import ./customers { Book }
 import ./forecast { Forecast }
 import ./history { Day, History }
 import ./products { Product }
@@ -44,6 +45,9 @@ pub type Line {
   // Every figure has one quantity for each shop that's open.
   claim @usual.quantities == @forecasts.map(forecast => forecast.usual)
   claim @suggested.quantities.size == @forecasts.size and @bake.quantities.size == @forecasts.size
+  // Every figure includes the customers' orders, which no decision changes.
+  claim @bake.ordered == @usual.ordered and @suggested.ordered == @usual.ordered
+  claim every method { @bake.ordered == old @bake.ordered }
   // The owner's decisions change the figure, and never what it's a figure for.
   claim every method { @product == old @product and @forecasts == old @forecasts }
   // Once a figure has waited, only accepting it lets it go ahead.
@@ -52,8 +56,8 @@ pub type Line {
   }
 
 // `histories` has every shop, including any that's closed on `date`.
-pub fn Line.new(product: Product, histories: [History], date: Date) -> Line {
-  claim result.product == product
+pub fn Line.new(product: Product, histories: [History], date: Date, book: Book = Book {}) -> Line {
+  claim result.product == product and result.bake.ordered == book.total(product.name)
   claim result.status == if result.doubt is none { :standing } else { :proposed }
 
   // Each open shop's forecast is made from its own history of this product.
@@ -68,7 +72,8 @@ pub fn Line.new(product: Product, histories: [History], date: Date) -> Line {
     if forecast.basis is :no_records | :other_weekdays { result.status is :proposed }
   }
 
-  claim if result.status is :standing {
+  // Nor does a product that no shop has had, unless it's for wholesale.
+  claim if result.status is :standing and not book.wholesale.has(product.name) {
     any history in histories {
       any day in history.days { day.sales.has(product.name) }
     }
@@ -83,9 +88,10 @@ pub fn Line.new(product: Product, histories: [History], date: Date) -> Line {
 
   open = histories.filter(history => history.shop.hours_on(date) is not none)
   forecasts = open.map(history => Forecast.of(history, product.name, date))
-  usual = Bake.of(product.per_tray, forecasts.map(forecast => forecast.usual))
-  suggested = advice.suggest(product.per_tray, forecasts)
-  doubt = missing_evidence(product, histories, forecasts)
+  ordered = book.total(product.name)
+  usual = Bake.of(product.per_tray, forecasts.map(forecast => forecast.usual), ordered)
+  suggested = advice.suggest(product.per_tray, forecasts, ordered)
+  doubt = missing_evidence(product, histories, forecasts, book)
     else first_stock_change(product, open, usual, date)
     else misfit(usual, suggested, forecasts)
   (bake, status): (Bake, Status) = if doubt is none {
@@ -107,10 +113,14 @@ spec fn had_in_last_week(history: History, product: Str, date: Date) -> Bool {
   }
 }
 
-fn missing_evidence(product: Product, histories: [History], forecasts: [Forecast]) -> Doubt? {
-  if not histories.any(history => history.days.any(day => day.sales.has(product.name))) {
-    return :never_delivered
-  }
+fn missing_evidence(
+  product: Product,
+  histories: [History],
+  forecasts: [Forecast],
+  book: Book,
+) -> Doubt? {
+  was_delivered = histories.any(history => history.days.any(day => day.sales.has(product.name)))
+  if not was_delivered and not book.wholesale.has(product.name) { return :never_delivered }
 
   forecasts
     .filter_map(forecast => match forecast.basis {
@@ -180,9 +190,11 @@ fn is_in_fortnight_before(day: Day, bake_date: Date) -> Bool {
 }
 
 // A few weeks of sales are noisy, and more so for a big seller. So a change has to save half a tray
-// of waste, and a twentieth of the usual bake.
+// of waste, and a twentieth of the usual bake. Customers are left out of that, or a large order
+// would hide a shop's problem.
 fn misfit(usual: Bake, suggested: Bake, forecasts: [Forecast]) -> Doubt? {
-  enough = max(F64(usual.per_tray) / 2.0, F64(usual.pieces()) / 20.0)
+  shops_alone = Bake.of(usual.per_tray, usual.quantities)
+  enough = max(F64(usual.per_tray) / 2.0, F64(shops_alone.pieces()) / 20.0)
 
   // A gain of exactly enough counts, even if rounding has shaved it.
   if gain(usual, suggested, forecasts) < enough - 1e-9 { return none }
@@ -218,6 +230,7 @@ pub type Nudge =
 // Returns what the figure would be after this nudge.
 pub fn Line.after(self, nudge: Nudge) -> Bake {
   claim result.per_tray == @product.per_tray and result.quantities.size == @forecasts.size
+  claim result.ordered == @bake.ordered
   claim if nudge is :tray_more { result.trays == @bake.trays + 1 }
   claim if nudge is :tray_less {
     result.trays == max(@bake.trays - 1, @bake.ordered.ceil_div(@product.per_tray))
@@ -257,6 +270,6 @@ pub fn Line.restore(edit self, take quantities: List<Size>, kept: Kept) {
   claim @doubt == if kept is :outdated { :setup_changed } else { old @doubt }
 
   @status = kept
-  @bake = Bake.of(@product.per_tray, quantities)
+  @bake = @bake.with_quantities(quantities)
   if kept is :outdated { @doubt = :setup_changed }
 }

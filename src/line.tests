@@ -1,9 +1,9 @@
-import ./helpers { bun, date, friday, fridays, histories, loaf }
+import ./helpers { book_of, bun, date, friday, fridays, histories, loaf }
 
 // Buns come ten to a tray. Each shop has had the same three Fridays running.
-fn buns(quay: Str, mill: Str) -> Line {
+fn buns(quay: Str, mill: Str, booked: [Text] = []) -> Line {
   rows = fridays("Quay", "Bun", [quay; 3]) + fridays("Mill", "Bun", [mill; 3])
-  Line.new(bun, histories(["Quay", "Mill"], rows), friday)
+  Line.new(bun, histories(["Quay", "Mill"], rows), friday, book_of(booked))
 }
 
 test "a usual order that's about right stands" {
@@ -43,6 +43,27 @@ test "the owner is asked when there's little to go on" {
   expect Line.new(bun, histories(["Quay", "Mill"], rows), friday).doubt == :no_records("Mill")
   expect Line.new(bun, histories(["Quay"], ["2027-01-07,Quay,Bun,20,1,"]), friday).doubt
     == :untried_weekday("Quay")
+}
+
+test "whole trays for a customer, however many, neither hide a shop's problem nor make one" {
+  quay = each("20,0,17:30", "20,0,17:00", "20,0,13:00", "200,20,")
+  alone = buns(quay, "20,6,")
+  line = buns(quay, "20,6,", ["fri,Hotel,Bun,{each(10, 600, 100_000)},Quay"])
+  expect line.doubt == alone.doubt and line.bake.quantities == alone.bake.quantities
+  expect line.forecasts == alone.forecasts and line.stakes() == alone.stakes()
+}
+
+// No shop has had loaves, and only the Quay has any records.
+fn unsold_loaves(shops: [Str], booked: [Text]) -> Line {
+  Line.new(loaf, histories(shops, fridays("Quay", "Bun", ["20,1,"])), friday, book_of(booked))
+}
+
+test "a standing order excuses a product that no shop has had, and excuses nothing else" {
+  expect unsold_loaves(["Quay"], ["mon,Cafe,Loaf,3,"]).doubt is none
+  expect unsold_loaves(["Quay"], ["fri,Cafe,Loaf,3,", "2027-01-08,Cafe,Loaf,0,"]).doubt is none
+  expect unsold_loaves(["Quay"], ["fri,Cafe,Loaf,0,", "2027-01-08,Cafe,Loaf,3,"]).doubt
+    == :never_delivered
+  expect unsold_loaves(["Quay", "Mill"], ["fri,Cafe,Loaf,3,"]).doubt == :no_records("Mill")
 }
 
 // The shop had buns on two Fridays, but not on the last.

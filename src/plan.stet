@@ -1,5 +1,6 @@
 // A whole day's bake.
 import time { Date }
+import ./customers { Book }
 import ./history { History }
 import ./line { Kept, Line, Nudge, open_shops }
 import ./mixing { Order }
@@ -10,6 +11,7 @@ pub type Plan {
   pub readonly date: Date,
   pub readonly shops: List<Text>,  // those that are open
   pub readonly closed_shops: List<Text>,
+  pub readonly book: Book,
   pub readonly lines: List<Line>,
 }
   // Every bake has one quantity for each open shop, in this order, and none for any other.
@@ -17,26 +19,36 @@ pub type Plan {
     line.bake.quantities.size == @shops.size
       and line.forecasts.map(forecast => forecast.shop) == @shops
   }
+  // Every bake includes exactly what the customers are due.
+  claim every line in @lines { line.bake.ordered == @book.total(line.product.name) }
   // The sheets and the saved decisions go by name, so no name stands for two things.
   claim has_clear_names(@lines.map(line => line.product)) and @shops.all_distinct(name => name)
   claim every name in @closed_shops { not @shops.has(name) }
-  // No decision adds, drops or moves a product or a shop.
+  // No decision adds, drops or moves a product, a shop or a customer's order.
   claim every method {
     @date == old @date
       and @shops == old @shops
       and @closed_shops == old @closed_shops
+      and identical(@book, old @book)
       and @lines.map(line => line.product) == (old @lines).map(line => line.product)
   }
 
-pub fn Plan.new(products: [Product], histories: [History], date: Date) -> Plan {
+pub fn Plan.new(
+  products: [Product],
+  histories: [History],
+  date: Date,
+  book: Book = Book {},
+) -> Plan {
   proved require has_clear_names(products)
   proved require histories.all_distinct(history => history.shop.name)
-  claim result.date == date
+  claim result.date == date and identical(result.book, book)
 
   // There's exactly one line for each product, and none starts out accepted.
   claim result.lines.map(line => line.product) == products
   claim every line in result.lines { line.status is :standing | :proposed }
-  claim every at, product in products { result.lines[at] == Line.new(product, histories, date) }
+  claim every at, product in products {
+    result.lines[at] == Line.new(product, histories, date, book)
+  }
 
   // Each shop is listed once, as open or as closed.
   claim result.shops == open_names(histories.map(history => history.shop), date) by {
@@ -49,12 +61,13 @@ pub fn Plan.new(products: [Product], histories: [History], date: Date) -> Plan {
   open = histories.filter(history => history.shop.hours_on(date) is not none)
   closed = histories.filter(history => history.shop.hours_on(date) is none)
   var lines = List<Line>()
-  for product in products { lines.push(Line.new(product, histories, date)) }
+  for product in products { lines.push(Line.new(product, histories, date, book)) }
 
   Plan {
     date,
     shops: open.map(history => history.shop.name),
     closed_shops: closed.map(history => history.shop.name),
+    book,
     lines,
   }
 }

@@ -169,8 +169,8 @@ fn nearest(numerator: Int, denominator: Int) -> Int {
 // Losses are in these parts of a wasted piece, which any number of days divides.
 const parts = 840
 
-fn loss_of(sent: [Int], expected: [Expected]) -> Int {
-  var total = (-sent.sum()).floor_mod(loaf.per_tray) * parts
+fn loss_of(sent: [Int], ordered: Int, expected: [Expected]) -> Int {
+  var total = (-sent.sum() - ordered).floor_mod(loaf.per_tray) * parts
   for at, each in expected {
     for wanted in each.wanted {
       total += max(sent[at] - wanted, 2 * (wanted - sent[at])) * parts / each.wanted.size
@@ -181,11 +181,11 @@ fn loss_of(sent: [Int], expected: [Expected]) -> Int {
 }
 
 // Tries every way to supply the shops that have anything to go on.
-fn least_loss(expected: [Expected]) -> Int {
+fn least_loss(ordered: Int, expected: [Expected]) -> Int {
   var least = Int.max_value()
   for quay in 0..=(expected[0].wanted.max() else 0) {
     for mill in 0..=(expected[1].wanted.max() else 0) {
-      least = min(least, loss_of([quay, mill], expected))
+      least = min(least, loss_of([quay, mill], ordered, expected))
     }
   }
 
@@ -195,10 +195,16 @@ fn least_loss(expected: [Expected]) -> Int {
 test "the usual order, the demand and the doubt agree with a plain model" (
   quay: Ledger,
   mill: Ledger,
+  booked: u8,
+  is_standing: Bool,
 ) {
+  ordered = each(0, Int(booked))
+  when = if is_standing { "fri" } else { "2027-01-08" }
+  book = helpers.book_of(["{when},Cafe,Loaf,{ordered},Mill"])
   branches = [shop("Quay"), Shop { ..shop("Mill"), closed_on: Set.of([date("2026-12-25")]) }]
   sales = sales_heading + (rows_of("Mill", mill) + rows_of("Quay", quay)).reversed().join("\n")
-  line = Plan.new([bun, loaf], history.read(sales, branches, [bun, loaf], friday), friday).lines[1]
+  line =
+    Plan.new([bun, loaf], history.read(sales, branches, [bun, loaf], friday), friday, book).lines[1]
 
   days = [open_days(quay, none), open_days(mill, mill_holiday)]
   expected = days.map(each => expected_of(each))
@@ -207,13 +213,13 @@ test "the usual order, the demand and the doubt agree with a plain model" (
     expect forecast.days.map(day => Int(day.wanted)) == expected[at].wanted
   }
 
-  least = least_loss(expected)
-  expect loss_of(line.suggested.quantities.map(sent => Int(sent)), expected) == least
+  least = least_loss(ordered, expected)
+  expect loss_of(line.suggested.quantities.map(sent => Int(sent)), ordered, expected) == least
 
   usual = expected.map(each => each.usual)
-  saving = loss_of(usual, expected) - least
+  saving = loss_of(usual, ordered, expected) - least
   is_in_doubt = expected.any(each => each.is_unsure)
-    or days.all(each => each.all(day => day.loaves is none))
+    or (days.all(each => each.all(day => day.loaves is none)) and not (is_standing and ordered > 0))
     or days.any(each => has_stopped(each) or has_come_back(each))
     or (2 * saving >= loaf.per_tray * parts
       and 20 * saving >= usual.sum().round_up(loaf.per_tray) * parts)
