@@ -46,6 +46,9 @@ fn reason(line: Line, date: Date) -> Text {
       "{shop}'s records end on {wording.day_and_month(last_sale)}, over a week before this bake."
     :came_back(shop) => "This is back at {shop}, so set its figure."
     :setup_changed => "The tray size or the open shops have changed since you set this figure."
+    :orders_changed => "The orders have changed since you set this figure."
+    :orders_and_setup_changed =>
+      "The orders have changed, and so have the tray size or the open shops."
   }
 }
 

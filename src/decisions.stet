@@ -4,13 +4,18 @@ import json { Json }
 import ./bake { Bake }
 import ./line { Kept, Line, Status }
 import ./plan { Plan }
-import ./products { Product }
 
 // No estimate comes near this. It keeps a damaged file from overflowing a total.
 type Quantity = Int where 0 <= it <= 1_000_000_000
 
 // Products and shops go by name, so that the owner's files can be reordered.
-pub data Decision { product: Text, per_tray: Int, shops: Map<Text, Quantity>, is_accepted: Bool }
+pub data Decision {
+  product: Text,
+  per_tray: Int,
+  shops: Map<Text, Quantity>,
+  is_accepted: Bool,
+  ordered: Size = 0,  // the customers' total when the figure was set
+}
 
 data Decisions { products: List<Decision> }
 Decisions is Json { is_saved = true }
@@ -60,6 +65,7 @@ fn decision_of(line: Line, shops: [Text]) -> Decision {
     per_tray: line.product.per_tray,
     shops: quantities,
     is_accepted: line.status is :accepted,
+    ordered: line.bake.ordered,
   }
 }
 
@@ -99,25 +105,31 @@ fn put_back(edit plan: Plan, decisions: [Decision]) {
       Size(decision.shops.get(plan.shops[shop]) else line.bake.quantities[shop])
     })
 
-    plan.restore(at, quantities, decision.standing(line.product, plan.shops))
+    plan.restore(at, quantities, decision.standing(line, plan.shops))
   }
 }
 
-fn Decision.standing(self, product: Product, shops: [Text]) -> Kept {
-  claim (result is :accepted) == (@is_accepted and has_setup(self, product, shops))
-  claim (result is :outdated) == not has_setup(self, product, shops)
+fn Decision.standing(self, line: Line, shops: [Text]) -> Kept {
+  claim (result is :accepted) == (@is_accepted and was_made_for(self, line, shops))
+  claim (result is :outdated(_)) == not was_made_for(self, line, shops)
 
-  if @per_tray != product.per_tray or Set.of(@shops.keys()) != Set.of(shops) { return :outdated }
-  if @is_accepted { :accepted } else { :changed }
+  is_same_setup = @per_tray == line.product.per_tray and Set.of(@shops.keys()) == Set.of(shops)
+  match (is_same_setup, @ordered == line.bake.ordered) {
+    (true, true) => if @is_accepted { :accepted } else { :changed }
+    (true, false) => :outdated(:orders_changed)
+    (false, true) => :outdated(:setup_changed)
+    (false, false) => :outdated(:orders_and_setup_changed)
+  }
 }
 
 spec fn decision_for(decisions: [Decision], product: Str) -> Decision? {
   decisions[try decisions.find_where(decision => decision.product == product)]
 }
 
-// Whether the decision was made for this tray size and exactly these shops.
-spec fn has_setup(decision: Decision, product: Product, shops: [Text]) -> Bool {
-  decision.per_tray == product.per_tray
+// Whether the decision was made for this tray size, this ordered total and exactly these shops.
+spec fn was_made_for(decision: Decision, line: Line, shops: [Text]) -> Bool {
+  decision.per_tray == line.product.per_tray
+    and decision.ordered == line.bake.ordered
     and (every name in shops { decision.shops.has(name) })
     and every name, _ in decision.shops { shops.has(name) }
 }
@@ -126,7 +138,7 @@ spec fn has_setup(decision: Decision, product: Product, shops: [Text]) -> Bool {
 spec fn records(decision: Decision, line: Line, shops: [Text]) -> Bool {
   decision.product == line.product.name
     and decision.is_accepted == (line.status is :accepted)
-    and has_setup(decision, line.product, shops)
+    and was_made_for(decision, line, shops)
     and every shop, name in shops {
       decision.shops.get(name) is some(sent) and line.bake.quantities.get(shop) == sent
     }
@@ -176,13 +188,13 @@ spec fn is_restored(plan: Plan, before: Plan, decisions: [Decision]) -> Bool {
 }
 
 // Each shop gets what was saved under its name. A figure comes back accepted only if it was saved
-// as accepted, for the same trays and shops, and otherwise it waits.
+// as accepted, for the same trays, shops and orders, and otherwise it waits.
 spec fn is_put_back(line: Line, before: Line, shops: [Text], decisions: [Decision]) -> Bool {
   decision = decision_for(decisions, before.product.name) else return line == before
   saved_as: Status = if decision.is_accepted { :accepted } else { :changed }
   line.product == before.product
-    and line.status
-      == (if has_setup(decision, before.product, shops) { saved_as } else { :outdated })
+    and line.bake.ordered == before.bake.ordered
+    and line.status == (if was_made_for(decision, before, shops) { saved_as } else { :outdated })
     and every shop, name in shops {
       if decision.shops.get(name) is some(sent) {
         line.bake.quantities.get(shop) == sent
@@ -203,7 +215,10 @@ pub proof fn nothing_is_lost(
 ) {
   require is_saved(left, earlier, decisions), is_restored(resumed, fresh, decisions)
   require fresh.shops == left.shops and fresh.lines.size == left.lines.size
-  require every at, line in left.lines { fresh.lines[at].product == line.product }
+  require every at, line in left.lines {
+    fresh.lines[at].product == line.product and fresh.lines[at].bake.ordered == line.bake.ordered
+  }
+
   claim every at, line in left.lines {
     if line.status is :changed | :accepted {
       resumed.lines[at].status == line.status and resumed.lines[at].bake == line.bake

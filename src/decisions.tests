@@ -1,4 +1,4 @@
-import ./helpers { bun, friday, histories, loaf, two_shop_plan, two_shop_sales }
+import ./helpers { book_of, bun, friday, histories, loaf, two_shop_plan, two_shop_sales }
 import ./products { Product }
 
 // The Quay's loaves were put up from 10 to 11, and accepted.
@@ -9,12 +9,13 @@ fn saved() -> Text {
   encode(plan, [])
 }
 
-fn restored(products: [Product], shops: [Str]) -> Plan {
+fn restored(products: [Product], shops: [Str], booked: [Text] = []) -> Plan {
   all = histories(["Quay", "Mill", "Pier"], two_shop_sales())
   var plan = Plan.new(
     products,
     shops.filter_map(name => all.first_where(each => each.shop.name == name)),
     friday,
+    book_of(booked),
   )
   _ = restore(edit plan, saved())
   plan
@@ -23,7 +24,8 @@ fn restored(products: [Product], shops: [Str]) -> Plan {
 type Step = accept | tray_more | tray_less | piece_more | piece_less
 
 test "a plan comes back exactly as it was left" (steps: List<(Bool, Step)>) {
-  var plan = two_shop_plan(), again = two_shop_plan()
+  booked: List<Text> = ["fri,Cafe,Loaf,{each(0, 5)},"]
+  var plan = two_shop_plan(booked), again = two_shop_plan(booked)
   for (is_loaf, step) in steps {
     at: Size = if is_loaf { 1 } else { 0 }
     match step {
@@ -55,6 +57,24 @@ test "so does a figure for which a shop has closed or opened" {
   expect fewer.is_waiting() and fewer.bake.quantities == [11]
   more = restored([loaf], ["Quay", "Pier", "Mill"]).lines[0]
   expect more.is_waiting() and more.bake.quantities == [11, 0, 5]
+}
+
+test "so does a figure whose ordered total has changed, and the shops keep their quantities" {
+  (per_tray, reason): (products.PerTray, line.Doubt) =
+    each((4, :orders_changed), (6, :orders_and_setup_changed))
+  loaves = restored([Product { ..loaf, per_tray }], ["Quay", "Mill"], ["fri,Cafe,Loaf,3,"]).lines[0]
+  expect loaves.is_waiting() and loaves.doubt == reason
+  expect loaves.bake == Bake.of(per_tray, [11, 5], ordered: 3)
+}
+
+test "a figure from before there was an order book counts as having had no orders" {
+  ordered = each(0, 1)
+  var plan = two_shop_plan(["fri,Cafe,Loaf,{ordered},", "fri,Cafe,Bun,10,"])
+  _ = restore(
+    edit plan,
+    `{"products":[{"product":"Loaf","per_tray":4,"shops":{"Quay":9,"Mill":5},"is_accepted":true}]}`,
+  )
+  expect plan.lines[1].status == if ordered == 0 { :accepted } else { :outdated }
 }
 
 test "a damaged file is refused" {

@@ -20,12 +20,14 @@ pub type Doubt =
   | records_ended(shop: Text, last_sale: Date)
   | came_back(shop: Text)
   | setup_changed
+  | orders_changed
+  | orders_and_setup_changed
 
 pub type Status =
   | standing  // The usual order looks right, and hasn't been touched.
   | proposed  // The usual order is in doubt, and the suggestion hasn't been touched.
   | changed   // The figure has been nudged, and not accepted since.
-  | outdated  // The figure was set for other trays or shops, and hasn't been touched since.
+  | outdated  // The figure was set for other trays, shops or orders, and hasn't been touched since.
   | accepted
 
 pub type Line {
@@ -260,16 +262,22 @@ pub fn Line.nudge(edit self, nudge: Nudge) {
 }
 
 // How a figure from earlier in the evening stands now.
-pub type Kept = Status where it is :changed | :outdated | :accepted
+pub type Kept = changed | outdated(reason: Doubt) | accepted
+
+pub table status_of(kept: Kept) -> Status {
+  :changed     => :changed
+  :outdated(_) => :outdated
+  :accepted    => :accepted
+}
 
 // Puts back a figure from earlier in the evening.
 pub fn Line.restore(edit self, take quantities: List<Size>, kept: Kept) {
   require quantities.size == @forecasts.size
   claim @bake.quantities == quantities
-  claim @status == kept
-  claim @doubt == if kept is :outdated { :setup_changed } else { old @doubt }
+  claim @status == status_of(kept)
+  claim @doubt == if kept is :outdated(reason) { reason } else { old @doubt }
 
-  @status = kept
+  @status = status_of(kept)
   @bake = @bake.with_quantities(quantities)
-  if kept is :outdated { @doubt = :setup_changed }
+  if kept is :outdated(reason) { @doubt = reason }
 }

@@ -2,7 +2,7 @@
 import time { Date }
 import ./customers { Book }
 import ./history { History }
-import ./line { Kept, Line, Nudge, open_shops }
+import ./line { Kept, Line, Nudge, open_shops, status_of }
 import ./mixing { Order }
 import ./products { Product, has_clear_names }
 import ./shops { is_closed, open_names }
@@ -99,7 +99,7 @@ pub fn Plan.accept(edit self, at: Size) {
 pub fn Plan.restore(edit self, at: Size, take quantities: List<Size>, kept: Kept) {
   require at < @lines.size and quantities.size == @shops.size
   claim @lines[at].bake.quantities == quantities
-  claim @lines[at].status == kept
+  claim @lines[at].status == status_of(kept)
   claim every other, line in @lines { other == at or line == old @lines[other] }
 
   @lines[at].restore(quantities, kept)

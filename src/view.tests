@@ -63,8 +63,10 @@ test "the card gives the right reason for each doubt" {
 
   var plan = Plan.new([bun], histories(["Quay"], ["2027-01-07,Quay,Bun,20,1,"]), friday)
   expect card_of(plan).contains("Quay hasn't had this on a Friday yet")
-  plan.restore(0, [20], :outdated)
+  plan.restore(0, [20], :outdated(:setup_changed))
   expect card_of(plan).contains("The tray size or the open shops have changed")
+  plan.restore(0, [20], :outdated(each(:orders_changed, :orders_and_setup_changed)))
+  expect card_of(plan).contains("The orders have changed")
 }
 
 test "a shop's long name leaves room for the date when it last had the product" {
