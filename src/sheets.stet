@@ -1,10 +1,15 @@
-// The sheets for the bakers: mixing totals, trays to bake, and a packing list for each shop.
+// The sheets for the bakers: mixing totals, trays to bake, and a packing list for each shop and
+// each customer.
 import time { Date }
+import ./customers { Pickup }
 import ./mixing { Mix, Order, dough_for }
 import ./plan { Plan }
 import ./products { Dough, has_clear_names }
 import ./section { Section }
 import ./wording { is_weight, kilograms }
+
+// BAKING has this column only if some customer has an order.
+const ordered_column = 4
 
 pub type Sheets {
   date: Date,
@@ -12,6 +17,7 @@ pub type Sheets {
   baking: Section,
   packing: List<Section>,  // for each shop that's open
   closed_shops: List<Text>,
+  pickups: List<Section>,  // for each customer and place
   spares: Section,
 }
 
@@ -27,10 +33,22 @@ pub fn Sheets.of(plan: Plan) -> Sheets? {
       and every shop, name in plan.shops { sheets.packing[shop].title == "PACKING: {name}" }
   }
 
+  // Each customer has one list for each place, with exactly what's due there.
+  claim if result is some(sheets) and plan.orders() is some(orders) {
+    sheets.pickups.size == plan.book.pickups.size and every at, pickup in plan.book.pickups {
+      sheets.pickups[at].title == pickup_title(pickup)
+        and shows_pieces(
+          sheets.pickups[at],
+          orders,
+          orders.map(order => pickup.quantity(order.product.name)),
+        )
+    }
+  }
+
   // The sheets show the figures that the owner approved.
   claim if result is some(sheets) and plan.orders() is some(orders) {
     shows_dough(sheets.mixing, orders)
-      and shows_trays(sheets.baking, orders)
+      and shows_trays(sheets.baking, orders, plan.book.has_orders())
       and shows_pieces(sheets.spares, orders, orders.map(order => order.bake.spares))
       and every shop, list in sheets.packing {
         shows_pieces(list, orders, orders.map(order => order.bake.quantities[shop]))
@@ -41,6 +59,7 @@ pub fn Sheets.of(plan: Plan) -> Sheets? {
   claim if result is some(sheets) {
     every line in plan.lines {
       sheets.packing.sum(list => list.number(line.product.name, 1))
+          + sheets.pickups.sum(list => list.number(line.product.name, 1))
           + sheets.spares.number(line.product.name, 1)
         == sheets.baking.number(line.product.name, 1) * line.product.per_tray
     }
@@ -50,7 +69,7 @@ pub fn Sheets.of(plan: Plan) -> Sheets? {
   sheets = Sheets {
     date: plan.date,
     mixing: mixing_totals(orders),
-    baking: trays(orders),
+    baking: trays(orders, plan.book.has_orders()),
     packing: List.filled_by(plan.shops.size, shop => {
       packing_list(
         "PACKING: {plan.shops[shop]}",
@@ -59,6 +78,13 @@ pub fn Sheets.of(plan: Plan) -> Sheets? {
       )
     }),
     closed_shops: plan.closed_shops,
+    pickups: plan.book.pickups.map(pickup => {
+      packing_list(
+        pickup_title(pickup),
+        orders,
+        orders.map(order => pickup.quantity(order.product.name)),
+      )
+    }),
     spares: packing_list(
       "SPARES, kept at the bakehouse",
       orders,
@@ -93,7 +119,8 @@ pub fn Sheets.kitchen_text(self, columns: Size?) -> Text {
 
 pub fn Sheets.packing_text(self, columns: Size?) -> Text {
   closed: List<Text> = @closed_shops.map(name => "PACKING: {name}\nClosed\n")
-  (@packing.map(list => list.text(columns)) + closed + [@spares.text(columns)]).join("\n")
+  pickups = @pickups.map(list => list.text(columns))
+  (@packing.map(list => list.text(columns)) + closed + pickups + [@spares.text(columns)]).join("\n")
 }
 
 fn mixing_totals(orders: [Order]) -> Section {
@@ -121,19 +148,17 @@ fn mixing_row(mix: Mix) -> List<Text> {
   ]
 }
 
-fn trays(orders: [Order]) -> Section {
+fn trays(orders: [Order], has_customers: Bool) -> Section {
   proved require orders.all_distinct(order => order.product.name)
-  claim shows_trays(result, orders)
+  claim shows_trays(result, orders, has_customers)
 
-  Section.of(
-    "BAKING",
-    ["Product", "Trays", "Pieces", "To shops", "Spares", "Dough"],
-    orders.map(order => baking_row(order)),
-  )
+  var headings: List<Text> = ["Product", "Trays", "Pieces", "To shops", "Spares", "Dough"]
+  if has_customers { headings.insert(ordered_column, "Ordered") }
+  Section.of("BAKING", headings, orders.map(order => baking_row(order, has_customers)))
 }
 
-fn baking_row(order: Order) -> List<Text> {
-  [
+fn baking_row(order: Order, has_customers: Bool) -> List<Text> {
+  var cells: List<Text> = [
     order.product.name,
     "{order.bake.trays}",
     "{order.bake.pieces()}",
@@ -141,7 +166,11 @@ fn baking_row(order: Order) -> List<Text> {
     "{order.bake.spares}",
     kilograms(order.grams()),
   ]
+  if has_customers { cells.insert(ordered_column, "{order.bake.ordered}") }
+  cells
 }
+
+fn pickup_title(pickup: Pickup) -> Text { "ORDER: {pickup.customer}, from {pickup.place()}" }
 
 // `pieces` has a number for each of the orders.
 fn packing_list(title: Str, orders: [Order], pieces: [Size]) -> Section {
@@ -171,13 +200,14 @@ spec fn shows_batches(section: Section, dough: Dough, needed: Int) -> Bool {
     }
 }
 
-spec fn shows_trays(section: Section, orders: [Order]) -> Bool {
+spec fn shows_trays(section: Section, orders: [Order], has_customers: Bool) -> Bool {
   opaque
   section.lists_only(orders.map(order => order.product.name)) and every order in orders {
     section.number(order.product.name, 1) == order.bake.trays
       and section.number(order.product.name, 2) == order.bake.trays * order.bake.per_tray
       and section.number(order.product.name, 3) == order.bake.quantities.sum()
-      and section.number(order.product.name, 4) == order.bake.spares
+      and section.number(order.product.name, 4 + Int(has_customers)) == order.bake.spares
+      and if has_customers { section.number(order.product.name, 4) == order.bake.ordered }
   }
 }
 

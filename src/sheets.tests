@@ -46,6 +46,52 @@ test "the sheets have the dough, the trays and each shop's list" {
     """
 }
 
+test "orders add a column to every product, and their lists come just before the spares" {
+  branches = [Shop { ..shop("Pier"), closed_on: Set.of([friday]) }, shop("Quay"), shop("Mill")]
+  sales = helpers.sales_heading + helpers.two_shop_sales().join("\n")
+  book = helpers.book_of(["fri,Hotel,Loaf,8,", "fri,Cafe,Loaf,1,Mill"])
+  var plan = Plan.new([bun, loaf], history.read(sales, branches, [bun, loaf], friday), friday, book)
+  plan.accept(1)
+  expect printable(plan) == """
+    Bake for Friday 8 January 2027
+
+    MIXING
+    Dough  Batches    Batch      Mix   Needed    Over
+    White        3  10.0 kg  30.0 kg  25.6 kg  4.4 kg
+
+    BAKING
+    Product  Trays  Pieces  To shops  Ordered  Spares    Dough
+    Bun          4      40        38        0       2   4.0 kg
+    Loaf         6      24        15        9       0  21.6 kg
+
+    PACKING: Quay
+    Product  Pieces
+    Bun          21
+    Loaf         10
+
+    PACKING: Mill
+    Product  Pieces
+    Bun          17
+    Loaf          5
+
+    PACKING: Pier
+    Closed
+
+    ORDER: Cafe, from Mill
+    Product  Pieces
+    Loaf          1
+
+    ORDER: Hotel, from the bakehouse
+    Product  Pieces
+    Loaf          8
+
+    SPARES, kept at the bakehouse
+    Product  Pieces
+    Bun           2
+
+    """
+}
+
 test "what isn't baked isn't listed" {
   var plan = helpers.two_shop_plan()
   for at in 0..plan.lines.size {
