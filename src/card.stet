@@ -54,7 +54,7 @@ fn reason(line: Line, date: Date) -> Text {
 
 fn choices(line: Line) {
   figures("", ["Trays", "Pieces", "Waste", "Short"], heading)
-  if line.bake.trays > 0 {
+  if line.bake.can_drop_tray() {
     choice("One tray less", line.after(:tray_less), line, Style {})
   } else {
     ui.label("One tray less", style: heading)

@@ -1,6 +1,7 @@
 // The bakery's folder: the records that the owner keeps there.
 import io
 import time { Date }
+import ./customers { Book }
 import ./history
 import ./line { Line }
 import ./plan { Plan }
@@ -23,8 +24,16 @@ pub fn read_plan(folder: Path, date: Date) -> Plan {
   // Its figures come from the sales of the weeks before that same date.
   claim if succeeds {
     any history.read(_, _, listed, bake_date) returned histories {
-      bake_date == date
-        and every at, product in listed { result.lines[at] == Line.new(product, histories, date) }
+      bake_date == date and every at, product in listed {
+        result.lines[at] == Line.new(product, histories, date, result.book)
+      }
+    }
+  }
+
+  // It has the order book as it was read for that date.
+  claim if succeeds {
+    every customers.read(_, _, _, bake_date) returned book {
+      bake_date == date and identical(result.book, book)
     }
   }
 
@@ -37,7 +46,13 @@ pub fn read_plan(folder: Path, date: Date) -> Plan {
     read_if_there("{folder}/{shops.closed_file}"),
   )
   sales = io.read_text("{folder}/{history.sales_file}")
-  Plan.new(listed, history.read(sales, branches, listed, date), date)
+  histories = history.read(sales, branches, listed, date)
+  book = match read_if_there("{folder}/{customers.customers_file}") {
+    some(text) => customers.read(text, branches, listed, date)
+    none => Book {}
+  }
+
+  Plan.new(listed, histories, date, book)
 }
 
 pub fn read_if_there(path: Path) -> Text? {

@@ -220,7 +220,7 @@ test "damaged decisions are left alone" {
 }
 
 test "a file that's there but can't be read isn't taken to be missing" {
-  name = each("closed.csv", "orders/2027-01-08.json")
+  name = each("closed.csv", "customers.csv", "orders/2027-01-08.json")
   Fs.write_file("shop/{name}", [0xff])
   before = Fs.files
   Stdin.after(1s, "q")
@@ -317,9 +317,21 @@ test "all evening, the disk has what's on the screen, or the screen says that it
   }
 }
 
-type Slip = close_shop | rename_shop | rename_bun | rename_loaf | change_tray | change_sales
+type Slip =
+  | close_shop
+  | rename_shop
+  | rename_bun
+  | rename_loaf
+  | change_tray
+  | change_sales
+  | add_order
+
 type Slips = List<Slip> where it.size <= 4
 type Keys = List<Key> where it.size <= 10
+
+fn write_book(rows: [Text]) {
+  Fs.write_file("shop/customers.csv", helpers.book_heading + rows.join("\n"))
+}
 
 fn make(slip: Slip) {
   match slip {
@@ -329,6 +341,7 @@ fn make(slip: Slip) {
     :rename_loaf => replace_in_records("Loaf", "Cob")
     :change_tray => replace_in_records("900,4", "900,6")
     :change_sales => replace_in_records("6,0,14:00", "6,1,")
+    :add_order => write_book(["fri,Cafe,Loaf,3,"])
   }
 }
 
@@ -339,6 +352,7 @@ test "whatever the records say in between, only a key changes what was decided" 
   set_time_limit(120s)
   _ = evening(keys.map(key => key.bytes).join(""))
   Fs.write_file("shop/closed.csv", "date,shop")
+  write_book([])
   (decided, files) = (reopen().app.plan, Fs.files)
   for slip in slips {
     make(slip)
@@ -476,6 +490,7 @@ test "looking back at a day that has been baked prints its sheets, and changes n
 
 table Damage | file: Str {
   sales      | "sales.csv"
+  book       | "customers.csv"
   decisions  | "orders/2027-01-08.json"
   sheets     | "orders/2027-01-08.txt"
 }
@@ -555,4 +570,133 @@ test "in any zone and season, the bake that opens is the one whose 04:00 comes n
   while here.to_local(moment).time.hour != 3 { moment += 1h }
   _ = evening("")
   expect Stdout.out.contains(wording.long_date(here.to_local(moment + 1h).date))
+}
+
+// The Harbour has had loaves and pies every day, and these rows are in the order book.
+fn write_orders(rows: [Text], loaves: Str = "12,1,") {
+  write_harbour(daily("Loaf", loaves) + daily("Pie"))
+  Fs.write_file(
+    "shop/products.csv",
+    "product,dough,grams,per_tray\nLoaf,White,500,6\nPie,White,500,6\n",
+  )
+  write_book(rows)
+}
+
+fn sheets_after(keys: Str) -> Text {
+  _ = evening(keys)
+  saved_sheets() else panic("something is waiting")
+}
+
+const cafe_row = "fri,Cafe,Loaf,10,Harbour"
+const hotel_row = "2027-01-08,Hotel,Loaf,8,"
+
+test "customers' orders are baked with the shop's, and packed apart" {
+  write_orders([cafe_row, hotel_row])
+  text = sheets_after("")
+  expect text.contains("Loaf 5 30 12 18 0 ") and text.contains("White 3 10.0 kg 30.0 kg 21.0 kg")
+  expect text.contains(
+    "PACKING: Harbour Product Pieces Loaf 12 Pie 12 "
+      + "ORDER: Cafe, from Harbour Product Pieces Loaf 10 "
+      + "ORDER: Hotel, from the bakehouse Product Pieces Loaf 8 SPARES"
+  )
+  expect screen_after("3").contains("ORDER: Hotel, from the bakehouse")
+}
+
+test "a bake with no orders due has the same sheets as with no book" {
+  (day, row) = each(("2027-01-09", hotel_row), ("2027-01-08", "2027-01-08,Cafe,Loaf,0,"))
+  Env.arguments = ["shop", "--date", day]
+  write_orders([cafe_row, row])
+  _ = evening("")
+  with_book = Fs.files["shop/orders/{day}.txt"]
+  io.remove("shop/customers.csv")
+  _ = evening("")
+  expect Fs.files["shop/orders/{day}.txt"] == with_book
+}
+
+test "a dated row moves and changes a standing order, and a past one changes nothing" {
+  write_orders([cafe_row, "2027-01-08,Cafe,Loaf,6,", each("", "2026-12-20,Cafe,Stollen,6,")])
+  text = sheets_after("")
+  expect text.contains("Loaf 3 18 12 6 0 ") and text.count("ORDER") == 1
+  expect text.contains("ORDER: Cafe, from the bakehouse Product Pieces Loaf 6 SPARES")
+}
+
+test "a mistake in the book stops the program" {
+  third = each("fri,Cafe,Loaf,2,", "sat,Cafe,Lof,6,", "sat,Cafe,Loaf,-1,")
+  write_orders([cafe_row, "2027-01-08,Cafe,Loaf,6,", third])
+  expect main() == 1 and Log.lines[0].starts_with("bake: customers.csv, line 4: ")
+}
+
+test "a large order doesn't hide a shop that sells out" {
+  write_orders(["2027-01-08,Hotel,Loaf,600,"], loaves: "12,0,10:00")
+  screen = screen_after("")
+  expect screen.contains("? Loaf 102→104") and screen.contains("The usual order looks too small.")
+  expect screen.contains("Harbour 12 24 ")
+}
+
+test "no key takes a piece from a customer" {
+  write_orders([hotel_row])
+  expect screen_after("").contains("As suggested 3 18 0.0 1.0")
+  expect screen_after("").contains("Harbour 12 10 ")
+  fewest = screen_after(Key.left.bytes)
+  expect fewest.contains("Your figure 2 12 ") and fewest.contains("Harbour 12 4 ")
+  expect fewest.contains("One tray less │")
+
+  // Each of these starts from what the one before it saved.
+  expect screen_after(Key.left.bytes) == fewest
+  text = sheets_after("-----\r")
+  expect text.contains("Loaf 2 12 0 8 4 ") and text.contains("Harbour Product Pieces Pie 12 ")
+  expect text.contains("ORDER: Hotel, from the bakehouse Product Pieces Loaf 8 ")
+}
+
+test "a figure waits while its ordered total is different, but not for a new name" {
+  write_orders(["2027-01-08,Hotel,Loaf,1,"])
+  approved = sheets_after("\r")
+  expect approved.contains("Loaf 2 12 11 1 0 ")
+
+  write_book(["2027-01-08,Hotel,Loaf,7,"])
+  expect evening("").ends_with("The sheets are withdrawn, with 1 product to decide.")
+  screen = screen_after("")
+  expect screen.contains("* Loaf 4→3") and screen.contains("Harbour 12 11 ")
+  expect screen.contains("The orders have changed") and saved_sheets() is none
+
+  write_book(["2027-01-08,Hotel,Loaf,1,"])
+  expect sheets_after("") == approved
+  write_book(["2027-01-08,Inn,Loaf,1,"])
+  expect evening("").ends_with("The sheets have changed. Print orders/2027-01-08.txt again.")
+  expect saved_sheets() == approved.replace("Hotel", "Inn")
+}
+
+test "a product that's only for wholesale goes ahead, if it has a standing order" {
+  write_orders(["fri,Cafe,Bun,30,Harbour"])
+  replace_in_records("Pie,White,500,6", "Pie,White,500,6\nBun,White,100,12")
+  text = sheets_after("")
+  expect text.contains("Bun 3 36 0 30 6 ")
+  expect text.contains("PACKING: Harbour Product Pieces Loaf 12 Pie 12 ORDER")
+
+  write_book(["mon,Cafe,Bun,30,Harbour"])
+  expect not sheets_after("").contains("Bun")
+
+  write_book(["2027-01-08,Cafe,Bun,30,Harbour"])
+  screen = screen_after("")
+  expect screen.contains("? Bun 3 ") and screen.contains("No shop has had this")
+}
+
+type Booked = Int where 0 <= it <= 9
+type Evenings = List<(Booked, Keys)> where it.size <= 4
+
+test "whatever was pressed or ordered earlier, the sheets give the hotel what's due now" (
+  evenings: Evenings,
+) {
+  set_time_limit(120s)
+  for (due, keys) in evenings {
+    write_book(["fri,Hotel,Loaf,5,Quay", "2027-01-08,Hotel,Loaf,{due},"])
+    for typed in [keys.map(key => key.bytes).join(""), "1\r1\r"] {
+      _ = evening(typed)
+      text = saved_sheets() else continue
+      expect text.count("ORDER") == Int(due > 0)
+      expect due == 0 or text.contains("Hotel, from the bakehouse Product Pieces Loaf {due} SPARES")
+    }
+
+    expect saved_sheets() is not none
+  }
 }
