@@ -18,6 +18,7 @@ pub type App {
   pub readonly shop: Size = 0,
   pub page: Page = :queue,
   pub is_showing_past_days: Bool = false,
+  pub is_showing_orders: Bool = false,
   pub readonly revision: Int = 0,
 }
   // Every product is in the list.

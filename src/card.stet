@@ -80,7 +80,16 @@ fn choice(title: Str, bake: Bake, line: Line, style: Style) {
 
 // This is a list so that it scrolls to the selected shop when they don't all fit.
 fn shops(line: Line, selected: Size) {
-  ui.column(padding: margin, () => figures("Shop", ["Usual", "Send", "Waste", "Short"], heading))
+  ui.column(padding: margin, () => {
+    figures("Shop", ["Usual", "Send", "Waste", "Short"], heading)
+
+    // This can't be selected, so it's above the list, where it's always in sight.
+    ordered = line.bake.ordered
+    if ordered > 0 {
+      figures("Customers", ["{ordered}", "{ordered}", "", ""], Style {})
+    }
+  })
+
   _ = ui.list("shops", line.forecasts.size + 1, selected, takes_focus: false, shop => {
     if line.forecasts.get(shop) is some(forecast) {
       sent = line.bake.quantities[shop]

@@ -39,7 +39,7 @@ with Clock = FakeClock { ms: utc_ms("2027-01-07T20:00") },
 test "q quits, and the terminal is put back" {
   // If the q were lost, the program would rightly keep running.
   run_as_written()
-  Stdin.after(2s, each("q", "2q", "hq"))
+  Stdin.after(2s, each("q", "2q", "hq", "oq"))
   expect main() == 0 and Terminal.mode is :normal
   expect Stdout.out.contains("Bun")
 }
@@ -624,6 +624,23 @@ test "a mistake in the book stops the program" {
   third = each("fri,Cafe,Loaf,2,", "sat,Cafe,Lof,6,", "sat,Cafe,Loaf,-1,")
   write_orders([cafe_row, "2027-01-08,Cafe,Loaf,6,", third])
   expect main() == 1 and Log.lines[0].starts_with("bake: customers.csv, line 4: ")
+}
+
+test "one piece for a customer can make the usual order too large" {
+  write_orders(["2027-01-08,Hotel,Loaf,1,"])
+  screen = screen_after("")
+  for shown in [
+    "The usual order looks too large.",
+    "Usual order 3 18 6.0 0.0",
+    "As suggested 2 12 0.0 0.0",
+    "Harbour 12 11 ",
+    "Customers 1 1 ",
+    "Spares 5 0 ",
+  ] {
+    expect screen.contains(shown)
+  }
+
+  expect screen_after("o").contains("Hotel 1 the bakehouse")
 }
 
 test "a large order doesn't hide a shop that sells out" {

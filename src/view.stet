@@ -4,6 +4,7 @@ import extra/tui { Color, Run, Style }
 import ./app { App, Page }
 import ./card
 import ./line { Line, Status }
+import ./order_list
 import ./past_days
 import ./plan { Plan }
 import ./sheets { Sheets }
@@ -20,6 +21,7 @@ pub fn show(edit app: App) {
 
   if ui.is_pressed(:char('q')) { ui.quit() }
   if app.is_showing_past_days { past_days_dialog(edit app) }
+  if app.is_showing_orders { orders_dialog(edit app) }
 }
 
 fn title_bar(edit app: App) {
@@ -68,6 +70,23 @@ fn past_days_dialog(edit app: App) {
   )
 }
 
+fn orders_dialog(edit app: App) {
+  product = app.line().product.name
+  ui.dialog(
+    "orders",
+    "Orders for {product}",
+    width: :fixed(64),
+    height: :percent(70),
+    gap: 1,
+    () => {
+      order_list.show(app.plan.book, product)
+      help([("↑ ↓", "scroll"), ("Esc", "close")])
+      if ui.is_pressed(:escape) or ui.is_pressed(:char('o')) { app.is_showing_orders = false }
+      if ui.is_pressed(:char('q')) { ui.quit() }
+    },
+  )
+}
+
 fn queue_page(edit app: App) {
   queue_keys(edit app)
   ui.row(height: :fill, () => {
@@ -81,7 +100,14 @@ fn queue_page(edit app: App) {
     ("Tab", "next shop"),
     ("- +", "piece less, more"),
   ])
-  help([("↑ ↓", "product"), ("u", "usual"), ("s", "suggested"), ("h", "history"), ("q", "quit")])
+  help([
+    ("↑ ↓", "product"),
+    ("u", "usual"),
+    ("s", "suggested"),
+    ("h", "history"),
+    ("o", "orders"),
+    ("q", "quit"),
+  ])
 }
 
 fn queue_keys(edit app: App) {
@@ -96,6 +122,7 @@ fn queue_keys(edit app: App) {
   if ui.is_pressed(:char('u')) { app.nudge(:to_usual) }
   if ui.is_pressed(:char('s')) { app.nudge(:to_suggested) }
   if ui.is_pressed(:char('h')) { app.is_showing_past_days = true }
+  if ui.is_pressed(:char('o')) { app.is_showing_orders = true }
 }
 
 fn product_list(edit app: App) {

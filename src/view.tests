@@ -221,13 +221,43 @@ test "h shows the days behind a shop's figure" {
   expect not after(each("hh", "h\x1b")).1.contains("Loaf at Quay")
 }
 
+// So many customers have ordered loaves, and the nth wants n of them.
+fn with_customers(count: Size) -> Plan {
+  helpers.two_shop_plan(List.filled_by(count, at => "fri,Inn {at + 1},Loaf,{at + 1},Mill"))
+}
+
+test "only a product with orders has a Customers row, and o lists them" {
+  plan = with_customers(2)
+  expect card_of(plan).contains("Customers 3 3 ")
+  (_, screen) = after_in(plan, "o")
+  expect screen.contains("Inn 1 1 Mill") and screen.contains("Inn 2 2 Mill")
+  expect not after_in(plan, each("oo", "o\x1b")).1.contains("Orders for Loaf")
+  expect not after_in(plan, down).1.contains("Customers")
+  expect after_in(plan, "{down}o").1.contains("No customer has ordered this")
+}
+
+test "the orders scroll, and no key reaches the card behind them" {
+  plan = with_customers(40)
+  expect not after_in(plan, "o").1.contains("Inn 40")
+  (app, screen) = after_in(plan, "o{left}{right}+u\r{down.repeat(40)}")
+  expect screen.contains("Inn 40 40 Mill") and app.plan == plan and app.row == 0
+}
+
+test "a customer's long name hides neither the quantity nor the place" {
+  plan = helpers.two_shop_plan(["fri,{"食".repeat(90)},Loaf,100000,"])
+  expect after_in(plan, "o").1.contains(" 100000 the bakehouse ")
+}
+
 test "whatever is pressed, on a screen of any size, every tray is accounted for" (
   choices: List<u8>,
   columns: u8,
   rows: u8,
+  booked: u8?,
 ) {
   set_time_limit(120s)
-  var app = App.new(helpers.two_shop_plan()), session = ui.Session.new((Int(columns), Int(rows)))
+  loaves = Int(booked else 0)
+  plan = helpers.two_shop_plan(["fri,Cafe,Loaf,{loaves},"])
+  var app = App.new(plan), session = ui.Session.new((Int(columns), Int(rows)))
   _ = render(edit session, edit app)
   for choice in choices {
     events = session.active_events()
@@ -235,6 +265,7 @@ test "whatever is pressed, on a screen of any size, every tray is accounted for"
     _ = render(edit session, edit app)
     bake = app.line().bake
     expect bake.quantities.size == 2
-    expect bake.quantities.sum() + bake.spares == bake.trays * app.line().product.per_tray
+    ordered = if app.line().product.name == "Loaf" { loaves } else { 0 }
+    expect bake.quantities.sum() + ordered + bake.spares == bake.trays * app.line().product.per_tray
   }
 }
