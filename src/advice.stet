@@ -94,6 +94,7 @@ fn with_spares_sent(bake: Bake, forecasts: [Forecast]) -> Bake {
   claim result.quantities.size == bake.quantities.size and result.ordered == bake.ordered
   claim every shop, sent in bake.quantities { result.quantities[shop] >= sent }
 
+  if forecasts.is_empty() { return bake }
   var quantities = bake.quantities
   for sent in 0..bake.spares {
     invariant quantities.sum() == bake.quantities.sum() + sent

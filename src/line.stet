@@ -74,8 +74,11 @@ pub fn Line.new(product: Product, histories: [History], date: Date, book: Book =
     if forecast.basis is :no_records | :other_weekdays { result.status is :proposed }
   }
 
-  // Nor does a product that no shop has had, unless it's for wholesale.
-  claim if result.status is :standing and not book.wholesale.has(product.name) {
+  // Nor does a product that no shop has had, unless it's for wholesale. But with every shop closed
+  // there's no figure to decide.
+  claim if result.forecasts.is_empty() {
+    result.status is :standing
+  } else if result.status is :standing and not book.wholesale.has(product.name) {
     any history in histories {
       any day in history.days { day.sales.has(product.name) }
     }
@@ -93,9 +96,14 @@ pub fn Line.new(product: Product, histories: [History], date: Date, book: Book =
   ordered = book.total(product.name)
   usual = Bake.of(product.per_tray, forecasts.map(forecast => forecast.usual), ordered)
   suggested = advice.suggest(product.per_tray, forecasts, ordered)
-  doubt = missing_evidence(product, histories, forecasts, book)
-    else first_stock_change(product, open, usual, date)
-    else misfit(usual, suggested, forecasts)
+  doubt = if open.is_empty() {
+    none
+  } else {
+    missing_evidence(product, histories, forecasts, book)
+      else first_stock_change(product, open, usual, date)
+      else misfit(usual, suggested, forecasts)
+  }
+
   (bake, status): (Bake, Status) = if doubt is none {
     (usual, :standing)
   } else {

@@ -18,12 +18,13 @@ import ./plan { Plan }
 import ./sheets
 import ./wording
 
-// Only the desk writes decisions and sheets, and nothing changes the owner's records.
+// Only the desk writes decisions, or sheets for a shop, and nothing changes the owner's records.
 claim never uses files except [
   files.read,
   io.lock,
   folder.write_sample,
   Desk.save,
+  bake_for_customers_only,
   paperwork.withdraw_sheets,
 ]
 
@@ -99,8 +100,33 @@ fn finish(edit desk: Desk, bakery: Path) {
   Console.print(desk.status().0)
 }
 
+// With every shop closed there's no queue. Any saved figures are left for when a shop reopens.
+fn bake_for_customers_only(bakery: Path, plan: Plan) {
+  require plan.shops.is_empty()
+  claim never uses files except [paperwork.save_sheets]
+  claim before paperwork.save_sheets(opened, date, written) {
+    opened == bakery and date == plan.date and sheets.printable(plan) == written
+  }
+
+  text = sheets.printable(plan) else panic("nothing waits if no shop is open")
+  paperwork.save_sheets(bakery, plan.date, text) catch e {
+    Console.print(text)
+    fail Failure { message: "the sheets weren't saved: {e.unquoted()}" }
+  }
+
+  Console.print(
+    "Every shop is closed on {wording.long_date(plan.date)}, so only the orders are baked."
+  )
+  Console.print("The sheets are ready to print, in {paperwork.sheets_name(plan.date)}")
+}
+
 fn decide(bakery: Path, date: Date) -> u8 {
   plan = folder.read_plan(bakery, date)
+  if plan.shops.is_empty() and plan.book.has_orders() {
+    bake_for_customers_only(bakery, plan)
+    return 0
+  }
+
   if plan.shops.is_empty() {
     // The day may have been approved before the closures were entered.
     paperwork.withdraw_sheets(bakery, date)

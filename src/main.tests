@@ -717,3 +717,45 @@ test "whatever was pressed or ordered earlier, the sheets give the hotel what's 
     expect saved_sheets() is not none
   }
 }
+
+fn close_harbour() {
+  Fs.write_file("shop/closed.csv", "date,shop\n2027-01-08,Harbour")
+}
+
+test "an order that's to be collected at a closed shop stops the program" {
+  write_orders([cafe_row, hotel_row])
+  close_harbour()
+  expect main() == 1 and Log.lines[0].starts_with("bake: customers.csv, line 2: Harbour is closed")
+}
+
+test "with every shop closed, the orders are baked with no queue, even if no shop has had them" {
+  write_orders([hotel_row])
+  if each(true, false) { Fs.write_file("shop/sales.csv", helpers.sales_heading) }
+  close_harbour()
+  Terminal.attached = false
+  expect evening("") == "The sheets are ready to print, in orders/2027-01-08.txt"
+  text = saved_sheets() else panic("there are no sheets")
+  expect text.contains("Loaf 2 12 0 8 4 ") and text.contains("White 1 10.0 kg")
+  expect text.contains("ORDER: Hotel, from the bakehouse") and not text.contains("Pie ")
+}
+
+test "closing every shop leaves the saved figures, and cancelling the orders withdraws the sheets" {
+  write_orders([hotel_row])
+  approved = sheets_after("++\r")
+  close_harbour()
+  expect sheets_after("").contains("Loaf 2 12 0 8 4 ")
+
+  write_book(["2027-01-08,Hotel,Loaf,0,"])
+  expect evening("").ends_with("For another day, use --date.") and saved_sheets() is none
+
+  write_book([hotel_row])
+  io.remove("shop/closed.csv")
+  expect sheets_after("") == approved
+}
+
+test "sheets for the orders alone are printed if they can't be saved" {
+  write_orders([hotel_row])
+  close_harbour()
+  Fs.free_bytes = 0
+  expect main() == 1 and saved_sheets() is none and Stdout.out.contains("ORDER: Hotel")
+}

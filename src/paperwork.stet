@@ -70,6 +70,16 @@ pub fn save(bakery: Path, date: Date, paperwork: Paperwork) {
   if paperwork.sheets is some(text) { io.save(sheets_path(bakery, date), text) }
 }
 
+// Replaces the sheets, and leaves the decisions as they are.
+pub fn save_sheets(bakery: Path, date: Date, text: Str) {
+  claim never uses files except [save]
+  claim before io.save(path, contents, _) {
+    path == sheets_path(bakery, date) and contents == text.bytes
+  }
+
+  save(bakery, date, Paperwork { decisions: none, sheets: text })
+}
+
 spec fn holds(text: Text?, contents: [u8]) -> Bool {
   text is some(wanted) and wanted.bytes == contents
 }
