@@ -1,6 +1,7 @@
 // An invented bakery, to try the program on and to copy the files' layout from.
 import random
 import time { Date }
+import ./customers
 import ./history
 import ./products
 import ./shops
@@ -47,6 +48,7 @@ pub fn files(bake_date: Date) -> List<(Text, Text)> {
     (products.doughs_file, doughs_csv),
     (products.products_file, products_csv()),
     (history.sales_file, sales_csv(days, closure)),
+    (customers.customers_file, customers_csv(bake_date)),
   ]
 }
 
@@ -68,6 +70,20 @@ fn products_csv() -> Text {
   }
 
   text
+}
+
+// The shops that these are collected from open every day.
+fn customers_csv(bake_date: Date) -> Text {
+  """
+    when,customer,product,quantity,shop
+    mon,Corner Cafe,Baguette,10,High Street
+    fri,Corner Cafe,Baguette,20,High Street
+    sat,Grand Hotel,Croissant,36,
+    {bake_date},Grand Hotel,Croissant,48,
+    {bake_date},Grand Hotel,Seeded loaf,4,
+    {bake_date},Mrs Okafor,Seeded loaf,2,Old Mill
+
+    """
 }
 
 // `closure` is a day when the Harbour was closed.

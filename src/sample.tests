@@ -5,7 +5,8 @@ fn sample_plan(date: Date) -> Plan {
   texts = Map.of_pairs(files(date))
   listed = products.read(texts["doughs.csv"], texts["products.csv"])
   branches = shops.read(texts["shops.csv"], texts["closed.csv"])
-  Plan.new(listed, history.read(texts["sales.csv"], branches, listed, date), date)
+  book = customers.read(texts["customers.csv"], branches, listed, date)
+  Plan.new(listed, history.read(texts["sales.csv"], branches, listed, date), date, book)
 }
 
 // The sample knows what its customers really want, which the program never sees.
@@ -16,7 +17,7 @@ test "the queue finds the planted mistakes, and its suggestions do better on new
   expect plan.lines[Int(Item.seeded)].doubt == :too_few
   expect plan.lines[Int(Item.roll)].doubt == :too_many
   expect plan.lines[Int(Item.brioche)].doubt == :too_many
-  expect plan.waiting_count() <= 7
+  expect plan.waiting_count() <= 7 and plan.book.has_orders()
 
   open = Branch.all.filter(branch => plan.shops.has(branch.title))
   var rng = random.new(2)
