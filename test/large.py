@@ -1,17 +1,22 @@
 #!/usr/bin/env python3
 """Approves a large bakery's queue in the built program, and checks the printed sheets' sums.
 
-One bakery has ten years of sales. The other has every number at the top of its range.
+One bakery has ten years of sales. The other has every number at the top of its range. Both have
+hundreds of customers.
 """
 import datetime, fcntl, os, pty, random, re, select, struct, subprocess, termios, time
 from decimal import Decimal
 
 BAKE_DATE = datetime.date(2027, 1, 8)
 SHOPS = ["North", "South", "East", "West"]
+CUSTOMERS = 500
 
 
 def write_bakery(folder, products, days, most):
-    """Each product is (name, dough, grams, per_tray), and `most` is the largest delivery."""
+    """Each product is (name, dough, grams, per_tray), and `most` is the largest delivery or order.
+
+    Returns the customers' lists that are due, by title.
+    """
     os.mkdir(folder)
     rng = random.Random(1)
 
@@ -32,6 +37,18 @@ def write_bakery(folder, products, days, most):
     dates = [BAKE_DATE - datetime.timedelta(ago) for ago in range(days, 0, -1)]
     write("sales.csv", "date,shop,product,delivered,left,sold_out",
           ((date, shop, product[0], *counts()) for date in dates for shop in SHOPS for product in products))
+
+    book, due = [], {}
+    for customer in (f"Inn {n}" for n in range(CUSTOMERS)):
+        for product, *_ in rng.sample(products, 5):
+            # The last of these rows is the one that's in force.
+            for when in ["sat", "sun", "mon", "tue", "wed", "thu", "fri"] + [BAKE_DATE] * rng.randrange(2):
+                quantity, shop = rng.choice([0, most, rng.randint(1, most)]), rng.choice(SHOPS + [""])
+                book.append((when, customer, product, quantity, shop))
+            if quantity:
+                due.setdefault(f"ORDER: {customer}, from {shop or 'the bakehouse'}", {})[product] = [str(quantity)]
+    write("customers.csv", "when,customer,product,quantity,shop", book)
+    return due
 
 
 def approve_all(folder, product_count):
@@ -62,7 +79,7 @@ def approve_all(folder, product_count):
         return file.read()
 
 
-def check(sheets, products):
+def check(sheets, products, due):
     tables = {}
     for section in sheets.split("\n\n")[1:]:
         title, _, *lines = section.splitlines()
@@ -71,12 +88,16 @@ def check(sheets, products):
     def pieces(title, name):
         return int(tables[title].get(name, [0])[0])
 
+    assert {title: rows for title, rows in tables.items() if title.startswith("ORDER")} == due
+
     needed = {}
     for name, dough, grams, per_tray in products:
         packed = sum(pieces(f"PACKING: {shop}", name) for shop in SHOPS)
+        ordered = sum(pieces(title, name) for title in due)
         spares = pieces("SPARES, kept at the bakehouse", name)
-        assert packed > 0 and packed + spares == pieces("BAKING", name) * per_tray, name
-        needed[dough] = needed.get(dough, 0) + (packed + spares) * grams
+        assert packed > 0 and packed + ordered + spares == pieces("BAKING", name) * per_tray, name
+        assert tables["BAKING"][name][2:5] == [str(packed), str(ordered), str(spares)], name
+        needed[dough] = needed.get(dough, 0) + (packed + ordered + spares) * grams
 
     for dough, grams in needed.items():
         batches, batch, mix, *_ = (Decimal(cell.removesuffix(" kg")) for cell in tables["MIXING"][dough])
@@ -88,5 +109,5 @@ for folder, products, days, most in [
     ("decade", [(f"Loaf {n}", DOUGHS[n % 3], 50 + n, 1 + n % 24) for n in range(60)], 3653, 200),
     ("extreme", [(f"Slab {n}", DOUGHS[n % 3], 100_000, [1, 10_000][n % 2]) for n in range(6)], 56, 100_000),
 ]:
-    write_bakery(folder, products, days, most)
-    check(approve_all(folder, len(products)), products)
+    due = write_bakery(folder, products, days, most)
+    check(approve_all(folder, len(products)), products, due)
