@@ -22,7 +22,15 @@ pub data Book {
 
 pub fn Book.has_orders(self) -> Bool { not @pickups.is_empty() }
 
-pub fn Book.total(self, product: Str) -> Size { @pickups.sum(pickup => pickup.quantity(product)) }
+pub fn Book.total(self, product: Str) -> Size {
+  claim result == @pieces_due(product)
+
+  @pickups.sum(pickup => pickup.quantity(product))
+}
+
+pub spec fn Book.pieces_due(self, product: Str) -> Int {
+  @pickups.sum(pickup => pickup.quantity(product))
+}
 
 type Weekday = mon | tue | wed | thu | fri | sat | sun
 type When = dated(Date) | standing(Weekday)

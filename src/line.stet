@@ -59,7 +59,7 @@ pub type Line {
 
 // `histories` has every shop, including any that's closed on `date`.
 pub fn Line.new(product: Product, histories: [History], date: Date, book: Book = Book {}) -> Line {
-  claim result.product == product and result.bake.ordered == book.total(product.name)
+  claim result.product == product and result.bake.ordered == book.pieces_due(product.name)
   claim result.status == if result.doubt is none { :standing } else { :proposed }
 
   // Each open shop's forecast is made from its own history of this product.

@@ -20,7 +20,7 @@ pub type Plan {
       and line.forecasts.map(forecast => forecast.shop) == @shops
   }
   // Every bake includes exactly what the customers are due.
-  claim every line in @lines { line.bake.ordered == @book.total(line.product.name) }
+  claim every line in @lines { line.bake.ordered == @book.pieces_due(line.product.name) }
   // The sheets and the saved decisions go by name, so no name stands for two things.
   claim has_clear_names(@lines.map(line => line.product)) and @shops.all_distinct(name => name)
   claim every name in @closed_shops { not @shops.has(name) }

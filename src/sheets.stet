@@ -98,6 +98,13 @@ pub fn Sheets.of(plan: Plan) -> Sheets? {
     prove sheets.packing.map(list => list.number(order.product.name, 1)) == order.bake.quantities
   }
 
+  prove every order in orders {
+    sheets.pickups.sum(list => list.number(order.product.name, 1)) == order.bake.ordered
+  } by {
+    prove sheets.pickups.map(list => list.number(order.product.name, 1))
+      == plan.book.pickups.map(pickup => pickup.quantity(order.product.name))
+  }
+
   sheets
 }
 
