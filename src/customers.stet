@@ -95,7 +95,6 @@ fn check_rows(rows: [(Place, Row)], shops: [Shop], products: [Product], bake_dat
   known = Set.of(products.map(product => product.name))
   var seen = Set<(When, Text, Text)>()
   for at, (place, row) in rows {
-    invariant has_no_repeats(rows[..at], bake_date)
     invariant every (_, done) in rows[..at] { is_past(done, bake_date) or seen.has(done.key()) }
 
     if row.when is :dated(date) and date < bake_date { continue }

@@ -166,11 +166,6 @@ proof fn equal_is_saved(plan: Plan, earlier: [Decision], written: [Decision], fo
   claim is_saved(plan, earlier, found)
 
   prove every product: Text {
-    found.find_where(decision => decision.product == product)
-      == written.find_where(decision => decision.product == product)
-  }
-
-  prove every product: Text {
     decision_for(found, product) == decision_for(written, product)
   }
 }
