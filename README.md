@@ -3,17 +3,17 @@
 An evening approval queue for a bakery with several shops. It reads past deliveries, leftovers and
 sellout times, allows for the sales that were lost after selling out, and shows the products whose
 usual order looks wrong. You accept or nudge each figure, and get the mixing totals for each dough
-and a packing list for each shop.
+and a packing list for each shop. Customers' orders share the shops' trays, and get lists of their own.
 
     ╭ 6 to decide ─────────────╮╭ Seeded loaf, 6 to a tray ────────────────────────╮
-    │? Seeded loaf        7→9  ││ The usual order looks too small.                 │
+    │? Seeded loaf       8→10  ││ The usual order looks too small.                 │
     │? Crusty roll      15→12  ││ Shops sold out 31 of 31 times on Fridays.        │
     │? Brioche            9→6  ││                                                  │
-    │? Croissant        16→19  ││                       Trays Pieces  Waste  Short │
-    │? Cinnamon bun        10  ││ One tray less             8     48    0.3    4.3 │
-    │? Country loaf     16→17  ││ ▸ As suggested            9     54    3.2    1.3 │
-    │  Baguette            20  ││ One tray more            10     60    8.1    0.1 │
-    │  Pain au chocolat    12  ││ Usual order               7     42    2.0   12.1 │
+    │? Croissant        20→23  ││                       Trays Pieces  Waste  Short │
+    │? Cinnamon bun        10  ││ One tray less             9     54    0.3    4.3 │
+    │? Country loaf     16→17  ││ ▸ As suggested           10     60    3.2    1.3 │
+    │  Baguette            20  ││ One tray more            11     66    8.1    0.1 │
+    │  Pain au chocolat    12  ││ Usual order               8     48    2.0   12.1 │
 
 Waste is the pieces likely to be left over, and Short is the sales likely to be missed.
 
@@ -30,10 +30,11 @@ today that has sheets has been baked, so they're printed as they are, and no fil
 | Key | What it does |
 |-|-|
 | Enter | Accepts the figure, and goes to the next that waits |
-| ← → | One tray less or more |
+| ← → | One tray less or more, but never fewer than the customers' orders need |
 | Tab, then - + | Chooses a shop, and sends it one piece less or more |
 | u, s | Goes back to the usual order, or to the suggestion |
 | h | Shows the past days behind the chosen shop's figure. PgUp and PgDn scroll them |
+| o | Shows each customer's order for the product. ↑ and ↓ scroll them |
 | ↑ ↓ | Another product, including those that look right |
 | 1 2 3 | The queue, the mixing totals, the packing lists |
 | q | Quits |
@@ -46,12 +47,16 @@ for at least 80 columns and 24 rows.
 A product also waits if a shop usually gets it but had none in the seven dates before the bake, or
 if it's back at a shop whose usual order is nothing. The card names the shop.
 
+Every figure includes the customers' orders, whose total is in the card's Customers row. Keys change
+only the shops' quantities. If that total changes after you've set a figure, the product waits again.
+If every shop is closed but orders are due, the sheets are written for those alone, with no queue.
+
 ## Limits
 
 - A product that has stopped is baked as usual for up to a week, unless you take it off yourself.
 - The pace is taken to be even through the day, which overstates what was missed of a morning seller.
 - A missed sale counts as two wasted pieces, for every product.
-- The usual order comes from deliveries. There's no standing order.
+- A shop's usual order comes from deliveries. Only customers have standing orders.
 - The present opening hours apply to past days too, so changing them changes the estimates.
 - The records are read only at the start. After editing them, open the program again.
 - Dough that's left over isn't counted as waste.
@@ -67,9 +72,15 @@ The files are UTF-8 CSV with a row of headings. `--sample` writes a set to copy 
 | products.csv | product, dough, grams, per_tray | `Croissant,Laminated,85,12` |
 | doughs.csv | dough, batch_kg | `Laminated,7.5` |
 | closed.csv, if needed | date, shop | `2026-12-25,Harbour` |
+| customers.csv, if needed | when, customer, product, quantity, shop | `fri,Cafe,Baguette,10,Harbour` |
 
 Leave `sold_out` blank if the stock lasted. `grams` is the dough in one piece. Write a fraction with
 a point, and don't mark thousands. NOTES.md says how the figures are worked out.
+
+customers.csv is the order book. `when` is a date, or `mon` to `sun` for a standing order. `quantity`
+is 0 to 100,000 pieces. `shop` is where it's collected, or blank for the bakehouse. On its date, a
+dated row replaces that customer's standing order for that product, and 0 cancels it. Don't enter
+these pieces in sales.csv.
 
 ## What's proved and what's tested
 
@@ -82,6 +93,13 @@ The proofs cover every input, but only runs that don't panic. Each area says whe
   day is in it.
 - Only tested: reading the CSV text, its times and its dates, and which files are refused. Also that
   rows for closed days change nothing in the whole plan, on generated rows.
+
+**The order book**
+
+- Proved: each customer and place has one list, with exactly the rows that are due: those dated for
+  the bake, and that weekday's standing orders that no dated row replaces. None is at a closed shop.
+- Only tested: finding and reading the file, which books are refused, the order of the lists, and which
+  products count as wholesale. The last two are compared with a plain model.
 
 **The estimates**
 
@@ -97,12 +115,13 @@ The proofs cover every input, but only runs that don't panic. Each area says whe
 
 - Proved: there's exactly one line for each product, all evening. Each has one quantity for each open
   shop, in the shops' order, and none for a closed one.
-- Proved: the shops' quantities plus the spares equal the whole trays, with less than a tray of
-  spares. A tray more or less changes the bake by exactly one tray, down to none.
+- Proved: the shops' quantities plus the customers' orders plus the spares equal the whole trays, with
+  less than a tray of spares. A tray more or less changes the bake by exactly one tray, down to the
+  fewest that hold the orders. No key or saved figure changes the customers' total.
 - Proved: there are no sheets until every product is accepted, or is an untouched usual order that
-  isn't in doubt. A product waits if no shop has had it, or if an open shop's figure rests on no
-  records or on other weekdays. A figure that's nudged has to be accepted again, and accepting one
-  product accepts no other.
+  isn't in doubt. A product waits if an open shop's figure rests on no records or on other weekdays.
+  So does one that no shop has had, unless it's wholesale or every shop is closed. A figure that's
+  nudged has to be accepted again, and accepting one product accepts no other.
 - Proved: no shop is sent a product that it hasn't had in the last week, unless that's been accepted.
 - Only tested: that a product that has come back waits, and which reason, shop and date a card gives.
   Also the screen and the keys, including that the card shows the figure that Enter accepts.
@@ -110,7 +129,8 @@ The proofs cover every input, but only runs that don't panic. Each area says whe
 **The sheets**
 
 - Proved: in the sheets' tables, each open shop has one packing list with the quantities approved for
-  it, and what's packed plus the spares equals the trays shown. Nothing is listed twice.
+  it, and each customer has one for each place with exactly what's due there. All of those plus the
+  spares equal the trays shown. Nothing is listed twice.
 - Proved: each dough shows the fewest batches that cover all the pieces made from it, spares included.
   Its Batch, Mix and Needed weights are exact.
 - Only tested: the headings, the Over and Dough weights, and laying the tables out as text. That text
@@ -119,11 +139,12 @@ The proofs cover every input, but only runs that don't panic. Each area says whe
 **Saving**
 
 - Proved: the saved decisions read back as the same figures, accepted or not. A figure comes back
-  accepted only if it was saved as accepted, for the same tray size and the same open shops. A save
-  keeps every earlier decision that you haven't touched, even if its product or shop has gone.
+  accepted only if it was saved as accepted, for the same tray size, open shops and ordered total. A
+  save keeps every earlier decision that you haven't touched, even if its product or shop has gone.
 - Proved: a save removes the old sheets first, then writes the decisions, and writes the new sheets
-  last. Both come from the plan as it stands. Nothing else writes a file, apart from `--sample`, which
-  adds files only to a folder that it found empty.
+  last. Both come from the plan as it stands. A bake for customers alone writes only its sheets.
+  Nothing else writes a file, apart from `--sample`, which adds files only to a folder that it found
+  empty.
 - Proved: a date before today is opened for changes only after it was found to have no sheets.
 - Only tested: looking for those sheets and printing them, what today is, and which bake opens.
 - Only tested: that every key is followed by a save, that an evening resumes from those files, and
@@ -131,3 +152,4 @@ The proofs cover every input, but only runs that don't panic. Each area says whe
 
 The estimates have been tried only on invented sales. The ranges of the numbers in the files are
 checked as they're read. Ten years of four shops and 60 products open in about a second, in 200 MB.
+With an order book of 750,000 rows as well, that's about two seconds.
