@@ -155,8 +155,9 @@ test "an outdated figure says why it waits at every start, until a new one repla
 }
 
 fn replace_in_records(from: Str, to: Str) {
-  for name in ["shops.csv", "products.csv", "sales.csv"] {
-    Fs.write_file("shop/{name}", Fs.files["shop/{name}"].replace(from, to))
+  for name in ["shops.csv", "products.csv", "sales.csv", "customers.csv"] {
+    bytes = Fs.files.get("shop/{name}") else continue
+    Fs.write_file("shop/{name}", bytes.replace(from, to))
   }
 }
 
@@ -341,7 +342,10 @@ fn make(slip: Slip) {
     :rename_loaf => replace_in_records("Loaf", "Cob")
     :change_tray => replace_in_records("900,4", "900,6")
     :change_sales => replace_in_records("6,0,14:00", "6,1,")
-    :add_order => write_book(["fri,Cafe,Loaf,3,"])
+    :add_order => {
+      product = if Fs.files["shop/products.csv"].contains("Cob") { "Cob" } else { "Loaf" }
+      write_book(["fri,Cafe,{product},3,"])
+    }
   }
 }
 
