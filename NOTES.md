@@ -2,7 +2,10 @@
 
 ## Open questions
 
-None.
+- May a last batch ever be short of what's needed? You asked for the nearest half kilo, but for a
+  remainder of 4.2 kg that's 4.0 kg, which breaks rule 4. So wherever your rounding would leave a dough
+  short, the last batch goes up to the next half kilo instead, here 4.5 kg. Everywhere else it's as you
+  asked.
 
 ## Rules that must always hold
 
@@ -18,6 +21,8 @@ None.
    book now says.
 9. Whatever I press or decided earlier, any sheets that are written give every customer exactly what's
    due to them.
+10. No batch is larger than batch_kg or smaller than smallest_kg.
+11. The queue, the trays and everyone's packing lists are the same with or without smallest_kg.
 
 ## Other rules
 
@@ -78,6 +83,19 @@ None.
 - An extra tray goes where it's likeliest to sell, and a dropped one comes from where it's least
   likely to. Either also sends out any spares that might sell. Shops with nothing to go on lose only
   what the remaining trays can't hold.
+
+### The mixing
+
+- Every batch but the last is full. So is the last, if the dough has no smallest_kg or the need is
+  exactly whole batches.
+- Otherwise the last is the remainder to the nearest half kilo, with halfway going up, but at least
+  smallest_kg and at most batch_kg. If that's less than the remainder, it's the next half kilo above the
+  remainder, or a full batch if that's less. With a smallest_kg of 2.2, a remainder of 2.1 kg is mixed
+  as 2.2 kg, and one of 2.21 kg as 2.5 kg.
+- MIXING has a Last column only if some dough that's mixed has a last batch that's less than full.
+- The program stops, naming the file and line, at a smallest_kg that isn't above 0 and at most batch_kg,
+  even if no product uses that dough.
+- Changing smallest_kg makes nothing wait again. The sheets follow it at the next start.
 
 ### The evening
 
