@@ -763,3 +763,24 @@ test "sheets for the orders alone are printed if they can't be saved" {
   Fs.free_bytes = 0
   expect main() == 1 and saved_sheets() is none and Stdout.out.contains("ORDER: Hotel")
 }
+
+// Loaves and pies of this weight are both made of White, and two trays of each are baked.
+// `doughs` has the rows of doughs.csv.
+fn write_doughs(doughs: Str, grams: Int = 500) {
+  write_harbour(daily("Loaf") + daily("Pie"))
+  Fs.write_file("shop/doughs.csv", "dough,batch_kg,smallest_kg\n{doughs}\n")
+  Fs.write_file(
+    "shop/products.csv",
+    "product,dough,grams,per_tray\nLoaf,White,{grams},6\nPie,White,{grams},6\n",
+  )
+}
+
+test "a smallest batch that can't be right stops the program" {
+  (kg, reason) = each(
+    ("0", "must be above 0, and at most batch_kg"),
+    ("10.5", "must be above 0, and at most batch_kg"),
+    ("some", "must be a number with at most 3 decimal places"),
+  )
+  write_doughs("White,10,{kg}")
+  expect main() == 1 and Log.lines == ["bake: doughs.csv, line 2: smallest_kg {reason}"]
+}

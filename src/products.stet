@@ -8,8 +8,10 @@ pub type PieceGrams = Int where 1 <= it <= 100_000
 pub type BatchGrams = Int where 1 <= it <= 10_000_000
 type Kilograms = Decimal(3)
 
-// A dough is mixed only in whole batches, which all of its products share.
-pub data Dough { name: Text, batch_grams: BatchGrams }
+// All of a dough's products share its batches. `smallest_grams` is the least that can be mixed, and
+// a dough without it is mixed only in whole batches.
+pub data Dough { name: Text, batch_grams: BatchGrams, smallest_grams: BatchGrams? = none }
+  where (smallest_grams else batch_grams) <= batch_grams
 
 // `grams` is the dough that goes into one piece.
 pub data Product { name: Text, dough: Dough, grams: PieceGrams, per_tray: PerTray }
@@ -23,7 +25,7 @@ pub spec fn has_clear_names(products: [Product]) -> Bool {
   }
 }
 
-data DoughRow { dough: Name, batch_kg: Kilograms }
+data DoughRow { dough: Name, batch_kg: Kilograms, smallest_kg: Kilograms? }
 DoughRow is csv.Csv
 
 data ProductRow { product: Name, dough: Name, grams: PieceGrams, per_tray: PerTray }
@@ -61,11 +63,20 @@ fn read_doughs(text: Str) -> Map<Text, Dough> {
   }
 
   var doughs = Map<Text, Dough>()
-  for (place, row) in records.read<DoughRow>(doughs_file, text) {
+  for (place, row) in records.read<DoughRow>(doughs_file, text, may_lack: ["smallest_kg"]) {
     if doughs.has(row.dough) { fail place.mistake("{row.dough} is listed twice") }
     batch_grams = BatchGrams.of(row.batch_kg.units)
       else fail place.mistake("batch_kg must be above 0, and at most 10000")
-    doughs[row.dough] = Dough { name: row.dough, batch_grams }
+    var smallest_grams: BatchGrams? = none
+    if row.smallest_kg is some(smallest) {
+      if not 1 <= smallest.units <= batch_grams {
+        fail place.mistake("smallest_kg must be above 0, and at most batch_kg")
+      }
+
+      smallest_grams = smallest.units
+    }
+
+    doughs[row.dough] = Dough { name: row.dough, batch_grams, smallest_grams }
   }
 
   doughs

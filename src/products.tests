@@ -35,3 +35,29 @@ test "mistakes are refused" {
   expect complaint("Rye,1\nRye,2", "") == "doughs.csv, line 3: Rye is listed twice"
   expect complaint("Rye,0", "") == "doughs.csv, line 2: batch_kg must be above 0, and at most 10000"
 }
+
+fn smallest_of(doughs_csv: Str) -> BatchGrams? { read_doughs(doughs_csv)["Rye"].smallest_grams }
+
+test "smallest_kg is written like batch_kg, and may be blank or missing" {
+  expect smallest_of("dough,batch_kg,smallest_kg\nRye,10,2.2") == 2200
+  expect smallest_of("dough,batch_kg,smallest_kg\nRye,10,10") == 10_000
+  expect smallest_of(" Smallest_KG ;dough;batch_kg\n 0.001 ;Rye;10") == 1
+  expect smallest_of("dough,batch_kg,smallest_kg\nRye,10,{each("", " ")}") is none
+  expect smallest_of("dough,batch_kg\nRye,10") is none
+}
+
+test "smallest_kg has to be a weight above 0, and at most batch_kg" {
+  kg = each("0", "-1", "10.001", "10.5", "99999999", "some", "2,5", "2.0001")
+  expect read_doughs("dough;batch_kg;smallest_kg\nWhite;20;12\nRye;10;{kg}") fails records.Mistake {
+    file: "doughs.csv",
+    line: 3,
+    ..,
+  }
+}
+
+test "only smallest_kg may be left out" {
+  expect read_doughs("dough,smallest_kg\nRye,3") fails records.Mistake {
+    reason: "there's no column called batch_kg",
+    ..,
+  }
+}

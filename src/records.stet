@@ -22,21 +22,27 @@ pub data Place { file: Text, line: Int }
 pub fn Place.mistake(self, reason: Str) -> Mistake { Mistake { file: @file, line: @line, reason } }
 
 // Returns each row of a file. Columns are found by their headings, in any order and either case.
-pub fn read<Row: csv.Csv + Owned>(file: Str, text: Str) -> List<(Place, Row)> {
+// It has to have all of them, apart from those in `may_lack`.
+pub fn read<Row: csv.Csv + Owned>(
+  file: Str,
+  text: Str,
+  may_lack: [Str] = [],
+) -> List<(Place, Row)> {
   var rows = List<(Place, Row)>()
   {
     var reader = csv.named_reader(text, csv.guess_separator(text))
     reader.rename_columns(heading => unicode.trim(heading).lower_ascii())
     for heading in csv.column_names<Row>() {
-      if not reader.names.has(heading) {
+      if not reader.names.has(heading) and not may_lack.has(heading) {
         fail Mistake { file, line: 1, reason: "there's no column called {heading}" }
       }
     }
 
+    options = csv.RecordOptions { allow_missing: may_lack, trim_cells: true, decimal_mark: :point }
     while reader.next() {
       // Spreadsheets save an empty row as a line of commas.
       if reader.row.all(cell => cell.is_blank()) { continue }
-      row = reader.decode<Row>(csv.RecordOptions { trim_cells: true, decimal_mark: :point })
+      row = reader.decode<Row>(options)
       rows.push((Place { file, line: reader.line }, row))
     }
   } catch e {
