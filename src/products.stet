@@ -13,6 +13,10 @@ type Kilograms = Decimal(3)
 pub data Dough { name: Text, batch_grams: BatchGrams, smallest_grams: BatchGrams? = none }
   where (smallest_grams else batch_grams) <= batch_grams
 
+pub spec fn Dough.can_mix(self, grams: Int) -> Bool {
+  (@smallest_grams else @batch_grams) <= grams <= @batch_grams
+}
+
 // `grams` is the dough that goes into one piece.
 pub data Product { name: Text, dough: Dough, grams: PieceGrams, per_tray: PerTray }
 
