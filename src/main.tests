@@ -784,3 +784,77 @@ test "a smallest batch that can't be right stops the program" {
   write_doughs("White,10,{kg}")
   expect main() == 1 and Log.lines == ["bake: doughs.csv, line 2: smallest_kg {reason}"]
 }
+
+const with_last = "Dough Batches Batch Last Mix Needed Over"
+const without_last = "Dough Batches Batch Mix Needed Over"
+
+// Checks the whole MIXING table on the sheets after these keys, and then on the Mixing page.
+fn expect_mixing(wanted: Str, keys: Str = "") {
+  expect sheets_after(keys).contains("MIXING {wanted} BAKING")
+  expect screen_after("2").replace(" │", "").contains("MIXING {wanted} BAKING")
+}
+
+test "the last batch is for what remains, and has a column of its own" {
+  (dough, grams, row) = each(
+    ("White,10,3", 600, "White 2 10.0 kg 4.5 kg 14.5 kg 14.4 kg 0.1 kg"),
+    ("White,10.15,3", 600, "White 2 10.15 kg 4.5 kg 14.65 kg 14.4 kg 0.25 kg"),
+    ("White,10,3", 500, "White 2 10.0 kg 3.0 kg 13.0 kg 12.0 kg 1.0 kg"),
+    ("White,10,2.2", 500, "White 2 10.0 kg 2.2 kg 12.2 kg 12.0 kg 0.2 kg"),
+    ("White,25,3", 500, "White 1 25.0 kg 12.0 kg 12.0 kg 12.0 kg 0.0 kg"),
+  )
+  write_doughs(dough, grams)
+  expect_mixing("{with_last} {row}")
+}
+
+test "the sheets never round a dough down to less than is needed" {
+  write_doughs("White,10,3", grams: 590)
+  expect_mixing("{with_last} White 2 10.0 kg 4.5 kg 14.5 kg 14.16 kg 0.34 kg")
+}
+
+test "when every batch is full, the sheets are the same as with no smallest_kg" {
+  (batch, smallest, grams, row) = each(
+    ("10", "10", 500, "White 2 10.0 kg 20.0 kg 12.0 kg 8.0 kg"),
+    ("10", "", 500, "White 2 10.0 kg 20.0 kg 12.0 kg 8.0 kg"),
+    ("6", "3", 500, "White 2 6.0 kg 12.0 kg 12.0 kg 0.0 kg"),
+    ("10", "3", 825, "White 2 10.0 kg 20.0 kg 19.8 kg 0.2 kg"),
+    ("7.4", "3", 615, "White 2 7.4 kg 14.8 kg 14.76 kg 0.04 kg"),
+  )
+  write_doughs("White,{batch},{smallest}", grams)
+  expect_mixing("{without_last} {row}")
+
+  with_column = Fs.files[sheets_file]
+  Fs.write_file("shop/doughs.csv", "dough,batch_kg\nWhite,{batch}\n")
+  _ = evening("")
+  expect Fs.files[sheets_file] == with_column
+}
+
+test "one smaller batch gives every dough a Last" {
+  write_doughs("White,10,3\nRye,4,")
+  replace_in_records("Pie,White", "Pie,Rye")
+  expect_mixing(
+    "{with_last} White 1 10.0 kg 6.0 kg 6.0 kg 6.0 kg 0.0 kg Rye 2 4.0 kg 4.0 kg 8.0 kg 6.0 kg 2.0 kg"
+  )
+}
+
+test "a dough that isn't mixed doesn't bring a Last column" {
+  write_doughs("White,10,\nRye,4,1")
+  replace_in_records("Pie,White", "Pie,Rye")
+  write_book(["fri,Hotel,Loaf,6,"])
+  close_harbour()
+  expect sheets_after("").contains("{without_last} White 1 10.0 kg 10.0 kg 3.0 kg 7.0 kg BAKING")
+}
+
+test "the last batch follows the orders, the keys and a new smallest_kg, which makes nothing wait" {
+  write_doughs("White,10,3")
+  write_book(["2027-01-08,Hotel,Loaf,6,"])
+  expect_mixing("{with_last} White 2 10.0 kg 5.0 kg 15.0 kg 15.0 kg 0.0 kg")
+  expect_mixing(
+    "{with_last} White 2 10.0 kg 8.0 kg 18.0 kg 18.0 kg 0.0 kg",
+    keys: "1{Key.right.bytes}\r",
+  )
+
+  write_doughs("White,10,9")
+  expect evening("").ends_with("The sheets have changed. Print orders/2027-01-08.txt again.")
+  expect_mixing("{with_last} White 2 10.0 kg 9.0 kg 19.0 kg 18.0 kg 1.0 kg")
+  expect sheets_after("").contains("Loaf 4 24 ")
+}

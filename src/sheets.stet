@@ -2,11 +2,14 @@
 // each customer.
 import time { Date }
 import ./customers { Pickup }
-import ./mixing { Mix, Order, dough_for }
+import ./mixing { Mix, Order, dough_for, last_batch_for }
 import ./plan { Plan }
 import ./products { Dough, has_clear_names }
 import ./section { Section }
 import ./wording { is_weight, kilograms }
+
+// MIXING has this column only if some dough's last batch is less than full.
+const last_batch_column = 3
 
 // BAKING has this column only if some customer has an order.
 const ordered_column = 4
@@ -135,17 +138,19 @@ fn mixing_totals(orders: [Order]) -> Section {
   claim shows_dough(result, orders)
 
   mixes = mixing.mixes(orders)
-  section = Section.of(
-    "MIXING",
-    ["Dough", "Batches", "Batch", "Mix", "Needed", "Over"],
-    mixes.map(mix => mixing_row(mix)),
-  )
-  prove every mix in mixes { shows_batches(section, mix.dough, mix.needed_grams) }
+  has_last = mixes.any(mix => mix.last_grams < mix.dough.batch_grams)
+  var headings: List<Text> = ["Dough", "Batches", "Batch", "Mix", "Needed", "Over"]
+  if has_last { headings.insert(last_batch_column, "Last") }
+  section = Section.of("MIXING", headings, mixes.map(mix => mixing_row(mix, has_last)))
+  prove every mix in mixes {
+    shows_batches(section, mix.dough, mix.needed_grams, has_last)
+  }
+
   section
 }
 
-fn mixing_row(mix: Mix) -> List<Text> {
-  [
+fn mixing_row(mix: Mix, has_last: Bool) -> List<Text> {
+  var cells: List<Text> = [
     mix.dough.name,
     "{mix.batches}",
     kilograms(mix.dough.batch_grams),
@@ -153,6 +158,8 @@ fn mixing_row(mix: Mix) -> List<Text> {
     kilograms(mix.needed_grams),
     kilograms(mix.grams() - mix.needed_grams),
   ]
+  if has_last { cells.insert(last_batch_column, kilograms(mix.last_grams)) }
+  cells
 }
 
 fn trays(orders: [Order], has_customers: Bool) -> Section {
@@ -192,18 +199,29 @@ fn packing_list(title: Str, orders: [Order], pieces: [Size]) -> Section {
 // Each dough has the fewest batches that cover all of its products, and the weights are theirs.
 spec fn shows_dough(section: Section, orders: [Order]) -> Bool {
   opaque
-  section.lists_only(orders.map(order => order.product.dough.name)) and every order in orders {
-    shows_batches(section, order.product.dough, dough_for(orders, order.product.dough))
+  has_last = any order in orders {
+    last_batch_for(order.product.dough, dough_for(orders, order.product.dough))
+      < order.product.dough.batch_grams
   }
+
+  section.lists_only(orders.map(order => order.product.dough.name))
+    and section.headings.size == 6 + Int(has_last)
+    and every order in orders {
+      shows_batches(section, order.product.dough, dough_for(orders, order.product.dough), has_last)
+    }
 }
 
-spec fn shows_batches(section: Section, dough: Dough, needed: Int) -> Bool {
-  mixed = section.number(dough.name, 1) * dough.batch_grams
-  needed <= mixed < needed + dough.batch_grams
+// Without a Last column, a baker mixes every batch full.
+spec fn shows_batches(section: Section, dough: Dough, needed: Int, has_last: Bool) -> Bool {
+  before_last = (section.number(dough.name, 1) - 1) * dough.batch_grams
+  last = last_batch_for(dough, needed)
+  before_last < needed <= before_last + last
+    and dough.can_mix(last)
     and if needed > 0 {
       is_weight(section.cell(dough.name, 2), dough.batch_grams)
-        and is_weight(section.cell(dough.name, 3), mixed)
-        and is_weight(section.cell(dough.name, 4), needed)
+        and is_weight(section.cell(dough.name, 2 + Int(has_last)), last)
+        and is_weight(section.cell(dough.name, 3 + Int(has_last)), before_last + last)
+        and is_weight(section.cell(dough.name, 4 + Int(has_last)), needed)
     }
 }
 

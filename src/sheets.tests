@@ -131,17 +131,31 @@ fn weight(grams: Int) -> Text {
   "{grams / 1000}.{places.pad_end(1, '0')} kg"
 }
 
+// Tries every weight on the recipe cards, and returns the last batch for what remains.
+fn plain_last_batch(dough: Dough, remainder: Int) -> Int {
+  smallest = dough.smallest_grams else return dough.batch_grams
+  if remainder == dough.batch_grams { return remainder }
+
+  var card = 0
+  while (card + 500 - remainder).abs() <= (card - remainder).abs() { card += 500 }
+  while card.clamp(smallest, dough.batch_grams) < remainder { card += 500 }
+  card.clamp(smallest, dough.batch_grams)
+}
+
 // The proofs stop at the tables' cells, so this works out every row again and reads it off the
 // text.
 test "the printed text has every figure, in the right table and row" (
   figures: [Figure; 4],
   batch_grams: [BatchGrams; 2],
+  smallest_grams: [BatchGrams?; 2],
   is_closed: [Bool; 2],
 ) {
-  doughs = [
-    Dough { name: "White", batch_grams: batch_grams[0] },
-    Dough { name: "Dark rye", batch_grams: batch_grams[1] },
-  ]
+  doughs = List.filled_by(2, at => Dough {
+    name: ["White", "Dark rye"][at],
+    batch_grams: batch_grams[at],
+    smallest_grams: smallest_grams[at].map(grams => BatchGrams(1 + (grams - 1) % batch_grams[at])),
+  })
+
   listed = List.filled_by(4, at => Product {
     name: odd_names[at],
     dough: doughs[Int(figures[at].is_rye)],
@@ -187,16 +201,25 @@ test "the printed text has every figure, in the right table and row" (
     }
   }
 
+  var has_last = false
   for dough, grams in needed {
     if grams == 0 { continue }
     batches = (grams - 1) / dough.batch_grams + 1
-    mixed = batches * dough.batch_grams
-    weights = [dough.batch_grams, mixed, grams, mixed - grams].map(each => weight(each))
+    before_last = (batches - 1) * dough.batch_grams
+    last = plain_last_batch(dough, grams - before_last)
+    if last < dough.batch_grams { has_last = true }
+    mixed = before_last + last
+    weights = [dough.batch_grams, last, mixed, grams, mixed - grams].map(each => weight(each))
     expected["MIXING"].push([dough.name, "{batches}"] + weights)
+  }
+
+  if not has_last {
+    for edit row in expected["MIXING"] { _ = row.remove(3) }
   }
 
   text = printable(plan) else panic("nothing is waiting")
   expect tables_in(text) == expected
+  expect text.contains("Last") == has_last
   for at, name in shop_names {
     expect text.contains("PACKING: {name}\nClosed") == not open.has(at)
   }
