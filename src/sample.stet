@@ -30,7 +30,14 @@ table Item  | title: Str         | dough: Str  | grams: Int | per_tray: Int | se
   teacake   | "Teacake"          | "Sweet"     | 90         | 12            | 15.0       | 1.05
 }
 
-const doughs_csv = "dough,batch_kg\nWhite,25\nSourdough,20\nLaminated,7.5\nSweet,10\n"
+const doughs_csv = """
+  dough,batch_kg,smallest_kg
+  White,25,5
+  Sourdough,20,4
+  Laminated,7.5,2.5
+  Sweet,10,2
+
+  """
 
 // From Monday.
 const weekday_trade = [0.85, 0.85, 0.9, 0.95, 1.15, 1.4, 1.1]

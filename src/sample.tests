@@ -1,5 +1,6 @@
 import ./helpers { friday }
 import ./plan { Plan }
+import ./sheets
 
 fn sample_plan(date: Date) -> Plan {
   texts = Map.of_pairs(files(date))
@@ -39,4 +40,12 @@ test "the queue finds the planted mistakes, and its suggestions do better on new
 
 fn loss(sent: Int, wanted: Int) -> Int {
   if sent > wanted { sent - wanted } else { 2 * (wanted - sent) }
+}
+
+test "Friday's White takes a small fifth batch, and not a full one" {
+  var plan = sample_plan(friday)
+  expect plan.lines.all(line => line.product.dough.smallest_grams is not none)
+  for at in 0..plan.lines.size { plan.accept(at) }
+  text = sheets.printable(plan) else panic("nothing is waiting")
+  expect text.words().list().join(" ").contains("White 5 25.0 kg 5.0 kg 105.0 kg 100.04 kg 4.96 kg")
 }
