@@ -858,3 +858,33 @@ test "the last batch follows the orders, the keys and a new smallest_kg, which m
   expect_mixing("{with_last} White 2 10.0 kg 9.0 kg 19.0 kg 18.0 kg 1.0 kg")
   expect sheets_after("").contains("Loaf 4 24 ")
 }
+
+// What the screen shows of the queue and the packing after these keys, and what they leave on disk,
+// apart from the MIXING table.
+fn all_but_mixing(keys: Str) -> List<Text?> {
+  io.remove_tree("shop/orders")
+  (queue, packing) = (screen_after("{keys}1"), screen_after("3"))
+  saved = paperwork.read("shop", helpers.friday)
+  [
+    queue,
+    packing,
+    saved.decisions,
+    saved.sheets.map(text => "{text.cut_text("BAKING").1 else panic("there's a BAKING table")}"),
+  ]
+}
+
+type SmallestGrams = Int where 1 <= it <= 10_000
+
+test "smallest_kg changes nothing but the mixing" (
+  smallest: SmallestGrams,
+  due: Booked,
+  keys: Keys,
+) {
+  set_time_limit(120s)
+  write_book(["fri,Hotel,Loaf,{due},Quay"])
+  typed = keys.map(key => key.bytes).join("") + each("", "1\r1\r")
+  without = all_but_mixing(typed)
+  kg = "{smallest / 1000}.{(smallest % 1000).zero_pad(3)}"
+  Fs.write_file("shop/doughs.csv", "dough,batch_kg,smallest_kg\nWhite,10,{kg}\n")
+  expect all_but_mixing(typed) == without
+}

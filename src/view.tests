@@ -166,8 +166,8 @@ test "the totals are held back until the last product is accepted, and then show
 }
 
 // An approved bake of 1,234 buns, under this name for the product and its dough.
-fn approved_as(name: Str) -> Plan {
-  product = Product { ..bun, name, dough: products.Dough { ..bun.dough, name } }
+fn approved_as(name: Str, smallest_grams: products.BatchGrams? = none) -> Plan {
+  product = Product { ..bun, name, dough: products.Dough { ..bun.dough, name, smallest_grams } }
   var plan = Plan.new([product], histories(["Quay"], []), friday)
   plan.restore(0, [1234], :accepted)
   plan
@@ -176,6 +176,11 @@ fn approved_as(name: Str) -> Plan {
 test "a long name doesn't push the weights off the mixing page" {
   (_, screen) = after_in(approved_as("Wholemeal sourdough with toasted seeds"), "2")
   expect screen.contains("13 10.0 kg 130.0 kg 124.0 kg 6.0 kg")
+}
+
+test "nor does it with a Last column" {
+  (_, screen) = after_in(approved_as("Wholemeal sourdough with toasted seeds", 3000), "2")
+  expect screen.contains("13 10.0 kg 4.0 kg 124.0 kg 124.0 kg 0.0 kg")
 }
 
 type Columns = Int where 60 <= it <= 120

@@ -2,7 +2,7 @@
 """Approves a large bakery's queue in the built program, and checks the printed sheets' sums.
 
 One bakery has ten years of sales. The other has every number at the top of its range. Both have
-hundreds of customers.
+hundreds of customers, and are baked with and without smallest batches.
 """
 import datetime, fcntl, os, pty, random, re, select, struct, subprocess, termios, time
 from decimal import Decimal
@@ -10,9 +10,10 @@ from decimal import Decimal
 BAKE_DATE = datetime.date(2027, 1, 8)
 SHOPS = ["North", "South", "East", "West"]
 CUSTOMERS = 500
+SMALLEST_KG = {"Tiny": "0.001", "Odd": "0.7", "Vast": "0.001"}
 
 
-def write_bakery(folder, products, days, most):
+def write_bakery(folder, products, days, most, smallest_kg):
     """Each product is (name, dough, grams, per_tray), and `most` is the largest delivery or order.
 
     Returns the customers' lists that are due, by title.
@@ -32,7 +33,8 @@ def write_bakery(folder, products, days, most):
         return sent, 0, f"{rng.randrange(24)}:{rng.randrange(60):02}"
 
     write("shops.csv", "shop,mon,tue,wed,thu,fri,sat,sun", [[s] + ["0:00-24:00"] * 7 for s in SHOPS])
-    write("doughs.csv", "dough,batch_kg", [("Tiny", "0.001"), ("Odd", "7.333"), ("Vast", "10000")])
+    write("doughs.csv", "dough,batch_kg,smallest_kg",
+          [(dough, kg, smallest_kg.get(dough, "")) for dough, kg in [("Tiny", "0.001"), ("Odd", "7.333"), ("Vast", "10000")]])
     write("products.csv", "product,dough,grams,per_tray", products)
     dates = [BAKE_DATE - datetime.timedelta(ago) for ago in range(days, 0, -1)]
     write("sales.csv", "date,shop,product,delivered,left,sold_out",
@@ -79,7 +81,7 @@ def approve_all(folder, product_count):
         return file.read()
 
 
-def check(sheets, products, due):
+def check(sheets, products, due, smallest_kg):
     tables = {}
     for section in sheets.split("\n\n")[1:]:
         title, _, *lines = section.splitlines()
@@ -100,8 +102,11 @@ def check(sheets, products, due):
         needed[dough] = needed.get(dough, 0) + (packed + ordered + spares) * grams
 
     for dough, grams in needed.items():
-        batches, batch, mix, *_ = (Decimal(cell.removesuffix(" kg")) for cell in tables["MIXING"][dough])
-        assert mix == batches * batch and (mix - batch) * 1000 < grams <= mix * 1000, dough
+        batches, batch, *weights = (Decimal(cell.removesuffix(" kg")) for cell in tables["MIXING"][dough])
+        last, mix, _, over = weights if smallest_kg else [batch] + weights
+        assert mix == (batches - 1) * batch + last and (mix - last) * 1000 < grams == (mix - over) * 1000, dough
+        smallest = Decimal(smallest_kg.get(dough, batch))
+        assert smallest <= last <= batch and over >= 0 and (last == smallest or over < 0.5), dough
 
 
 DOUGHS = ["Tiny", "Odd", "Vast"]
@@ -109,5 +114,10 @@ for folder, products, days, most in [
     ("decade", [(f"Loaf {n}", DOUGHS[n % 3], 50 + n, 1 + n % 24) for n in range(60)], 3653, 200),
     ("extreme", [(f"Slab {n}", DOUGHS[n % 3], 100_000, [1, 10_000][n % 2]) for n in range(6)], 56, 100_000),
 ]:
-    due = write_bakery(folder, products, days, most)
-    check(approve_all(folder, len(products)), products, due)
+    below_mixing = set()
+    for name, smallest_kg in [(folder, {}), (f"{folder}-smallest", SMALLEST_KG)]:
+        due = write_bakery(name, products, days, most, smallest_kg)
+        sheets = approve_all(name, len(products))
+        check(sheets, products, due, smallest_kg)
+        below_mixing.add(sheets[sheets.index("BAKING"):])
+    assert len(below_mixing) == 1
