@@ -113,6 +113,26 @@ pub fn Line.new(product: Product, histories: [History], date: Date, book: Book =
   Line { product, forecasts, usual, suggested, doubt, bake, status }
 }
 
+// A product's dough has no say in its figures, or in whether it waits.
+pub proof fn dough_is_ignored(
+  a: Product,
+  b: Product,
+  histories: [History],
+  date: Date,
+  book: Book,
+) {
+  require a.name == b.name and a.per_tray == b.per_tray
+  claim if Line.new(a, histories, date, book) returns first {
+    if Line.new(b, histories, date, book) returns second {
+      first.usual == second.usual
+        and first.suggested == second.suggested
+        and first.bake == second.bake
+        and first.doubt == second.doubt
+        and first.status == second.status
+    }
+  }
+}
+
 pub spec fn open_shops(histories: [History], date: Date) -> [Text] {
   histories.filter(history => not is_closed(history.shop, date)).map(history => history.shop.name)
 }
