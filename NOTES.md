@@ -95,7 +95,8 @@
 - MIXING has a Last column only if some dough that's mixed has a last batch that's less than full.
 - The program stops, naming the file and line, at a smallest_kg that isn't above 0 and at most batch_kg,
   even if no product uses that dough.
-- Changing smallest_kg makes nothing wait again. The sheets follow it at the next start.
+- Changing smallest_kg makes nothing wait again. The sheets follow it at the next start, unless the
+  day has been baked.
 
 ### The evening
 

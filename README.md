@@ -51,6 +51,14 @@ Every figure includes the customers' orders, whose total is in the card's Custom
 only the shops' quantities. If that total changes after you've set a figure, the product waits again.
 If every shop is closed but orders are due, the sheets are written for those alone, with no queue.
 
+A dough with a `smallest_kg` is mixed in full batches, and then a last one for what remains. That goes
+in half kilos, between `smallest_kg` and `batch_kg`, and is never rounded to less than is needed. If any
+last batch is less than full, MIXING has a Last column. Batches and Mix include the last batch.
+
+    MIXING
+    Dough  Batches    Batch    Last      Mix   Needed    Over
+    White        2  10.0 kg  4.5 kg  14.5 kg  14.4 kg  0.1 kg
+
 ## Limits
 
 - A product that has stopped is baked as usual for up to a week, unless you take it off yourself.
@@ -70,12 +78,15 @@ The files are UTF-8 CSV with a row of headings. `--sample` writes a set to copy 
 | sales.csv | date, shop, product, delivered, left, sold_out | `2027-01-06,Harbour,Croissant,42,0,14:30` |
 | shops.csv | shop, mon, tue, wed, thu, fri, sat, sun | `Harbour,08:00-17:00,…,closed` |
 | products.csv | product, dough, grams, per_tray | `Croissant,Laminated,85,12` |
-| doughs.csv | dough, batch_kg | `Laminated,7.5` |
+| doughs.csv | dough, batch_kg, and smallest_kg if needed | `Laminated,7.5,2.5` |
 | closed.csv, if needed | date, shop | `2026-12-25,Harbour` |
 | customers.csv, if needed | when, customer, product, quantity, shop | `fri,Cafe,Baguette,10,Harbour` |
 
 Leave `sold_out` blank if the stock lasted. `grams` is the dough in one piece. Write a fraction with
 a point, and don't mark thousands. NOTES.md says how the figures are worked out.
+
+`smallest_kg` is the least of that dough that can be mixed: above 0, and at most `batch_kg`. Leave it
+blank, or leave the column out, to mix only whole batches.
 
 customers.csv is the order book. `when` is a date, or `mon` to `sun` for a standing order. `quantity`
 is 0 to 100,000 pieces. `shop` is where it's collected, or blank for the bakehouse. On its date, a
@@ -123,6 +134,9 @@ The proofs cover every input, but only runs that don't panic. Each area says whe
   So does one that no shop has had, unless it's wholesale or every shop is closed. A figure that's
   nudged has to be accepted again, and accepting one product accepts no other.
 - Proved: no shop is sent a product that it hasn't had in the last week, unless that's been accepted.
+- Proved: a product's dough, `smallest_kg` included, has no say in its usual order, its suggestion or
+  whether it starts out in doubt.
+- Only tested: that `smallest_kg` also leaves the keys, the saved figures and the packing lists alone.
 - Only tested: that a product that has come back waits, and which reason, shop and date a card gives.
   Also the screen and the keys, including that the card shows the figure that Enter accepts.
 
@@ -132,7 +146,10 @@ The proofs cover every input, but only runs that don't panic. Each area says whe
   it, and each customer has one for each place with exactly what's due there. All of those plus the
   spares equal the trays shown. Nothing is listed twice.
 - Proved: each dough shows the fewest batches that cover all the pieces made from it, spares included.
-  Its Batch, Mix and Needed weights are exact.
+  Its Batch, Last, Mix and Needed weights are exact, and Mix is never less than Needed.
+- Proved: the last batch is the weight that NOTES.md gives, and no batch is over `batch_kg` or under
+  `smallest_kg`. Less than half a kilo is left over, unless the last batch is as small as it can be.
+  MIXING has its extra column exactly when some last batch is less than full.
 - Only tested: the headings, the Over and Dough weights, and laying the tables out as text. That text
   is read back for generated bakeries, and a script adds up the built program's again.
 
