@@ -95,30 +95,34 @@ these pieces in sales.csv.
 
 ## What's proved and what's tested
 
-The proofs cover every input, but only runs that don't panic. Each area says where its proofs stop.
+The proofs cover every input, but only runs that don't panic. They start from your files as the program
+has read them. That reading is only tested: the CSV text, its times and dates, which files are refused,
+and that the shops' hours and closed days, the products and the doughs' weights are the ones you wrote.
+Each area says where else its proofs stop.
 
 **The records**
 
 - Proved: a shop's history is exactly what its own rows say about the last eight weeks, for the days
   when it was open and sold something. No such day or delivery is dropped or repeated, and no closed
   day is in it.
-- Only tested: reading the CSV text, its times and its dates, and which files are refused. Also that
-  rows for closed days change nothing in the whole plan, on generated rows.
+- Only tested: that rows for closed days change nothing in the whole plan, on generated rows.
 
 **The order book**
 
 - Proved: each customer and place has one list, with exactly the rows that are due: those dated for
   the bake, and that weekday's standing orders that no dated row replaces. None is at a closed shop.
-- Only tested: finding and reading the file, which books are refused, the order of the lists, and which
-  products count as wholesale. The last two are compared with a plain model.
+- Only tested: finding customers.csv, the order of the lists, and which products count as wholesale,
+  meaning that they have a standing order. The last two are compared with a plain model.
 
 **The estimates**
 
 - Proved: no day's demand is less than what it sold, and nothing is added to a day that lasted. What's
   added to a sellout is the empty time at the pace that NOTES.md gives, to the nearest piece. However
-  slow the other days were, that pace is at least half of the day's own sales over its opening hours.
-- Proved: a shop that has had a product on any of its last three open days on that weekday is forecast
-  from all of its deliveries on that weekday, once each. Other days stand in only if there are none.
+  slow the other days were, a whole day at that pace would sell at least half of what this day did.
+- Proved: if a shop had a product on any of its last three open Fridays, its Friday forecast uses every
+  Friday delivery of the eight weeks, once each. Other days stand in only if there was no Friday
+  delivery. The same goes for each weekday.
+- Only tested: whether other days do stand in, or the shop is taken not to stock the product that day.
 - Only tested: the usual order, the waste and shortage, the suggestion, and whether an order looks
   wrong. They're compared with plain models on small generated cases, trying every possible bake.
 
@@ -129,11 +133,13 @@ The proofs cover every input, but only runs that don't panic. Each area says whe
 - Proved: the shops' quantities plus the customers' orders plus the spares equal the whole trays, with
   less than a tray of spares. A tray more or less changes the bake by exactly one tray, down to the
   fewest that hold the orders. No key or saved figure changes the customers' total.
-- Proved: there are no sheets until every product is accepted, or is an untouched usual order that
-  isn't in doubt. A product waits if an open shop's figure rests on no records or on other weekdays.
-  So does one that no shop has had, unless it's wholesale or every shop is closed. A figure that's
-  nudged has to be accepted again, and accepting one product accepts no other.
-- Proved: no shop is sent a product that it hasn't had in the last week, unless that's been accepted.
+- Proved: no sheets are written until every product is accepted, or is an untouched usual order that
+  isn't in doubt. A figure that's nudged has to be accepted again, and accepting one product accepts no
+  other.
+- Proved: a product waits if an open shop has no recent sales of anything, or has a figure that comes
+  from other weekdays. So does one that no shop has had, unless it's wholesale or every shop is closed.
+- Proved: no shop is sent a product that it hasn't had in the last week, unless you've accepted that
+  product's figure.
 - Proved: a product's dough, `smallest_kg` included, has no say in its usual order, its suggestion or
   whether it starts out in doubt.
 - Only tested: that `smallest_kg` also leaves the keys, the saved figures and the packing lists alone.
@@ -148,16 +154,18 @@ The proofs cover every input, but only runs that don't panic. Each area says whe
 - Proved: each dough shows the fewest batches that cover all the pieces made from it, spares included.
   Its Batch, Last, Mix and Needed weights are exact, and Mix is never less than Needed.
 - Proved: the last batch is the weight that NOTES.md gives, and no batch is over `batch_kg` or under
-  `smallest_kg`. Less than half a kilo is left over, unless the last batch is as small as it can be.
-  MIXING has its extra column exactly when some last batch is less than full.
+  `smallest_kg`. A dough with a `smallest_kg` has less than half a kilo left over, unless its last batch
+  is that smallest weight. MIXING has its extra column exactly when some last batch is less than full.
 - Only tested: the headings, the Over and Dough weights, and laying the tables out as text. That text
   is read back for generated bakeries, and a script adds up the built program's again.
 
 **Saving**
 
 - Proved: the saved decisions read back as the same figures, accepted or not. A figure comes back
-  accepted only if it was saved as accepted, for the same tray size, open shops and ordered total. A
-  save keeps every earlier decision that you haven't touched, even if its product or shop has gone.
+  accepted only if it was saved as accepted, for the same tray size, open shops and ordered total.
+  Correcting the sales doesn't make it wait again.
+- Proved: a save keeps every earlier decision that you haven't touched, even if its product or shop has
+  gone.
 - Proved: a save removes the old sheets first, then writes the decisions, and writes the new sheets
   last. Both come from the plan as it stands. A bake for customers alone writes only its sheets.
   Nothing else writes a file, apart from `--sample`, which adds files only to a folder that it found
@@ -166,6 +174,9 @@ The proofs cover every input, but only runs that don't panic. Each area says whe
 - Only tested: looking for those sheets and printing them, what today is, and which bake opens.
 - Only tested: that every key is followed by a save, that an evening resumes from those files, and
   what a kill, a power cut, a failing disk, a panic or a second copy does.
+- Only tested: removing a day's sheets when every shop is closed and no orders are due.
+- Not covered: if the program stops at a mistake in a file, any earlier sheets stay, and may be out of
+  date.
 
 The estimates have been tried only on invented sales. The ranges of the numbers in the files are
 checked as they're read. Ten years of four shops and 60 products open in about a second, in 200 MB.
