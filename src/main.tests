@@ -888,3 +888,62 @@ test "smallest_kg changes nothing but the mixing" (
   Fs.write_file("shop/doughs.csv", "dough,batch_kg,smallest_kg\nWhite,10,{kg}\n")
   expect all_but_mixing(typed) == without
 }
+
+// The Harbour's loaves end in `before` until the date `from`, and in `since` from then on.
+fn write_change(before: Str, from: Str, since: Str) {
+  changed = daily("Loaf", since, from)
+  write_harbour(daily("Pie") + daily("Loaf", before).first_items(56 - changed.size) + changed)
+}
+
+test "two Fridays of sellouts wait, and the figures go by those alone" {
+  write_change("12,1,", "2026-12-19", "12,0,09:00")
+  screen = screen_after("")
+  expect screen.contains("? Loaf 2→4")
+  expect screen.contains("Harbour wanted more on its last 2 Fridays.")
+  expect screen.contains("Harbour 12 21 0.0 0.0") and screen.contains("Spares 0 3 ")
+
+  past = screen_after("h")
+  expect past.count("Fri ") == 2
+  for day in ["25 Dec", "1 Jan"] { expect past.contains("Fri {day} 12 0 09:00 12 9 21 ") }
+  expect screen_after("u").contains("As usual 2 12 0.0 9.0")
+}
+
+test "one Friday isn't a run, and a closed one doesn't make it two" {
+  is_closed = each(false, true)
+  write_change("12,1,", if is_closed { "2026-12-19" } else { "2026-12-26" }, "12,0,09:00")
+  if is_closed {
+    Fs.write_file("shop/closed.csv", "date,shop\n2026-12-25,Harbour")
+  }
+
+  expect sheets_after("").contains("Loaf 2 12 12 0 ")
+}
+
+test "five weeks of waste wait, from 5 pieces and a third of the order" {
+  (sent, left, trays, suggested) =
+    each((60, 50, "10→2", 10), (60, 20, "10→7", 40), (12, 5, "2→1", 6))
+  write_change("{sent},1,", "2026-12-04", "{sent},{left},")
+  screen = screen_after("")
+  expect screen.contains("? Loaf {trays} ") and screen.contains("Harbour {sent} {suggested} ")
+  expect screen.contains("Harbour wanted less on its last 5 Fridays.")
+}
+
+test "a little less waste than that goes ahead" {
+  (sent, left) = each((60, 19), (12, 4))
+  write_change("{sent},1,", "2026-12-04", "{sent},{left},")
+  expect sheets_after("").contains("Loaf {sent / 6} {sent} {sent} 0 ")
+}
+
+test "large shops don't hide a small one that always sells out" {
+  write_harbour(daily("Pie") + daily("Loaf", "12,0,09:00"))
+  for name in ["North", "South", "East"] {
+    io.append_lines("shop/shops.csv", "{name}{",07:00-18:00".repeat(7)}\n")
+    rows = daily("Loaf", "180,1,").join("\n").replace("Harbour", name)
+    Fs.write_file("shop/sales.csv", concat([Fs.files["shop/sales.csv"], "\n{rows}"]))
+  }
+
+  screen = screen_after("")
+  expect screen.contains("? Loaf 92→94")
+  expect screen.contains("Harbour wanted more on its last 8 Fridays.")
+  expect screen.contains("Harbour 12 24 ") and screen.count(" 180 179 ") == 3
+  expect screen.contains("Spares 0 3 ")
+}
