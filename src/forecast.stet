@@ -95,6 +95,14 @@ fn demand_on(days: [Day], product: Str, pace: demand.Pace?) -> List<Demand> {
   days.filter_map(day => Demand.estimate(day.date, day.hours, try day.sales.get(product), pace))
 }
 
+// Whether the latest two days are both far off a usual order, in the same direction.
+pub spec fn ends_in_run(days: [Demand], usual: Int) -> Bool {
+  if usual == 0 or days.size < 2 { return false }
+  (earlier, latest) = (days[days.size - 2].wanted, days[days.size - 1].wanted)
+  gap = max(min(earlier, latest) - usual, usual - max(earlier, latest))
+  gap >= 5 and 3 * gap >= usual
+}
+
 // Whether any of the product was sold or left over.
 spec fn has_had(day: Day, product: Str) -> Bool {
   sales = day.sales.get(product) else return false

@@ -3,7 +3,7 @@ import time { Date }
 import ./advice
 import ./bake { Bake }
 import ./customers { Book }
-import ./forecast { Forecast }
+import ./forecast { Forecast, ends_in_run }
 import ./history { Day, History }
 import ./products { Product }
 import ./shops { is_closed }
@@ -41,6 +41,10 @@ pub type Line {
 }
   // The only figure that goes ahead unasked is a usual order that isn't in doubt.
   claim if @status is :standing { @doubt is none and @bake == @usual }
+  // Nor does it go ahead while any one shop has a run, however large the others are.
+  claim if @status is :standing {
+    every forecast in @forecasts { not ends_in_run(forecast.days, forecast.usual) }
+  }
   // Every figure is in this product's trays.
   claim @usual.per_tray == @product.per_tray and @suggested.per_tray == @product.per_tray
   claim @bake.per_tray == @product.per_tray

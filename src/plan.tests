@@ -114,7 +114,12 @@ fn open_days(ledger: Ledger, holiday: Int?) -> List<OpenDay> {
   days
 }
 
-data Expected { usual: Int = 0, wanted: List<Int> = [], is_unsure: Bool = false }
+data Expected {
+  usual: Int = 0,
+  wanted: List<Int> = [],
+  is_unsure: Bool = false,
+  has_run: Bool = false,
+}
 
 fn expected_of(days: [OpenDay]) -> Expected {
   if days.is_empty() { return Expected { is_unsure: true } }
@@ -132,11 +137,25 @@ fn expected_of(days: [OpenDay]) -> Expected {
   }
 
   lasted = paced.filter(entry => entry.has_lasted())
-  Expected {
-    usual: if orders.size == 3 { orders.sorted()[1] } else { orders[orders.size - 1] },
-    wanted: entries.map(entry => entry.sold + missed(entry, lasted)),
-    is_unsure,
+  usual = if orders.size == 3 { orders.sorted()[1] } else { orders[orders.size - 1] }
+  wanted: List<Int> = entries.map(entry => entry.sold + missed(entry, lasted))
+  if not is_unsure and usual > 0 and longest_run(wanted, usual) is some(run) {
+    return Expected { usual, wanted: run, has_run: true }
   }
+
+  Expected { usual, wanted, is_unsure }
+}
+
+fn longest_run(wanted: [Int], usual: Int) -> List<Int>? {
+  far = max(5, usual.ceil_div(3))
+  for count in reverse 2..=wanted.size {
+    latest = wanted.last_items(count)
+    if latest.all(day => day >= usual + far) or latest.all(day => day <= usual - far) {
+      return latest
+    }
+  }
+
+  none
 }
 
 fn has_stopped(days: [OpenDay]) -> Bool {
@@ -218,7 +237,7 @@ test "the usual order, the demand and the doubt agree with a plain model" (
 
   usual = expected.map(each => each.usual)
   saving = loss_of(usual, ordered, expected) - least
-  is_in_doubt = expected.any(each => each.is_unsure)
+  is_in_doubt = expected.any(each => each.is_unsure or each.has_run)
     or (days.all(each => each.all(day => day.loaves is none)) and not (is_standing and ordered > 0))
     or days.any(each => has_stopped(each) or has_come_back(each))
     or (2 * saving >= loaf.per_tray * parts
@@ -240,4 +259,22 @@ test "apart from being too small, a steady seller is in doubt just when it stops
   line = Line.new(loaf, histories(["Quay"], rows_of("Quay", ledger)), friday)
   expect (line.is_waiting() and line.doubt != :too_few)
     == (has_stopped(days) or has_come_back(days))
+}
+
+// This tries every pattern of good, wasteful, sold-out and missing Fridays.
+test "a small shop's run waits, and is all that it goes by, beside a shop of any size" {
+  good: Entry? = Entry { sold: 8, left: 1, sold_out: none }
+  wasteful: Entry? = Entry { sold: 4, left: 5, sold_out: none }
+  gone: Entry? = Entry { sold: 9, left: 0, sold_out: 10 }
+  var ledger: Ledger = [(good, good); 11]
+  for at, ago in days_ago {
+    if ago is 56 | 21 | 14 | 7 { ledger[at] = (good, each(good, wasteful, gone, none)) }
+  }
+
+  rows = rows_of("Quay", ledger) + fridays("Mill", "Loaf", ["{each(1000, 100_000)},1,"])
+  line = Line.new(loaf, histories(["Mill", "Quay"], rows), friday)
+  expected = expected_of(open_days(ledger, none))
+  expect line.is_waiting() == expected.has_run
+  expect line.forecasts[1].days.map(day => Int(day.wanted)) == expected.wanted
+  expect line.usual.quantities[1] == expected.usual
 }
