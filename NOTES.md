@@ -23,6 +23,7 @@
    due to them.
 10. No batch is larger than batch_kg or smaller than smallest_kg.
 11. The queue, the trays and everyone's packing lists are the same with or without smallest_kg.
+12. No product goes ahead unasked while an open shop has a run, however large the other shops are.
 
 ## Other rules
 
@@ -63,7 +64,14 @@
   delivery of it.
 - A shop's usual order is the middle of its last three on that weekday, or the latest if there are
   fewer. If all three were nothing, none is suggested.
-- Spares count as waste. Pieces for a shop with nothing to go on count as neither waste nor shortage.
+- A shop's delivery on that weekday is "far off" if its demand differs from the usual order by at least
+  5 pieces, and by at least a third of that order. An open shop with a usual order above nothing has a
+  "run" if its latest two or more are all far off in the same direction. The run goes back as far as
+  that holds, within the eight weeks. A closed day, or one with no delivery, neither counts nor ends it.
+- A product with a run waits. That shop's waste, shortage, suggestion and past days go by the run alone.
+  Its usual order, and the pace behind each day's demand, are worked out as for any shop. The card says
+  whether it wanted more or less, and on how many of that weekday.
+ Pieces for a shop with nothing to go on count as neither waste nor shortage.
 - Every figure is the fewest whole trays that hold the shops' quantities and the customers' orders.
   Customers' pieces are never waste, shortage or a shop's stock, and no key changes them.
 - The suggestion has the least waste plus twice the shortage. The usual order is in doubt if the
@@ -78,8 +86,8 @@
 - A product waits as back if an open shop's usual order is nothing, though it had some on its latest
   open day in the last week, and none in the fourteen dates before that week.
 - A card gives one reason, and names the first shop that it applies to. Having little to go on comes
-  first, then having stopped or come back, and then being too small, too large or badly shared.
-  Whatever the reason, the figure starts at the suggestion.
+  first, then having stopped or come back, then a run, and then being too small, too large or badly
+  shared. Whatever the reason, the figure starts at the suggestion.
 - An extra tray goes where it's likeliest to sell, and a dropped one comes from where it's least
   likely to. Either also sends out any spares that might sell. Shops with nothing to go on lose only
   what the remaining trays can't hold.

@@ -47,6 +47,10 @@ for at least 80 columns and 24 rows.
 A product also waits if a shop usually gets it but had none in the seven dates before the bake, or
 if it's back at a shop whose usual order is nothing. The card names the shop.
 
+It waits, too, if any one shop has a run. For a Friday bake, that means that on its latest two or more
+Friday deliveries, it wanted more each time, or less each time, by at least 5 pieces and a third of its
+usual order. That shop's waste, shortage, suggestion and past days then go by the run alone.
+
 Every figure includes the customers' orders, whose total is in the card's Customers row. Keys change
 only the shops' quantities. If that total changes after you've set a figure, the product waits again.
 If every shop is closed but orders are due, the sheets are written for those alone, with no queue.
@@ -62,6 +66,8 @@ last batch is less than full, MIXING has a Last column. Batches and Mix include 
 ## Limits
 
 - A product that has stopped is baked as usual for up to a week, unless you take it off yourself.
+- A holiday fortnight can make a run, so that the suggestion follows the holiday. `u` restores the usual
+  order.
 - The pace is taken to be even through the day, which overstates what was missed of a morning seller.
 - A missed sale counts as two wasted pieces, for every product.
 - A shop's usual order comes from deliveries. Only customers have standing orders.
@@ -120,8 +126,10 @@ Each area says where else its proofs stop.
   added to a sellout is the empty time at the pace that NOTES.md gives, to the nearest piece. However
   slow the other days were, a whole day at that pace would sell at least half of what this day did.
 - Proved: if a shop had a product on any of its last three open Fridays, its Friday forecast uses every
-  Friday delivery of the eight weeks, once each. Other days stand in only if there was no Friday
-  delivery. The same goes for each weekday.
+  Friday delivery of the eight weeks, once each. If they end in a run, it uses only the latest ones, all
+  of which are in the run. Other days stand in only if there was no Friday delivery. The same goes for
+  each weekday.
+- Only tested: that the forecast has the whole of a run.
 - Only tested: whether other days do stand in, or the shop is taken not to stock the product that day.
 - Only tested: the usual order, the waste and shortage, the suggestion, and whether an order looks
   wrong. They're compared with plain models on small generated cases, trying every possible bake.
@@ -138,6 +146,8 @@ Each area says where else its proofs stop.
   other.
 - Proved: a product waits if an open shop has no recent sales of anything, or has a figure that comes
   from other weekdays. So does one that no shop has had, unless it's wholesale or every shop is closed.
+- Proved: a product waits if any open shop has a run, whatever the others get. The usual order that the
+  run is measured against is only tested.
 - Proved: no shop is sent a product that it hasn't had in the last week, unless you've accepted that
   product's figure.
 - Proved: a product's dough, `smallest_kg` included, has no say in its usual order, its suggestion or

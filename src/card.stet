@@ -45,6 +45,7 @@ fn reason(line: Line, date: Date) -> Text {
     :records_ended(shop, last_sale) =>
       "{shop}'s records end on {wording.day_and_month(last_sale)}, over a week before this bake."
     :came_back(shop) => "This is back at {shop}, so set its figure."
+    :run(shop, wanted, count) => "{shop} wanted {wanted.name} on its last {count} {weekday}s."
     :setup_changed => "The tray size or the open shops have changed since you set this figure."
     :orders_changed => "The orders have changed since you set this figure."
     :orders_and_setup_changed =>

@@ -1,7 +1,8 @@
 // What one shop is likely to sell of one product tomorrow.
 //
 // Tomorrow is taken to be like one of the past days on the same weekday, each as likely as the
-// others. That keeps the spread of good and bad days, which an average would hide.
+// others. That keeps the spread of good and bad days, which an average would hide. But if the
+// latest of them make a run, trade has changed, and the days before the run are left out.
 import time { Date }
 import ./demand { Demand, minutes_when_lasted, sold_when_lasted }
 import ./history { Day, History }
@@ -9,8 +10,12 @@ import ./history { Day, History }
 // The usual order is the middle one of this many, so that a single odd week doesn't move it.
 const recent_orders = 3
 
+// Which way a day's demand is from the usual order.
+pub type Direction = more | less
+
 pub type Basis =
   | same_weekday
+  | run(Direction)  // The latest deliveries on this weekday are all far off the usual order.
   | other_weekdays  // The product or the shop is too new to have been tried on this weekday.
   | not_stocked     // The shop hasn't had the product on this weekday lately.
   | no_records      // Nothing is known about the shop.
@@ -26,10 +31,15 @@ pub fn Forecast.of(history: History, product: Str, bake_date: Date) -> Forecast 
   // A forecast is made only from days that are in the history, as they were recorded.
   claim every used in result.days { is_recorded(used, history.days, product) }
 
-  // It has every delivery on that weekday, once each. Only if there's none does it use the others.
+  // It has every delivery on that weekday, once each, or else the latest ones, if they're a run.
+  // Only if there's none does it use the others.
   spec weekdays = history.days.filter(day => day.date.weekday() == bake_date.weekday())
   claim match result.basis {
     :same_weekday => dates_of(result.days) == delivery_dates(weekdays, product)
+      and not ends_in_run(result.days, result.usual)
+    :run(_) => dates_of(result.days)
+        == delivery_dates(weekdays, product).last_items(result.days.size)
+      and is_run(result.days, result.usual)
     :other_weekdays => dates_of(result.days) == delivery_dates(history.days, product)
       and delivery_dates(weekdays, product).is_empty()
     :not_stocked | :no_records => result.days.is_empty() and result.usual == 0
@@ -44,7 +54,7 @@ pub fn Forecast.of(history: History, product: Str, bake_date: Date) -> Forecast 
   // A shop that has had the product on one of the last three such weekdays is never passed over.
   claim (result.basis is :no_records) == history.days.is_empty()
   claim every at, day in weekdays {
-    if at >= weekdays.size - 3 and has_had(day, product) { result.basis is :same_weekday }
+    if at >= weekdays.size - 3 and has_had(day, product) { result.basis is :same_weekday | :run(_) }
   }
 
   shop = history.shop.name
@@ -76,8 +86,39 @@ pub fn Forecast.of(history: History, product: Str, bake_date: Date) -> Forecast 
     days = demand_on(same_weekday, product, pace)
     prove every used in days { is_recorded(used, history.days, product) }
     prove every used in days { is_paced(used, same_weekday, sold, minutes) }
-    Forecast { shop, basis: :same_weekday, usual, days }
+    match latest_run(days, usual) {
+      some((direction, start)) => Forecast {
+        shop,
+        basis: :run(direction),
+        usual,
+        days: days[start..],
+      }
+      none => Forecast { shop, basis: :same_weekday, usual, days }
+    }
   }
+}
+
+// If the days end in a run, returns its direction and the position of its first day.
+fn latest_run(days: [Demand], usual: Size) -> (Direction, Size)? {
+  claim (result is not none) == ends_in_run(days, usual)
+
+  // The day before its first, if there is one, doesn't carry it on.
+  claim if result is some((_, start)) {
+    is_run(days[start..], usual) and not ends_in_run(days[..start + 1], usual)
+  }
+
+  if usual == 0 { return none }
+  direction = try far_off(try days.last(), usual)
+  before = days.find_last_where(day => far_off(day, usual) != direction)
+  start = before.map(at => at + 1) else 0
+  if days.size - start >= 2 { (direction, start) } else { none }
+}
+
+// A day is far off if its demand is at least 5 pieces, and a third of the order, from that order.
+fn far_off(day: Demand, usual: Size) -> Direction? {
+  gap = (day.wanted - usual).abs()
+  if gap < 5 or 3 * gap < usual { return none }
+  if day.wanted > usual { :more } else { :less }
 }
 
 fn on_weekday(days: [Day], date: Date) -> List<Day> {
@@ -101,6 +142,10 @@ pub spec fn ends_in_run(days: [Demand], usual: Int) -> Bool {
   (earlier, latest) = (days[days.size - 2].wanted, days[days.size - 1].wanted)
   gap = max(min(earlier, latest) - usual, usual - max(earlier, latest))
   gap >= 5 and 3 * gap >= usual
+}
+
+spec fn is_run(days: [Demand], usual: Int) -> Bool {
+  days.size >= 2 and every end in 2..=days.size { ends_in_run(days[..end], usual) }
 }
 
 // Whether any of the product was sold or left over.

@@ -3,7 +3,7 @@ import time { Date }
 import ./advice
 import ./bake { Bake }
 import ./customers { Book }
-import ./forecast { Forecast, ends_in_run }
+import ./forecast { Direction, Forecast, ends_in_run }
 import ./history { Day, History }
 import ./products { Product }
 import ./shops { is_closed }
@@ -19,6 +19,7 @@ pub type Doubt =
   | stopped(shop: Text, last_had: Date)
   | records_ended(shop: Text, last_sale: Date)
   | came_back(shop: Text)
+  | run(shop: Text, wanted: Direction, days: Size)
   | setup_changed
   | orders_changed
   | orders_and_setup_changed
@@ -105,6 +106,7 @@ pub fn Line.new(product: Product, histories: [History], date: Date, book: Book =
   } else {
     missing_evidence(product, histories, forecasts, book)
       else first_stock_change(product, open, usual, date)
+      else first_run(forecasts)
       else misfit(usual, suggested, forecasts)
   }
 
@@ -160,7 +162,7 @@ fn missing_evidence(
     .filter_map(forecast => match forecast.basis {
       :no_records => Doubt.no_records(forecast.shop)
       :other_weekdays => Doubt.untried_weekday(forecast.shop)
-      :same_weekday | :not_stocked => none
+      :same_weekday | :run(_) | :not_stocked => none
     })
     .first()
 }
@@ -221,6 +223,15 @@ fn is_in_last_week(day: Day, bake_date: Date) -> Bool {
 // The fourteen dates before the last week.
 fn is_in_fortnight_before(day: Day, bake_date: Date) -> Bool {
   8 <= time.days_between(day.date, bake_date) <= 21
+}
+
+// Each shop is judged by itself, so that large ones can't hide a small one.
+fn first_run(forecasts: [Forecast]) -> Doubt? {
+  for forecast in forecasts {
+    if forecast.basis is :run(wanted) { return :run(forecast.shop, wanted, forecast.days.size) }
+  }
+
+  none
 }
 
 // A few weeks of sales are noisy, and more so for a big seller. So a change has to save half a tray

@@ -12,13 +12,17 @@ test "a usual order that's about right stands" {
 }
 
 test "an order that sells out early waits, with more suggested" {
-  line = buns("20,0,13:00", "20,1,")
-  expect line.doubt == :too_few and line.is_waiting() and line.bake == Bake.of(10, [40, 19])
+  (quay, doubt, wanted): (Str, Doubt, Size) =
+    each(("20,0,13:00", :run("Quay", :more, 3), 40), ("40,0,16:00", :too_few, 50))
+  line = buns(quay, "20,1,")
+  expect line.doubt == doubt and line.is_waiting() and line.bake == Bake.of(10, [wanted, 19])
 }
 
 test "an order that's mostly left over waits, with less suggested" {
-  line = buns("30,21,", "20,1,")
-  expect line.doubt == :too_many and line.bake == Bake.of(10, [9, 19])
+  (quay, doubt, wanted): (Str, Doubt, Size) =
+    each(("30,21,", :run("Quay", :less, 3), 9), ("40,11,", :too_many, 29))
+  line = buns(quay, "20,1,")
+  expect line.doubt == doubt and line.bake == Bake.of(10, [wanted, 19])
 }
 
 test "the right number of trays can go to the wrong shops" {
@@ -96,6 +100,21 @@ test "a return is the reason given, even if the order is also too small" {
   line = Line.new(bun, histories(["Quay", "Mill"], rows), friday)
   expect line.doubt == :came_back("Mill")
   expect line.usual.quantities == [21, 0] and line.bake.quantities == [20, 19]
+}
+
+test "the first shop with a run is named, unless some shop has stopped or has no records" {
+  rows = fridays("Quay", "Bun", ["21,1,"; 3])
+    + fridays("Mill", "Bun", ["20,1,", "20,9,", "20,9,"])
+    + fridays("Pier", "Bun", ["20,0,13:00"; 3])
+    + until_christmas("Dock", "20,1,")
+  (fourth, doubt): (List<Str>, Doubt) = each(
+    ([], :run("Mill", :less, 2)),
+    (["Dock"], :records_ended("Dock", date("2026-12-25"))),
+    (["Lane"], :no_records("Lane")),
+  )
+  names = ["Quay", "Mill", "Pier"] + fourth
+  own = rows.filter(row => names.any(name => row.contains(name)))
+  expect Line.new(bun, histories(names, own), friday).doubt == doubt
 }
 
 test "a nudge reopens a figure, whether it was accepted or standing" {

@@ -406,17 +406,20 @@ fn screen_after(keys: Str) -> Text {
 }
 
 test "one dead day doesn't hide a product that always sells out" {
-  (left, missed, suggested) =
-    each((11, 12, "4 24 2.9 0.0"), (7, 12, "4 24 2.4 0.0"), (6, 4, "3 18 3.3 0.0"))
+  (left, missed, sellouts, reason, suggested) = each(
+    (11, 12, 2, "Harbour wanted more on its last 2 Fridays.", "4 24 0.0 0.0"),
+    (7, 12, 2, "Harbour wanted more on its last 2 Fridays.", "4 24 0.0 0.0"),
+    (6, 4, 7, "The usual order looks too small.", "3 18 3.3 0.0"),
+  )
   write_harbour(
     daily("Pie")
       + daily("Loaf", "12,0,10:00", to: "2026-12-17")
       + ["2026-12-18,Harbour,Loaf,12,{left},"]
       + daily("Loaf", "12,0,10:00", from: "2026-12-19")
   )
-  expect screen_after("h").count("12 0 10:00 12 {missed} {12 + missed} ") == 7
+  expect screen_after("h").count("12 0 10:00 12 {missed} {12 + missed} ") == sellouts
   screen = screen_after("")
-  expect screen.contains("? Loaf") and screen.contains("The usual order looks too small.")
+  expect screen.contains("? Loaf") and screen.contains(reason)
   expect screen.contains("As suggested {suggested}")
 }
 
@@ -648,10 +651,14 @@ test "one piece for a customer can make the usual order too large" {
 }
 
 test "a large order doesn't hide a shop that sells out" {
-  write_orders(["2027-01-08,Hotel,Loaf,600,"], loaves: "12,0,10:00")
+  (sold_out, reason, trays, wanted) = each(
+    ("10:00", "Harbour wanted more on its last 8 Fridays.", 104, 24),
+    ("15:15", "The usual order looks too small.", 103, 16),
+  )
+  write_orders(["2027-01-08,Hotel,Loaf,600,"], loaves: "12,0,{sold_out}")
   screen = screen_after("")
-  expect screen.contains("? Loaf 102→104") and screen.contains("The usual order looks too small.")
-  expect screen.contains("Harbour 12 24 ")
+  expect screen.contains("? Loaf 102→{trays}") and screen.contains(reason)
+  expect screen.contains("Harbour 12 {wanted} ")
 }
 
 test "no key takes a piece from a customer" {

@@ -1,4 +1,5 @@
 import ./helpers { friday }
+import ./line { Doubt }
 import ./plan { Plan }
 import ./sheets
 
@@ -17,8 +18,16 @@ test "the queue finds the planted mistakes, and its suggestions do better on new
   expect plan.lines[Int(Item.croissant)].doubt == :too_few
   expect plan.lines[Int(Item.seeded)].doubt == :too_few
   expect plan.lines[Int(Item.roll)].doubt == :too_many
-  expect plan.lines[Int(Item.brioche)].doubt == :too_many
   expect plan.waiting_count() <= 7 and plan.book.has_orders()
+
+  // About a third of the brioche is left over, which makes a run on three weekdays.
+  brioche: Doubt = if date.weekday() is 3 | 5 | 7 {
+    :run("High Street", :less, 3)
+  } else {
+    :too_many
+  }
+
+  expect plan.lines[Int(Item.brioche)].doubt == brioche
 
   open = Branch.all.filter(branch => plan.shops.has(branch.title))
   var rng = random.new(2)

@@ -56,7 +56,8 @@ fn card_of(plan: Plan) -> Text { after_in(plan, "1").1 }
 
 test "the card gives the right reason for each doubt" {
   expect card_of(buns("21,1,", "19,2,")).contains("The usual order looks about right.")
-  expect card_of(buns("30,21,", "20,1,")).contains("The usual order looks too large.")
+  expect card_of(buns("40,11,", "20,1,")).contains("The usual order looks too large.")
+  expect card_of(buns("30,21,", "20,1,")).contains("Quay wanted less on its last 3 Fridays.")
   expect card_of(buns("20,0,16:00", "20,6,")).contains("The trays look right, but not who gets")
   expect card_of(buns("20,1,", none)).contains("Mill has no recent sales")
   expect card_of(buns(none, none)).contains("No shop has had this in 8 weeks")
