@@ -477,6 +477,21 @@ test "a product that's only for Thursdays hasn't come back" {
   expect saved_sheets() is some(text) and not text.contains("Pie ")
 }
 
+test "a product that's launched after a trial waits for its figure" {
+  write_harbour(daily("Loaf") + ["2026-12-29,Harbour,Pie,12,1,"] + daily("Pie", from: "2027-01-02"))
+  screen = screen_after("")
+  expect screen.contains("? Pie 0 ") and screen.contains("This is back at Harbour")
+}
+
+test "a product that was sent as often before the last week hasn't come back" {
+  pies = each(
+    daily("Pie").chunks(7).list().flat_map(week => week[1..]),  // every day but Fridays
+    ["2026-12-31,Harbour,Pie,12,1,", "2027-01-07,Harbour,Pie,12,1,"],
+  )
+  write_harbour(daily("Loaf") + pies)
+  expect not sheets_after("").contains("Pie ")
+}
+
 test "looking back at a day that has been baked prints its sheets, and changes nothing" {
   write_harbour(daily("Loaf") + daily("Pie"))
   Env.arguments = ["shop", "--date", "2027-01-05"]
