@@ -102,6 +102,24 @@ test "a return is the reason given, even if the order is also too small" {
   expect line.usual.quantities == [21, 0] and line.bake.quantities == [20, 19]
 }
 
+type DaysBeforeLastWeek = Int where 8 <= it <= 28
+type Trial = List<DaysBeforeLastWeek> where it.size <= 4
+
+test "whenever it was tried, a product that has since sold on more days isn't left out unasked" (
+  trial: Trial,
+) {
+  // The Quay was closed on Sunday, five days before the bake.
+  launch = [1, 2, 3, 4, 6].first_items(each(trial.size + 1..=5))
+  var rows = fridays("Quay", "Loaf", ["4,1,"; 4])
+  for ago in 1..=28 {
+    day = friday.plus_days(-ago) else panic("that's a date")
+    if launch.has(ago) or trial.any(tried => tried == ago) { rows.push("{day},Quay,Bun,2,1,") }
+  }
+
+  line = Line.new(bun, histories(["Quay"], rows), friday)
+  expect line.is_waiting() or line.bake.quantities == [2]
+}
+
 test "the first shop with a run is named, unless some shop has stopped or has no records" {
   rows = fridays("Quay", "Bun", ["21,1,"; 3])
     + fridays("Mill", "Bun", ["20,1,", "20,9,", "20,9,"])

@@ -164,10 +164,11 @@ fn has_stopped(days: [OpenDay]) -> Bool {
 
 fn has_come_back(days: [OpenDay]) -> Bool {
   latest = days.last() else return false
+  delivered = days.filter(day => day.loaves is not none)
   expected_of(days).usual == 0
     and latest.ago <= 7
     and latest.loaves is not none
-    and days.all(day => day.loaves is none or day.ago is not 8..=21)
+    and delivered.count(day => day.ago is 8..=21) < delivered.count(day => day.ago <= 7)
 }
 
 // The shops are open for the ten hours from 8:00.
