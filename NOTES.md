@@ -84,7 +84,8 @@
   above nothing, but it had none in the last week. The card gives the date that it last had any, or
   where its records end if it sold nothing at all that week.
 - A product waits as back if an open shop's usual order is nothing, though it had some on its latest
-  open day in the last week, and none in the fourteen dates before that week.
+  open day in the last week, and had fewer days with a delivery in the fourteen dates before that week
+  than in it.
 - A card gives one reason, and names the first shop that it applies to. Having little to go on comes
   first, then having stopped or come back, then a run, and then being too small, too large or badly
   shared. Whatever the reason, the figure starts at the suggestion.

@@ -45,7 +45,8 @@ waits, the sheets to print are in `orders/DATE.txt`, in the bakery's folder. The
 for at least 80 columns and 24 rows.
 
 A product also waits if a shop usually gets it but had none in the seven dates before the bake, or
-if it's back at a shop whose usual order is nothing. The card names the shop.
+if it's back at a shop whose usual order is nothing, as with a launch after a trial. The card names the
+shop.
 
 It waits, too, if any one shop has a run. For a Friday bake, that means that on its latest two or more
 Friday deliveries, it wanted more each time, or less each time, by at least 5 pieces and a third of its

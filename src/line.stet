@@ -208,12 +208,10 @@ fn comeback(history: History, product: Str, date: Date) -> Doubt? {
   latest = try history.days.last()
   if not (is_in_last_week(latest, date) and latest.sales.has(product)) { return none }
 
-  // A weekly special hasn't been away, so it isn't asked about on the day after each outing.
-  if history.days.any(day => is_in_fortnight_before(day, date) and day.sales.has(product)) {
-    return none
-  }
-
-  :came_back(history.shop.name)
+  // A weekly special had at least as many outings before, so it isn't asked about after each one.
+  before = history.days.count(day => is_in_fortnight_before(day, date) and day.sales.has(product))
+  lately = history.days.count(day => is_in_last_week(day, date) and day.sales.has(product))
+  if before < lately { :came_back(history.shop.name) } else { none }
 }
 
 fn is_in_last_week(day: Day, bake_date: Date) -> Bool {

@@ -274,8 +274,9 @@ test "a small shop's run waits, and is all that it goes by, beside a shop of any
 
   rows = rows_of("Quay", ledger) + fridays("Mill", "Loaf", ["{each(1000, 100_000)},1,"])
   line = Line.new(loaf, histories(["Mill", "Quay"], rows), friday)
-  expected = expected_of(open_days(ledger, none))
-  expect line.is_waiting() == expected.has_run
+  days = open_days(ledger, none)
+  expected = expected_of(days)
+  expect line.is_waiting() == (expected.has_run or has_come_back(days))
   expect line.forecasts[1].days.map(day => Int(day.wanted)) == expected.wanted
   expect line.usual.quantities[1] == expected.usual
 }
