@@ -648,6 +648,24 @@ test "a mistake in the book stops the program" {
   expect main() == 1 and Log.lines[0].starts_with("bake: customers.csv, line 4: ")
 }
 
+test "two spellings of one customer's name stop the program" {
+  (standing, dated, quantity) =
+    each(("Cafe", "cafe", 0), ("Cafe", "Cafe\u{a0}", 12), ("Caf\u{e9}", "Cafe\u{301}", 0))
+  write_orders(["fri,{standing},Loaf,6,", "2027-01-08,{dated},Loaf,{quantity},"])
+  run_as_written()
+  Stdin.after(1s, "q")
+  expect main() == 1 and saved_sheets() is none
+  expect Log.lines[0].starts_with("bake: customers.csv, line 3: ")
+  expect Log.lines[0].contains("on line 2")
+}
+
+test "a slip in a name on another day doesn't" {
+  write_orders(["fri,Cafe,Loaf,6,", "2027-01-01,cafe,Loaf,0,"])
+  text = sheets_after("")
+  expect text.contains("Loaf 3 18 12 6 0 ")
+  expect text.contains("ORDER: Cafe, from the bakehouse Product Pieces Loaf 6 ")
+}
+
 test "one piece for a customer can make the usual order too large" {
   write_orders(["2027-01-08,Hotel,Loaf,1,"])
   screen = screen_after("")
