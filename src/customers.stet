@@ -1,6 +1,7 @@
 // The order book: what each customer is due from one bake, and where they collect it.
 import csv
 import time { Date }
+import unicode
 import ./history { Counted }
 import ./products { Product, products_file }
 import ./records { Name, Place }
@@ -70,6 +71,13 @@ pub fn read(customers_csv: Str, shops: [Shop], products: [Product], bake_date: D
     lists_exactly(result.pickups, rows.filter(((_, row)) => is_due(row, rows, bake_date)))
   }
 
+  // No customer has lists under two spellings.
+  claim if succeeds {
+    every first in result.pickups {
+      every second in result.pickups { not are_twins(first.customer, second.customer) }
+    }
+  }
+
   // No customer is sent to a closed shop.
   claim if succeeds {
     every pickup in result.pickups {
@@ -110,6 +118,9 @@ fn check_rows(rows: [(Place, Row)], shops: [Shop], products: [Product], bake_dat
     seen.add(row.key())
   }
 }
+
+// What's left of a name without its capitals, its spacing and the way its accents are encoded.
+fn name_key(name: Str) -> Text { unicode.name_key(unicode.words(name).join(" ")) }
 
 // A dated row replaces that customer's standing order for the product, even if it's for nothing.
 fn due_rows(rows: [(Place, Row)], bake_date: Date) -> List<(Place, Row)> {
@@ -199,6 +210,8 @@ spec fn is_replaced(row: Row, rows: [(Place, Row)], bake_date: Date) -> Bool {
       and other.product == row.product
   }
 }
+
+spec fn are_twins(a: Text, b: Text) -> Bool { a != b and name_key(a) == name_key(b) }
 
 spec fn is_past(row: Row, bake_date: Date) -> Bool { row.when is :dated(date) and date < bake_date }
 

@@ -117,3 +117,41 @@ test "the lists, their order and what's wholesale agree with a plain model" (dra
 
   expect lists(rows) == expected and book(rows).wholesale == wholesale
 }
+
+// Spellings with the same number differ only in capitals, spaces or how an accent is encoded.
+table Spelling   | cell: Str                    | customer: Int {
+  plain          | "Le Caf\u{e9}"               | 1
+  capitals       | "LE CAF\u{c9}"               | 1
+  split_accent   | "Le Cafe\u{301}"             | 1
+  two_spaces     | "Le  Caf\u{e9}"              | 1
+  no_break_space | "Le\u{a0}Caf\u{e9}"          | 1
+  padded         | "\u{3000}Le Caf\u{e9}\u{a0}" | 1
+  all_at_once    | "le \u{202f}CAFE\u{301}"     | 1
+  no_accent      | "Le Cafe"                    | 2
+  other_accent   | "Le Caf\u{e8}"               | 3
+  one_word       | "LeCaf\u{e9}"                | 4
+}
+
+type Spelled = List<(Day, Spelling, Bool, Few)> where it.size <= 5
+
+test "a book is refused just when two rows for the bake spell one customer differently" (
+  drawn: Spelled,
+) {
+  entries = Map.of(drawn, entry => ((entry.0, entry.1, entry.2), entry)).values()
+  rows: List<Text> = entries.map(((day, name, is_bun, quantity)) => {
+    "{day.cell},{name.cell},{if is_bun { "Bun" } else { "Loaf" }},{quantity},"
+  })
+
+  said = complaint(rows)
+  for later, (day, name, _, _) in entries {
+    for earlier, (other_day, other, _, _) in entries[..later] {
+      if day is not :bake | :fridays or other_day is not :bake | :fridays { continue }
+      if name != other and name.customer == other.customer {
+        expect said.starts_with("{later + 2}: ") and said.contains("on line {earlier + 2} ")
+        return
+      }
+    }
+  }
+
+  expect said == ""
+}
