@@ -24,6 +24,8 @@
 10. No batch is larger than batch_kg or smaller than smallest_kg.
 11. The queue, the trays and everyone's packing lists are the same with or without smallest_kg.
 12. No product goes ahead unasked while an open shop has a run, however large the other shops are.
+13. No new sheets list two customers whose names differ only in capitals, in the kind or number of spaces
+    between or around words, or in how an accent is encoded.
 
 ## Other rules
 
@@ -48,7 +50,10 @@
   repeat of the same when, customer and product. Rows dated before the bake need only be well formed.
 - It also stops if pieces due in this bake are to be collected at a closed shop. As with any mistake in
   the records, sheets that were written earlier stay as they are until it's corrected.
-- A weekday can be in either case. Names are compared exactly, so Cafe and cafe are two customers.
+- It stops too, naming the file and both lines, if two customers' names differ only as in rule 13, in rows
+  that are dated for the bake or stand on its weekday, whatever their product or quantity.
+- A weekday can be in either case. Ordinary spaces and tabs around any cell are dropped as it's read, so
+  they don't make a second spelling.
 - A row of 0 isn't an order: it makes no list, no Customers row and no Ordered column.
 - Customers' lists go by place, in the shops' order with the bakehouse last, and then by the customer's
   first row in the book, even if that row is past, cancelled or for another day. `o` has the same order.

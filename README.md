@@ -98,7 +98,8 @@ blank, or leave the column out, to mix only whole batches.
 customers.csv is the order book. `when` is a date, or `mon` to `sun` for a standing order. `quantity`
 is 0 to 100,000 pieces. `shop` is where it's collected, or blank for the bakehouse. On its date, a
 dated row replaces that customer's standing order for that product, and 0 cancels it. Don't enter
-these pieces in sales.csv.
+these pieces in sales.csv. If two rows for the bake have names that differ only in capitals, spaces or how
+an accent is encoded, the program stops and names both lines.
 
 ## What's proved and what's tested
 
@@ -118,6 +119,8 @@ Each area says where else its proofs stop.
 
 - Proved: each customer and place has one list, with exactly the rows that are due: those dated for
   the bake, and that weekday's standing orders that no dated row replaces. None is at a closed shop.
+- Proved: no two lists are for different spellings of what the program takes to be one name.
+- Only tested: which spellings it takes to be one name, and that a book isn't refused for any others.
 - Only tested: finding customers.csv, the order of the lists, and which products count as wholesale,
   meaning that they have a standing order. The last two are compared with a plain model.
 

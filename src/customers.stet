@@ -40,6 +40,13 @@ pub spec fn Book.pieces_due(self, product: Str) -> Int {
 type Weekday = mon | tue | wed | thu | fri | sat | sun
 type When = dated(Date) | standing(Weekday)
 
+fn When.includes(self, day: Date) -> Bool {
+  match self {
+    :dated(date) => date == day
+    :standing(weekday) => Int(weekday) + 1 == day.weekday()
+  }
+}
+
 When is Shown {
   fn text(self) -> Text {
     match self {
@@ -87,6 +94,7 @@ pub fn read(customers_csv: Str, shops: [Shop], products: [Product], bake_date: D
 
   rows = records.read<Row>(customers_file, customers_csv)
   check_rows(rows, shops, products, bake_date)
+  check_spellings(rows, bake_date)
   due = due_rows(rows, bake_date)
   check_open(due, shops, bake_date)
   standing = rows.filter(((_, row)) => row.when is :standing(_) and row.quantity > 0)
@@ -119,6 +127,37 @@ fn check_rows(rows: [(Place, Row)], shops: [Shop], products: [Product], bake_dat
   }
 }
 
+// Rows are matched by their exact names, so a slip in one would cancel nothing, or add an order.
+fn check_spellings(rows: [(Place, Row)], bake_date: Date) {
+  claim if succeeds {
+    every (_, first) in rows {
+      every (_, second) in rows {
+        if first.when.includes(bake_date) and second.when.includes(bake_date) {
+          not are_twins(first.customer, second.customer)
+        }
+      }
+    }
+  }
+
+  var spellings = Map<Text, (Text, Int)>()
+  for at, (place, row) in rows {
+    invariant every (_, done) in rows[..at] {
+      if done.when.includes(bake_date) {
+        spellings.get(name_key(done.customer)) is some((name, _)) and name == done.customer
+      }
+    }
+
+    if not row.when.includes(bake_date) { continue }
+    (name, line) = spellings.get_or_insert(name_key(row.customer), (row.customer, place.line))
+    if name != row.customer {
+      fail place.mistake(
+        "\"{row.customer}\" differs from \"{name}\" on line {line} only in capitals, spaces or how "
+          + "an accent was typed, so copy one name over the other"
+      )
+    }
+  }
+}
+
 // What's left of a name without its capitals, its spacing and the way its accents are encoded.
 fn name_key(name: Str) -> Text { unicode.name_key(unicode.words(name).join(" ")) }
 
@@ -135,11 +174,9 @@ fn due_rows(rows: [(Place, Row)], bake_date: Date) -> List<(Place, Row)> {
   }
 
   rows.filter(
-    ((_, row)) => row.quantity > 0 and match row.when {
-      :dated(date) => date == bake_date
-      :standing(weekday) =>
-        Int(weekday) + 1 == bake_date.weekday() and not replaced.has((row.customer, row.product))
-    }
+    ((_, row)) => row.quantity > 0
+      and row.when.includes(bake_date)
+      and (row.when is :dated(_) or not replaced.has((row.customer, row.product)))
   )
 }
 
