@@ -438,6 +438,15 @@ test "a product that has stopped waits, and can be taken off" {
     and not text.contains("Pie ")
 }
 
+test "the card doesn't urge a restart once a stopped product's usual order is nothing" {
+  write_harbour(daily("Loaf") + daily("Pie", to: "2026-12-24"))
+  screen = screen_after("")
+  expect screen.contains("? Pie 0→2 ") and screen.contains("Harbour last had this on 24 December")
+
+  write_harbour(daily("Loaf") + daily("Pie", to: "2026-12-17"))
+  expect not sheets_after("").contains("Pie ")
+}
+
 test "the last week is the seven dates before the bake" {
   write_harbour(daily("Loaf") + daily("Pie", to: "2026-12-31"))
   expect screen_after("").contains("? Pie 2 ") and saved_sheets() is none
