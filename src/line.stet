@@ -96,6 +96,13 @@ pub fn Line.new(product: Product, histories: [History], date: Date, book: Book =
     }
   }
 
+  // A card never argues from the figures while it suggests some for a shop that had none last week.
+  claim every at, history in histories.filter(history => history.shop.hours_on(date) is not none) {
+    if result.doubt is some(:too_few | :too_many | :badly_shared | :run(_, _, _)) {
+      result.suggested.quantities[at] == 0 or had_in_last_week(history, product.name, date)
+    }
+  }
+
   open = histories.filter(history => history.shop.hours_on(date) is not none)
   forecasts = open.map(history => Forecast.of(history, product.name, date))
   ordered = book.total(product.name)

@@ -158,8 +158,9 @@ fn longest_run(wanted: [Int], usual: Int) -> List<Int>? {
   none
 }
 
-fn has_stopped(days: [OpenDay]) -> Bool {
-  expected_of(days).usual > 0 and days.all(day => day.ago > 7 or day.loaves is none)
+// `suggested` counts only for a product that waits anyway.
+fn has_stopped(days: [OpenDay], suggested: Int = 0) -> Bool {
+  expected_of(days).usual + suggested > 0 and days.all(day => day.ago > 7 or day.loaves is none)
 }
 
 fn has_come_back(days: [OpenDay]) -> Bool {
@@ -245,6 +246,19 @@ test "the usual order, the demand and the doubt agree with a plain model" (
       and 20 * saving >= usual.sum().round_up(loaf.per_tray) * parts)
   expect line.is_waiting() == is_in_doubt
   expect line.bake == if is_in_doubt { line.suggested } else { line.usual }
+
+  // Unless there's little to go on, the card names the first shop where it has stopped or is back.
+  first = [0, 1].first_where(
+    at => has_stopped(days[at], line.suggested.quantities[at]) or has_come_back(days[at])
+  )
+  named = match line.doubt {
+    some(:stopped(name, _) | :records_ended(name, _) | :came_back(name)) =>
+      branches.find_where(branch => branch.name == name)
+    else => none
+  }
+
+  expect named
+    == if is_in_doubt and not expected.any(each => each.is_unsure) { first } else { none }
 }
 
 // This tries every pattern of deliveries on the days around the edges of the last three weeks.
@@ -259,7 +273,7 @@ test "apart from being too small, a steady seller is in doubt just when it stops
   days = open_days(ledger, none)
   line = Line.new(loaf, histories(["Quay"], rows_of("Quay", ledger)), friday)
   expect (line.is_waiting() and line.doubt != :too_few)
-    == (has_stopped(days) or has_come_back(days))
+    == (has_stopped(days, line.suggested.quantities[0]) or has_come_back(days))
 }
 
 // This tries every pattern of good, wasteful, sold-out and missing Fridays.
