@@ -94,7 +94,10 @@
 - A card gives one reason, and names the first shop that it applies to. Having little to go on comes
   first, then having stopped or come back, then a run, and then being too small, too large or badly
   shared. Whatever the reason, the figure starts at the suggestion.
-- An extra tray goes where it's likeliest to sell, and a dropped one comes from where it's least
+- If a product's usual order is in doubt, and its suggestion sends some to a shop that had none in the last
+  week, it counts as stopped there when the card's reason is chosen. That changes no figure, and makes
+  nothing else wait.
+ where it's likeliest to sell, and a dropped one comes from where it's least
   likely to. Either also sends out any spares that might sell. Shops with nothing to go on lose only
   what the remaining trays can't hold.
 

@@ -154,11 +154,13 @@ Each area says where else its proofs stop.
   run is measured against is only tested.
 - Proved: no shop is sent a product that it hasn't had in the last week, unless you've accepted that
   product's figure.
+- Proved: while the suggestion sends some to such a shop, a product's reason for waiting is never a run,
+  or being too small, too large or badly shared.
 - Proved: a product's dough, `smallest_kg` included, has no say in its usual order, its suggestion or
   whether it starts out in doubt.
 - Only tested: that `smallest_kg` also leaves the keys, the saved figures and the packing lists alone.
-- Only tested: that a product that has come back waits, and which reason, shop and date a card gives.
-  Also the screen and the keys, including that the card shows the figure that Enter accepts.
+- Only tested: that a product that has come back waits, and otherwise which reason, shop and date a card
+  gives. Also the screen and the keys, including that the card shows the figure that Enter accepts.
 
 **The sheets**
 

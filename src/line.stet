@@ -112,9 +112,7 @@ pub fn Line.new(product: Product, histories: [History], date: Date, book: Book =
     none
   } else {
     missing_evidence(product, histories, forecasts, book)
-      else first_stock_change(product, open, usual, date)
-      else first_run(forecasts)
-      else misfit(usual, suggested, forecasts)
+      else order_doubt(product, open, forecasts, usual, suggested, date)
   }
 
   (bake, status): (Bake, Status) = if doubt is none {
@@ -174,26 +172,44 @@ fn missing_evidence(
     .first()
 }
 
+fn order_doubt(
+  product: Product,
+  open: [History],
+  forecasts: [Forecast],
+  usual: Bake,
+  suggested: Bake,
+  date: Date,
+) -> Doubt? {
+  doubt = try (first_stock_change(product, open, usual, usual, date)
+    else first_run(forecasts)
+    else misfit(usual, suggested, forecasts))
+
+  // A product that waits starts at the suggestion, which may restart it where it has stopped.
+  first_stock_change(product, open, usual, suggested, date) else doubt
+}
+
 // The usual order takes weeks to follow a change in what a shop stocks, so it's checked against the
-// last week.
-fn first_stock_change(product: Product, open: [History], usual: Bake, date: Date) -> Doubt? {
-  require usual.quantities.size == open.size
+// last week, along with the figure that's `offered`.
+fn first_stock_change(
+  product: Product,
+  open: [History],
+  usual: Bake,
+  offered: Bake,
+  date: Date,
+) -> Doubt? {
+  require usual.quantities.size == open.size and offered.quantities.size == open.size
+  claim result is none | some(:stopped(_, _) | :records_ended(_, _) | :came_back(_))
   claim (result is none) == every shop, history in open {
-    if usual.quantities[shop] > 0 {
-      had_in_last_week(history, product.name, date)
-    } else {
-      comeback(history, product.name, date) is none
-    }
+    (usual.quantities[shop] + offered.quantities[shop] == 0
+        or had_in_last_week(history, product.name, date))
+      and (usual.quantities[shop] > 0 or comeback(history, product.name, date) is none)
   }
 
   for shop, history in open {
-    doubt = if usual.quantities[shop] > 0 {
-      stoppage(history, product.name, date)
-    } else {
-      comeback(history, product.name, date)
-    }
-
-    if doubt is not none { return doubt }
+    is_usual = usual.quantities[shop] > 0
+    is_sent = is_usual or offered.quantities[shop] > 0
+    if is_sent and stoppage(history, product.name, date) is some(doubt) { return doubt }
+    if not is_usual and comeback(history, product.name, date) is some(doubt) { return doubt }
   }
 
   none
@@ -202,7 +218,7 @@ fn first_stock_change(product: Product, open: [History], usual: Bake, date: Date
 fn stoppage(history: History, product: Str, date: Date) -> Doubt? {
   if history.days.any(day => is_in_last_week(day, date) and day.sales.has(product)) { return none }
   last_had = history.days.last_where(day => day.sales.has(product))
-    else panic("a usual order comes from deliveries")
+    else panic("a usual order or a suggestion comes from deliveries")
   latest = history.days[history.days.size - 1]
   if is_in_last_week(latest, date) {
     :stopped(history.shop.name, last_had.date)

@@ -135,6 +135,18 @@ test "the first shop with a run is named, unless some shop has stopped or has no
   expect Line.new(bun, histories(names, own), friday).doubt == doubt
 }
 
+test "a suggested restart is the reason for a product that waits, but makes none wait" {
+  (quay, doubt): (Str, Doubt?) =
+    each(("2000,1,", none), ("20,0,13:00", :stopped("Mill", date("2026-12-18"))))
+  rows = fridays("Quay", "Bun", [quay; 3])
+    + fridays("Mill", "Bun", ["20,1,", "0,0,", "0,0,"])
+    + fridays("Mill", "Loaf", ["4,1,"; 3])
+  line = Line.new(bun, histories(["Quay", "Mill"], rows), friday)
+  expect line.doubt == doubt
+    and line.usual.quantities[1] == 0
+    and line.suggested.quantities[1] == 19
+}
+
 test "a nudge reopens a figure, whether it was accepted or standing" {
   var line = buns("21,1,", "19,2,")
   if each(true, false) { line.accept() }
