@@ -675,6 +675,32 @@ test "a slip in a name on another day doesn't" {
   expect text.contains("ORDER: Cafe, from the bakehouse Product Pieces Loaf 6 ")
 }
 
+test "an order book is read whatever separators its notes have" {
+  book = each(
+    """
+      when,customer,product,quantity,shop,note
+      fri,Cafe,Loaf,6,,"Sliced; bagged
+      Back door; by 7"
+      fri,Inn,Loaf,6,,"Sliced; bagged
+      Back door; by 7"
+      """,
+    """
+      when;customer;product;quantity;shop;address
+      fri;Cafe;Loaf;6;;"Unit 1, High St
+      Rye, Sussex"
+      fri;Inn;Loaf;6;;"Unit 2, High St
+      Rye, Sussex"
+      """,
+  )
+  write_orders([])
+  Fs.write_file("shop/customers.csv", book)
+  text = sheets_after("")
+  expect text.contains("Loaf 4 24 12 12 0 ")
+  for name in ["Cafe", "Inn"] {
+    expect text.contains("ORDER: {name}, from the bakehouse Product Pieces Loaf 6 ")
+  }
+}
+
 test "one piece for a customer can make the usual order too large" {
   write_orders(["2027-01-08,Hotel,Loaf,1,"])
   screen = screen_after("")
