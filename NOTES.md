@@ -33,6 +33,9 @@
 
 - Only the eight weeks before the bake are used. Other rows of sales need only be well formed, but
   every row of closed.csv has to name a shop in shops.csv.
+- In any file, what's inside a properly quoted cell of an unused column has no effect. So a row is skipped
+  if all of its used cells are blank. The whole file must still be UTF-8, with no heading repeated.
+- A file's separator is the comma, semicolon, tab or bar that finds the most of its columns in its headings.
 - A shop is closed if its hours or closed.csv say so, or if it sold nothing at all that day.
 - A product with no row, or with none delivered, says nothing about that day's demand.
 - Nothing left and no sellout time means that it sold out at closing. A time after closing also

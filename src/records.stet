@@ -29,19 +29,21 @@ pub fn read<Row: csv.Csv + Owned>(
   may_lack: [Str] = [],
 ) -> List<(Place, Row)> {
   var rows = List<(Place, Row)>()
+  columns = csv.column_names<Row>()
   {
-    var reader = csv.named_reader(text, csv.guess_separator(text))
-    reader.rename_columns(heading => unicode.trim(heading).lower_ascii())
-    for heading in csv.column_names<Row>() {
+    var reader = csv.named_reader(text, separator_for(text, columns))
+    reader.rename_columns(heading => column_name(heading))
+    for heading in columns {
       if not reader.names.has(heading) and not may_lack.has(heading) {
         fail Mistake { file, line: 1, reason: "there's no column called {heading}" }
       }
     }
 
+    used = columns.filter_map(column => reader.names.find(column))
     options = csv.RecordOptions { allow_missing: may_lack, trim_cells: true, decimal_mark: :point }
     while reader.next() {
-      // Spreadsheets save an empty row as a line of commas.
-      if reader.row.all(cell => cell.is_blank()) { continue }
+      // Spreadsheets save an empty row as a line of commas. Other columns have no say in it.
+      if used.all(at => reader.row[at].is_blank()) { continue }
       row = reader.decode<Row>(options)
       rows.push((Place { file, line: reader.line }, row))
     }
@@ -58,4 +60,20 @@ pub fn read<Row: csv.Csv + Owned>(
   }
 
   rows
+}
+
+fn column_name(heading: Str) -> Text { unicode.trim(heading).lower_ascii() }
+
+const separators: [csv.Separator; 4] = [',', ';', '\t', '|']
+
+// Returns the separator that finds the most of these columns in the first row. csv.guess_separator
+// looks at the later rows too, so a note in one of those can mislead it.
+fn separator_for(text: Str, columns: [Text]) -> csv.Separator {
+  separators.max_by(separator => {
+    var reader = csv.reader(text, separator)
+
+    // With the wrong separator, a quoted heading is invalid CSV.
+    _ = reader.next() catch _ { return -1 }
+    columns.count(column => reader.row.any(heading => column_name(heading) == column))
+  }) else panic("there are separators")
 }

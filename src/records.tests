@@ -17,6 +17,8 @@ test "a file is read as a spreadsheet saves it" {
 test "a mistake is reported with its file and line" {
   expect complaint("") == "a.csv, line 1: there's no column called name"
   expect complaint("name\n") == "a.csv, line 1: there's no column called count"
+  expect complaint("name;cuont\n") == "a.csv, line 1: there's no column called count"
+  expect complaint(`"nom";"nombre"`) == "a.csv, line 1: there's no column called name"
   expect complaint("name,count\nRye,3\n\nBun,many\n")
     == "a.csv, line 4: count must be a whole number"
   expect complaint("name,count\nRye,3,4\n")
