@@ -1,19 +1,13 @@
 # Notes
 
-## Open questions
-
-- May a last batch ever be short of what's needed? You asked for the nearest half kilo, but for a
-  remainder of 4.2 kg that's 4.0 kg, which breaks rule 4. So wherever your rounding would leave a dough
-  short, the last batch goes up to the next half kilo instead, here 4.5 kg. Everywhere else it's as you
-  asked.
-
 ## Rules that must always hold
 
 1. A day that sold out never shows less demand than was sold.
 2. A day when a shop was closed has no effect on any figure.
 3. What the shops get, plus the customers' orders, plus the declared spares, is exactly the whole trays
    that are baked.
-4. The dough that's ordered covers every approved product, customers' orders included.
+4. The dough that's ordered covers every approved product, customers' orders included. A last batch is
+   never short.
 5. An order that looks wrong doesn't reach the bakers until I've accepted a figure for it.
 6. What I've decided isn't lost, and the sheets on disk never disagree with it.
 7. No shop is sent a product that it hasn't had in the last week, unless I've accepted that figure.

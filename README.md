@@ -72,9 +72,28 @@ last batch is less than full, MIXING has a Last column. Batches and Mix include 
 - The pace is taken to be even through the day, which overstates what was missed of a morning seller.
 - A missed sale counts as two wasted pieces, for every product.
 - A shop's usual order comes from deliveries. Only customers have standing orders.
-- The present opening hours apply to past days too, so changing them changes the estimates.
-- The records are read only at the start. After editing them, open the program again.
+- The present opening hours apply to past days too, so changing them changes the estimates. If a shop
+  now opens later, an old sellout before that hour stops the program until you alter its row.
+- A shop that hasn't opened on Fridays for weeks goes by its old Fridays, even a single one, unasked.
 - Dough that's left over isn't counted as waste.
+- An accepted figure stays accepted when you correct the sales.
+
+Some slips in the files aren't noticed:
+
+- Hand-typed ditto marks (`"`) on two rows make one long cell, which silently swallows the second row and
+  any between. Those that a spreadsheet saves are safe.
+- Any other slip in a customer's name makes a second customer, such as a missing accent, an invisible
+  character or a Turkish İ for i. A 0 that cancels nothing isn't pointed out, and nor is a wrong year.
+- A misnamed optional file or column, such as `Customers.csv` or `smallest kg`, counts as absent. So does a
+  broken link.
+
+Sheets can be out of date without a warning:
+
+- The records are read only at the start. After editing them, open the program again, for each day whose
+  sheets you've written ahead.
+- If the program stops at a mistake in a file, the earlier sheets stay.
+- You aren't told to print changed sheets again if you quit while they were withdrawn, or if every shop is
+  closed. With every shop closed, they're also removed without a word once no orders are due.
 
 ## The bakery's folder
 
