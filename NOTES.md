@@ -48,7 +48,8 @@
 - It also stops if pieces due in this bake are to be collected at a closed shop. As with any mistake in
   the records, sheets that were written earlier stay as they are until it's corrected.
 - It stops too, naming the file and both lines, if two customers' names differ only as in rule 13, in rows
-  that are dated for the bake or stand on its weekday, whatever their product or quantity.
+  that are dated for the bake or stand on its weekday, whatever their product or quantity. Capitals go by
+  Unicode's default rules, so ß counts as ss, and Turkish İ doesn't count as i.
 - A weekday can be in either case. Ordinary spaces and tabs around any cell are dropped as it's read, so
   they don't make a second spelling.
 - A row of 0 isn't an order: it makes no list, no Customers row and no Ordered column.
@@ -73,7 +74,7 @@
 - A product with a run waits. That shop's waste, shortage, suggestion and past days go by the run alone.
   Its usual order, and the pace behind each day's demand, are worked out as for any shop. The card says
   whether it wanted more or less, and on how many of that weekday.
- Pieces for a shop with nothing to go on count as neither waste nor shortage.
+- Spares count as waste. Pieces for a shop with nothing to go on count as neither waste nor shortage.
 - Every figure is the fewest whole trays that hold the shops' quantities and the customers' orders.
   Customers' pieces are never waste, shortage or a shop's stock, and no key changes them.
 - The suggestion has the least waste plus twice the shortage. The usual order is in doubt if the
@@ -94,7 +95,7 @@
 - If a product's usual order is in doubt, and its suggestion sends some to a shop that had none in the last
   week, it counts as stopped there when the card's reason is chosen. That changes no figure, and makes
   nothing else wait.
- where it's likeliest to sell, and a dropped one comes from where it's least
+- An extra tray goes where it's likeliest to sell, and a dropped one comes from where it's least
   likely to. Either also sends out any spares that might sell. Shops with nothing to go on lose only
   what the remaining trays can't hold.
 

@@ -7,12 +7,12 @@ and a packing list for each shop. Customers' orders share the shops' trays, and 
 
     ╭ 6 to decide ─────────────╮╭ Seeded loaf, 6 to a tray ────────────────────────╮
     │? Seeded loaf       8→10  ││ The usual order looks too small.                 │
-    │? Crusty roll      15→12  ││ Shops sold out 31 of 31 times on Fridays.        │
-    │? Brioche            9→6  ││                                                  │
+    │? Brioche            9→5  ││ Shops sold out 31 of 31 times on Fridays.        │
+    │? Crusty roll      15→12  ││                                                  │
     │? Croissant        20→23  ││                       Trays Pieces  Waste  Short │
     │? Cinnamon bun        10  ││ One tray less             9     54    0.3    4.3 │
     │? Country loaf     16→17  ││ ▸ As suggested           10     60    3.2    1.3 │
-    │  Baguette            20  ││ One tray more            11     66    8.1    0.1 │
+    │  Baguette            22  ││ One tray more            11     66    8.1    0.1 │
     │  Pain au chocolat    12  ││ Usual order               8     48    2.0   12.1 │
 
 Waste is the pieces likely to be left over, and Short is the sales likely to be missed.
@@ -169,8 +169,8 @@ Each area says where else its proofs stop.
   other.
 - Proved: a product waits if an open shop has no recent sales of anything, or has a figure that comes
   from other weekdays. So does one that no shop has had, unless it's wholesale or every shop is closed.
-- Proved: a product waits if any open shop has a run, whatever the others get. The usual order that the
-  run is measured against is only tested.
+- Proved: a product never goes ahead unasked if any open shop has a run, whatever the others get. The
+  usual order that the run is measured against is only tested.
 - Proved: no shop is sent a product that it hasn't had in the last week, unless you've accepted that
   product's figure.
 - Proved: while the suggestion sends some to such a shop, a product's reason for waiting is never a run,
