@@ -44,13 +44,15 @@ it's accepted. An unmarked one goes ahead as usual. Every change is saved at onc
 waits, the sheets to print are in `orders/DATE.txt`, in the bakery's folder. The screen is laid out
 for at least 80 columns and 24 rows.
 
-A product also waits if a shop usually gets it but had none in the seven dates before the bake, or
-if it's back at a shop whose usual order is nothing, as with a launch after a trial. The card names the
+A product also waits if a shop usually gets it but had none in the last week, meaning the seven dates
+before the bake, or if it's back at a shop whose usual order is nothing, as with a launch after a trial. The card names the
 shop.
 
 It waits, too, if any one shop has a run. For a Friday bake, that means that on its latest two or more
 Friday deliveries, it wanted more each time, or less each time, by at least 5 pieces and a third of its
-usual order. That shop's waste, shortage, suggestion and past days then go by the run alone.
+usual order, which has to be above nothing. The run goes back as far as that holds, and a closed day or one
+with no delivery neither counts nor ends it. That shop's waste, shortage, suggestion and past days then go
+by the run alone.
 
 Every figure includes the customers' orders, whose total is in the card's Customers row. Keys change
 only the shops' quantities. If that total changes after you've set a figure, the product waits again.
@@ -117,8 +119,12 @@ blank, or leave the column out, to mix only whole batches.
 customers.csv is the order book. `when` is a date, or `mon` to `sun` for a standing order. `quantity`
 is 0 to 100,000 pieces. `shop` is where it's collected, or blank for the bakehouse. On its date, a
 dated row replaces that customer's standing order for that product, and 0 cancels it. Don't enter
-these pieces in sales.csv. If two rows for the bake have names that differ only in capitals, spaces or how
-an accent is encoded, the program stops and names both lines.
+these pieces in sales.csv.
+
+Two names are spellings of one name if they differ only in capitals, in the kind or number of spaces between
+or around words, or in how an accent is encoded. Capitals go by Unicode's default rules, so ß counts as ss.
+If two rows that are dated for the bake or stand on its weekday spell one name differently, the program stops
+and names both lines, whatever their products and quantities.
 
 ## What's proved and what's tested
 

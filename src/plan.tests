@@ -58,8 +58,8 @@ test "nothing that's written for a closed day changes the plan" (strays: List<St
   expect plan_with_mill_closed(closed, rows) == plan_with_mill_closed(closed, [])
 }
 
-// A plain model of NOTES.md's estimates, which goes from rows of sales to the usual order and
-// whether it's in doubt. It shares no code with the program.
+// A plain model of the rules in README.md and NOTES.md, which goes from rows of sales to the usual
+// order and whether it's in doubt. It shares no code with the program.
 
 // Days before the bake: Fridays, a Friday that's too old, a Sunday, and other weekdays.
 const days_ago = [63, 56, 28, 22, 21, 14, 8, 7, 5, 3, 1]
