@@ -1,8 +1,8 @@
-import ./helpers { book_heading, bun, friday, loaf, shop }
+import ./helpers { book_heading, bun, complaint, friday, loaf, shop }
 
 // The Pier is closed on the day of the bake.
 fn book(rows: [Text]) -> Book {
-  branches = [shop("Quay"), Shop { ..shop("Pier"), closed_on: Set.of([friday]) }, shop("Mill")]
+  branches = [shop("Quay"), shop("Pier", closed_on: [friday]), shop("Mill")]
   read(book_heading + rows.join("\n"), branches, [bun, loaf], friday)
 }
 
@@ -11,11 +11,6 @@ fn lists(rows: [Text]) -> List<Text> {
   book(rows).pickups.map(pickup => {
     "{pickup.customer}, {pickup.place()}: {pickup.quantity("Bun")} {pickup.quantity("Loaf")}"
   })
-}
-
-fn complaint(rows: [Text]) -> Text {
-  _ = book(rows) catch e { return "{e.line}: {e.reason}" }
-  ""
 }
 
 test "an order is due on its date, or on its weekday" {
@@ -53,7 +48,8 @@ test "mistakes are refused, even for a later day" {
     ("friday,Cafe,Bun,1,", "when must be a date like 2027-01-08, or mon to sun"),
     ("2027-02-30,Cafe,Bun,1,", "when must be a date like 2027-01-08, or mon to sun"),
   )
-  expect complaint(["fri,Cafe,Loaf,10,Quay", "2027-01-08,Cafe,Loaf,6,", row]) == "4: {reason}"
+  expect complaint(() => book(["fri,Cafe,Loaf,10,Quay", "2027-01-08,Cafe,Loaf,6,", row]))
+    == "customers.csv, line 4: {reason}"
 }
 
 test "rows dated before the bake need only be well formed" {
@@ -62,12 +58,14 @@ test "rows dated before the bake need only be well formed" {
 
 test "nothing can be collected at a closed shop, until it's moved or cancelled" {
   standing = "fri,Cafe,Loaf,10,Pier"
-  expect complaint([standing]) == "2: Pier is closed on 2027-01-08, so move or cancel this order"
+  expect complaint(() => book([standing]))
+    == "customers.csv, line 2: Pier is closed on 2027-01-08, so move or cancel this order"
   expect lists([standing, "2027-01-08,Cafe,Loaf,10,Mill"]) == ["Cafe, Mill: 0 10"]
   expect lists([standing, "2027-01-08,Cafe,Loaf,0,Pier", "sun,Cafe,Loaf,10,Quay"]) == []
 }
 
-// A plain model of the ticket's rules, with so few names that rows often meet.
+// A plain model of the order book's rules in README.md and NOTES.md, with so few names that rows
+// often meet.
 
 table Day   | cell: Str {
   last_week | "2027-01-01"
@@ -142,12 +140,13 @@ test "a book is refused just when two rows for the bake spell one customer diffe
     "{day.cell},{name.cell},{if is_bun { "Bun" } else { "Loaf" }},{quantity},"
   })
 
-  said = complaint(rows)
+  said = complaint(() => book(rows))
   for later, (day, name, _, _) in entries {
     for earlier, (other_day, other, _, _) in entries[..later] {
       if day is not :bake | :fridays or other_day is not :bake | :fridays { continue }
       if name != other and name.customer == other.customer {
-        expect said.starts_with("{later + 2}: ") and said.contains("on line {earlier + 2} ")
+        expect said.starts_with("customers.csv, line {later + 2}: ")
+        expect said.contains("on line {earlier + 2} ")
         return
       }
     }

@@ -1,9 +1,10 @@
-// Values that several modules' tests share.
+// Values and helpers that several modules' tests share.
 import time { Date }
 import ./customers { Book }
 import ./history { History }
 import ./plan { Plan }
 import ./products { Dough, Product }
+import ./records { Mistake }
 import ./shops { Hours, Shop }
 
 pub fn date(text: Str) -> Date { Date.read(text) else panic("that's not a date") }
@@ -15,10 +16,10 @@ pub const white = Dough { name: "White", batch_grams: 10_000 }
 pub const bun = Product { name: "Bun", dough: white, grams: 100, per_tray: 10 }
 pub const loaf = Product { name: "Loaf", dough: white, grams: 900, per_tray: 4 }
 
-// A shop that's open for ten hours from 8:00, except on Sundays.
-pub fn shop(name: Str) -> Shop {
+// A shop that's open for ten hours from 8:00, except on Sundays and the dates in `closed_on`.
+pub fn shop(name: Str, closed_on: [Date] = []) -> Shop {
   open: Hours? = Hours { opens: 8 * 60, closes: 18 * 60 }
-  Shop { name, week: [open, open, open, open, open, open, none] }
+  Shop { name, week: [open, open, open, open, open, open, none], closed_on: Set.of(closed_on) }
 }
 
 pub const sales_heading = "date,shop,product,delivered,left,sold_out\n"
@@ -79,3 +80,28 @@ pub fn daily(
 ) -> List<Text> {
   date(from).through(date(to)).map(day => "{day},Harbour,{product},{counts}")
 }
+
+// Returns what the owner is told about the mistake that `read` stops at, or "" if there's none.
+pub fn complaint<T>(read: fn() -> T fails Mistake) -> Text {
+  _ = read() catch e { return "{e}" }
+  ""
+}
+
+// Returns the text on one line, with each run of spaces as one.
+pub fn squeezed(text: Str) -> Text { text.words().list().join(" ") }
+
+pub table Key | bytes: Str {
+  enter       | "\r"
+  left        | "\x1b[D"
+  right       | "\x1b[C"
+  up          | "\x1b[A"
+  down        | "\x1b[B"
+  tab         | "\t"
+  plus        | "+"
+  minus       | "-"
+  usual       | "u"
+  suggested   | "s"
+  queue       | "1"
+}
+
+pub fn typing(keys: [Key]) -> Text { keys.map(key => key.bytes).join("") }

@@ -1,19 +1,14 @@
-import ./helpers { bun, date, friday, loaf, sales_heading, shop }
+import ./helpers { bun, complaint, date, friday, loaf, sales_heading, shop }
 
 // The Quay is closed on Sundays, and was closed on Christmas Day.
 fn quay_days(rows: [Text]) -> List<Day> {
-  quay = Shop { ..shop("Quay"), closed_on: Set.of([date("2026-12-25")]) }
+  quay = shop("Quay", closed_on: [date("2026-12-25")])
   read(sales_heading + rows.join("\n"), [quay], [bun, loaf], friday)[0].days
 }
 
 fn dates(rows: [Text]) -> List<Text> { quay_days(rows).map(day => "{day.date}") }
 
 fn sales(cells: Str) -> Sales { quay_days(["2027-01-07,Quay,Bun,{cells}"])[0].sales["Bun"] }
-
-fn complaint(rows: [Text]) -> Text {
-  _ = quay_days(rows) catch e { return "{e.line}: {e.reason}" }
-  ""
-}
 
 test "a row says what was sold, and whether the stock lasted" {
   expect sales("30,4,") == Sales { sold: 26, ending: :lasted(4) }
@@ -41,18 +36,24 @@ test "a product that wasn't delivered didn't sell out" {
 }
 
 test "old rows may name shops and products that have gone" {
-  expect complaint(["2020-01-07,Pier,Scone,30,4,"]) == ""
+  expect complaint(() => quay_days(["2020-01-07,Pier,Scone,30,4,"])) == ""
 }
 
 test "mistakes are refused" {
-  expect complaint(["2027-01-07,Key,Bun,3,1,"]) == "2: Key isn't in shops.csv"
-  expect complaint(["2027-01-07,Quay,Bap,3,1,"]) == "2: Bap isn't in products.csv"
-  expect complaint(["2027-01-07,Quay,Bun,3,4,"]) == "2: more is left than was delivered"
-  expect complaint(["2027-01-07,Quay,Bun,3,-1,"]) == "2: left must be 0 to 100000"
-  expect complaint(["2027-01-07,Quay,Bun,3,1,12:00"]) == "2: it sold out, but some is left"
-  expect complaint(["2027-01-07,Quay,Bun,3,0,noon"]) == "2: sold_out must be a time like 14:30"
-  expect complaint(["2027-01-07,Quay,Bun,3,0,2:30"])
-    == "2: it sold out before opening (use the 24-hour clock)"
-  expect complaint(["2027-01-07,Quay,Bun,0,0,", "2027-01-07,Quay,Bun,3,1,"])
-    == "3: Bun is listed twice for Quay on 2027-01-07"
+  expect complaint(() => quay_days(["2027-01-07,Key,Bun,3,1,"]))
+    == "sales.csv, line 2: Key isn't in shops.csv"
+  expect complaint(() => quay_days(["2027-01-07,Quay,Bap,3,1,"]))
+    == "sales.csv, line 2: Bap isn't in products.csv"
+  expect complaint(() => quay_days(["2027-01-07,Quay,Bun,3,4,"]))
+    == "sales.csv, line 2: more is left than was delivered"
+  expect complaint(() => quay_days(["2027-01-07,Quay,Bun,3,-1,"]))
+    == "sales.csv, line 2: left must be 0 to 100000"
+  expect complaint(() => quay_days(["2027-01-07,Quay,Bun,3,1,12:00"]))
+    == "sales.csv, line 2: it sold out, but some is left"
+  expect complaint(() => quay_days(["2027-01-07,Quay,Bun,3,0,noon"]))
+    == "sales.csv, line 2: sold_out must be a time like 14:30"
+  expect complaint(() => quay_days(["2027-01-07,Quay,Bun,3,0,2:30"]))
+    == "sales.csv, line 2: it sold out before opening (use the 24-hour clock)"
+  expect complaint(() => quay_days(["2027-01-07,Quay,Bun,0,0,", "2027-01-07,Quay,Bun,3,1,"]))
+    == "sales.csv, line 3: Bun is listed twice for Quay on 2027-01-07"
 }

@@ -1,44 +1,44 @@
 import ./helpers { book_of, bun, date, friday, fridays, histories, loaf }
 
 // Buns come ten to a tray. Each shop has had the same three Fridays running.
-fn buns(quay: Str, mill: Str, booked: [Text] = []) -> Line {
+fn bun_line(quay: Str, mill: Str, booked: [Text] = []) -> Line {
   rows = fridays("Quay", "Bun", [quay; 3]) + fridays("Mill", "Bun", [mill; 3])
   Line.new(bun, histories(["Quay", "Mill"], rows), friday, book_of(booked))
 }
 
 test "a usual order that's about right stands" {
-  line = buns("21,1,", "19,2,")
+  line = bun_line("21,1,", "19,2,")
   expect line.doubt is none and not line.is_waiting() and line.bake.quantities == [21, 19]
 }
 
 test "an order that sells out early waits, with more suggested" {
   (quay, doubt, wanted): (Str, Doubt, Size) =
     each(("20,0,13:00", :run("Quay", :more, 3), 40), ("40,0,16:00", :too_few, 50))
-  line = buns(quay, "20,1,")
+  line = bun_line(quay, "20,1,")
   expect line.doubt == doubt and line.is_waiting() and line.bake == Bake.of(10, [wanted, 19])
 }
 
 test "an order that's mostly left over waits, with less suggested" {
   (quay, doubt, wanted): (Str, Doubt, Size) =
     each(("30,21,", :run("Quay", :less, 3), 9), ("40,11,", :too_many, 29))
-  line = buns(quay, "20,1,")
+  line = bun_line(quay, "20,1,")
   expect line.doubt == doubt and line.bake == Bake.of(10, [wanted, 19])
 }
 
 test "the right number of trays can go to the wrong shops" {
-  line = buns("20,0,16:00", "20,6,")
+  line = bun_line("20,0,16:00", "20,6,")
   expect line.doubt == :badly_shared and line.bake == Bake.of(10, [25, 14])
 }
 
 test "a change has to be worth half a tray" {
   // One missed bun, and another wasted, are worth 3. Two of each are worth 6.
-  expect buns("20,0,17:30", "20,6,").doubt is none
-  expect buns("20,0,17:00", "20,6,").doubt == :badly_shared
+  expect bun_line("20,0,17:30", "20,6,").doubt is none
+  expect bun_line("20,0,17:00", "20,6,").doubt == :badly_shared
 }
 
 test "a big seller isn't questioned over one tray" {
-  expect buns("200,10,", "200,1,").doubt is none
-  expect buns("200,20,", "200,1,").doubt == :too_many
+  expect bun_line("200,10,", "200,1,").doubt is none
+  expect bun_line("200,20,", "200,1,").doubt == :too_many
 }
 
 test "the owner is asked when there's little to go on" {
@@ -51,8 +51,8 @@ test "the owner is asked when there's little to go on" {
 
 test "whole trays for a customer, however many, neither hide a shop's problem nor make one" {
   quay = each("20,0,17:30", "20,0,17:00", "20,0,13:00", "200,20,")
-  alone = buns(quay, "20,6,")
-  line = buns(quay, "20,6,", ["fri,Hotel,Bun,{each(10, 600, 100_000)},Quay"])
+  alone = bun_line(quay, "20,6,")
+  line = bun_line(quay, "20,6,", ["fri,Hotel,Bun,{each(10, 600, 100_000)},Quay"])
   expect line.doubt == alone.doubt and line.bake.quantities == alone.bake.quantities
   expect line.forecasts == alone.forecasts and line.stakes() == alone.stakes()
 }
@@ -148,7 +148,7 @@ test "a suggested restart is the reason for a product that waits, but makes none
 }
 
 test "a nudge reopens a figure, whether it was accepted or standing" {
-  var line = buns("21,1,", "19,2,")
+  var line = bun_line("21,1,", "19,2,")
   if each(true, false) { line.accept() }
   line.nudge(:piece_more(1))
   expect line.is_waiting() and line.bake == Bake.of(10, [21, 20])
@@ -157,7 +157,7 @@ test "a nudge reopens a figure, whether it was accepted or standing" {
 }
 
 test "a nudge that changes nothing doesn't" {
-  var line = buns("1,0,", "1,0,")
+  var line = bun_line("1,0,", "1,0,")
   line.nudge(:tray_less)
   line.accept()
   line.nudge(each(:tray_less, :piece_less(0)))

@@ -4,7 +4,7 @@ import sockets { FakeSignals }
 import system { FakeDisk, FakeEnv, FakeLog, FakeStdin, FakeStdout }
 import tasks
 import unix { FakeTerminal }
-import ./helpers { daily }
+import ./helpers { Key, daily, squeezed, typing }
 import ./paperwork { Paperwork }
 
 fn bakery_disk() -> FakeDisk {
@@ -90,7 +90,7 @@ const sheets_file = "shop/orders/2027-01-08.txt"
 
 // The sheets, with each run of spaces as one.
 fn saved_sheets() -> Text? {
-  Fs.files.get(sheets_file).map(bytes => bytes.utf8_lossy().words().list().join(" "))
+  Fs.files.get(sheets_file).map(bytes => squeezed(bytes.utf8_lossy()))
 }
 
 // Runs the program with these keys and then q, and returns the last line that it prints.
@@ -238,20 +238,6 @@ test "without --date, it's for tomorrow where the bakery is" {
   expect Stdout.out.contains("Bake for {local_day}")
 }
 
-table Key   | bytes: Str {
-  enter     | "\r"
-  left      | "\x1b[D"
-  right     | "\x1b[C"
-  up        | "\x1b[A"
-  down      | "\x1b[B"
-  tab       | "\t"
-  plus      | "+"
-  minus     | "-"
-  usual     | "u"
-  suggested | "s"
-  queue     | "1"
-}
-
 type Event =
   | press(Key)
   | accept_all
@@ -354,7 +340,7 @@ test "whatever the records say in between, only a key changes what was decided" 
   slips: Slips,
 ) {
   set_time_limit(120s)
-  _ = evening(keys.map(key => key.bytes).join(""))
+  _ = evening(typing(keys))
   Fs.write_file("shop/closed.csv", "date,shop")
   write_book([])
   (decided, files) = (reopen().app.plan, Fs.files)
@@ -402,7 +388,7 @@ fn write_harbour(rows: [Text]) {
 fn screen_after(keys: Str) -> Text {
   var desk = reopen(), session = ui.Session.new((80, 24))
   session.send_keys(keys)
-  draw(edit session, edit desk).words().list().join(" ")
+  squeezed(draw(edit session, edit desk))
 }
 
 test "one dead day doesn't hide a product that always sells out" {
@@ -541,8 +527,7 @@ test "from midnight after a bake, its sheets are printed as they are, whatever a
   Clock.ms = utc_ms("2027-01-08T15:00") + Int(minutes_later) * 60_000
   before = Fs.files
   Stdout.out = []
-  expect evening(keys.map(key => key.bytes).join(""))
-    .starts_with("Friday 8 January 2027 has been baked")
+  expect evening(typing(keys)).starts_with("Friday 8 January 2027 has been baked")
   expect Fs.files == before and Stdout.out.starts_with(before[sheets_file])
 }
 
@@ -786,7 +771,7 @@ test "whatever was pressed or ordered earlier, the sheets give the hotel what's 
   set_time_limit(120s)
   for (due, keys) in evenings {
     write_book(["fri,Hotel,Loaf,5,Quay", "2027-01-08,Hotel,Loaf,{due},"])
-    for typed in [keys.map(key => key.bytes).join(""), "1\r1\r"] {
+    for typed in [typing(keys), "1\r1\r"] {
       _ = evening(typed)
       text = saved_sheets() else continue
       expect text.count("ORDER") == Int(due > 0)
@@ -957,7 +942,7 @@ test "smallest_kg changes nothing but the mixing" (
 ) {
   set_time_limit(120s)
   write_book(["fri,Hotel,Loaf,{due},Quay"])
-  typed = keys.map(key => key.bytes).join("") + each("", "1\r1\r")
+  typed = typing(keys) + each("", "1\r1\r")
   without = all_but_mixing(typed)
   kg = "{smallest / 1000}.{(smallest % 1000).zero_pad(3)}"
   Fs.write_file("shop/doughs.csv", "dough,batch_kg,smallest_kg\nWhite,10,{kg}\n")

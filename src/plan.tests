@@ -1,6 +1,6 @@
 import ./helpers { bun, date, friday, fridays, histories, loaf, sales_heading, shop }
 import ./history
-import ./shops { Shop }
+import ./shops
 
 test "there are no orders until every doubt is settled" {
   var plan = helpers.two_shop_plan()
@@ -21,7 +21,7 @@ test "a mistake is measured in trays, so that small pieces don't crowd out large
 }
 
 fn plan_with_mill_closed(on: [Str], rows: [Text]) -> Plan {
-  mill = Shop { ..shop("Mill"), closed_on: Set.of(on.map(day => date(day))) }
+  mill = shop("Mill", closed_on: on.map(day => date(day)))
   sales = sales_heading + (helpers.two_shop_sales() + rows).join("\n")
   Plan.new([bun, loaf], history.read(sales, [shop("Quay"), mill], [bun, loaf], friday), friday)
 }
@@ -33,7 +33,7 @@ test "a shop that's closed tomorrow gets nothing" {
 }
 
 test "nor is it asked about, however old its records are" {
-  branches = [Shop { ..shop("Mill"), closed_on: Set.of([friday]) }, shop("Quay")]
+  branches = [shop("Mill", closed_on: [friday]), shop("Quay")]
   sales = sales_heading + "2026-12-18,Mill,Bun,20,1,\n2027-01-01,Quay,Bun,20,1,"
   expect Plan.new([bun], history.read(sales, branches, [bun], friday), friday).waiting_count() == 0
 }
@@ -222,7 +222,7 @@ test "the usual order, the demand and the doubt agree with a plain model" (
   ordered = each(0, Int(booked))
   when = if is_standing { "fri" } else { "2027-01-08" }
   book = helpers.book_of(["{when},Cafe,Loaf,{ordered},Mill"])
-  branches = [shop("Quay"), Shop { ..shop("Mill"), closed_on: Set.of([date("2026-12-25")]) }]
+  branches = [shop("Quay"), shop("Mill", closed_on: [date("2026-12-25")])]
   sales = sales_heading + (rows_of("Mill", mill) + rows_of("Quay", quay)).reversed().join("\n")
   line =
     Plan.new([bun, loaf], history.read(sales, branches, [bun, loaf], friday), friday, book).lines[1]

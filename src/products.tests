@@ -1,10 +1,7 @@
+import ./helpers { complaint }
+
 fn from_rows(doughs: Str, products: Str) -> List<Product> {
   read("dough,batch_kg\n{doughs}", "product,dough,grams,per_tray\n{products}")
-}
-
-fn complaint(doughs: Str, products: Str) -> Text {
-  _ = from_rows(doughs, products) catch e { return "{e}" }
-  ""
 }
 
 test "a product knows its dough" {
@@ -27,13 +24,16 @@ test "a comma in a weight, or a point in a count, is refused and not guessed at"
 }
 
 test "mistakes are refused" {
-  expect complaint("Rye,1", "Bun,Ry,90,6") == "products.csv, line 2: Ry isn't in doughs.csv"
-  expect complaint("Rye,1", "Bun,Rye,90,6\nBun,Rye,80,6")
+  expect complaint(() => from_rows("Rye,1", "Bun,Ry,90,6"))
+    == "products.csv, line 2: Ry isn't in doughs.csv"
+  expect complaint(() => from_rows("Rye,1", "Bun,Rye,90,6\nBun,Rye,80,6"))
     == "products.csv, line 3: Bun is listed twice"
-  expect complaint("Rye,1", "Bun,Rye,90,0") == "products.csv, line 2: per_tray must be 1 to 10000"
-  expect complaint("Rye,1", "") == "products.csv, line 1: there are no products"
-  expect complaint("Rye,1\nRye,2", "") == "doughs.csv, line 3: Rye is listed twice"
-  expect complaint("Rye,0", "") == "doughs.csv, line 2: batch_kg must be above 0, and at most 10000"
+  expect complaint(() => from_rows("Rye,1", "Bun,Rye,90,0"))
+    == "products.csv, line 2: per_tray must be 1 to 10000"
+  expect complaint(() => from_rows("Rye,1", "")) == "products.csv, line 1: there are no products"
+  expect complaint(() => from_rows("Rye,1\nRye,2", "")) == "doughs.csv, line 3: Rye is listed twice"
+  expect complaint(() => from_rows("Rye,0", ""))
+    == "doughs.csv, line 2: batch_kg must be above 0, and at most 10000"
 }
 
 fn smallest_of(doughs_csv: Str) -> BatchGrams? { read_doughs(doughs_csv)["Rye"].smallest_grams }

@@ -1,4 +1,4 @@
-import ./helpers { friday }
+import ./helpers { friday, squeezed }
 import ./line { Doubt }
 import ./plan { Plan }
 import ./sheets
@@ -56,5 +56,5 @@ test "Friday's White takes a small fifth batch, and not a full one" {
   expect plan.lines.all(line => line.product.dough.smallest_grams is not none)
   for at in 0..plan.lines.size { plan.accept(at) }
   text = sheets.printable(plan) else panic("nothing is waiting")
-  expect text.words().list().join(" ").contains("White 5 25.0 kg 5.0 kg 105.0 kg 100.04 kg 4.96 kg")
+  expect squeezed(text).contains("White 5 25.0 kg 5.0 kg 105.0 kg 100.04 kg 4.96 kg")
 }

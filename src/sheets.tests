@@ -1,14 +1,13 @@
 import ./helpers { bun, friday, loaf, shop }
 import ./history
 import ./products { BatchGrams, PieceGrams, Product }
-import ./shops { Shop }
 
 test "there are no sheets while a product is waiting" {
   expect printable(helpers.two_shop_plan()) is none
 }
 
 test "the sheets have the dough, the trays and each shop's list" {
-  pier = Shop { ..shop("Pier"), closed_on: Set.of([friday]) }
+  pier = shop("Pier", closed_on: [friday])
   sales = helpers.sales_heading + helpers.two_shop_sales().join("\n")
   histories = history.read(sales, [shop("Quay"), pier, shop("Mill")], [bun, loaf], friday)
   var plan = Plan.new([bun, loaf], histories, friday)
@@ -47,7 +46,7 @@ test "the sheets have the dough, the trays and each shop's list" {
 }
 
 test "orders add a column to every product, and their lists come just before the spares" {
-  branches = [Shop { ..shop("Pier"), closed_on: Set.of([friday]) }, shop("Quay"), shop("Mill")]
+  branches = [shop("Pier", closed_on: [friday]), shop("Quay"), shop("Mill")]
   sales = helpers.sales_heading + helpers.two_shop_sales().join("\n")
   book = helpers.book_of(["fri,Hotel,Loaf,8,", "fri,Cafe,Loaf,1,Mill"])
   var plan = Plan.new([bun, loaf], history.read(sales, branches, [bun, loaf], friday), friday, book)
@@ -165,7 +164,7 @@ test "the printed text has every figure, in the right table and row" (
 
   open = [0, 1, 2].filter(at => is_closed.get(at) != true)
   branches = List.filled_by(3, at => {
-    Shop { ..shop(shop_names[at]), closed_on: if open.has(at) { Set() } else { Set.of([friday]) } }
+    if open.has(at) { shop(shop_names[at]) } else { shop(shop_names[at], closed_on: [friday]) }
   })
 
   var plan = Plan.new(listed, history.read(helpers.sales_heading, branches, listed, friday), friday)

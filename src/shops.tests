@@ -1,10 +1,9 @@
-import ./helpers { date }
+import ./helpers { complaint, date }
 
 const heading = "shop,mon,tue,wed,thu,fri,sat,sun\n"
 
-fn complaint(rows: Str, closed: Str) -> Text {
-  _ = read("{heading}{rows}", "date,shop\n{closed}") catch e { return "{e}" }
-  ""
+fn from_rows(shops: Str, closed: Str) -> List<Shop> {
+  read("{heading}{shops}", "date,shop\n{closed}")
 }
 
 test "a shop keeps its weekly hours, except when it's listed as closed" {
@@ -42,9 +41,12 @@ expect parse_minute("24:00:00") == 1440
 expect parse_minute(each("", "7", "7:5", "25:00", "12:60", "2pm")) is none
 
 test "mistakes are refused" {
-  expect complaint("Quay,{each("18:00-7:00", "7:00-7:00", "7:00", "open")},,,,,,", "")
-    == "shops.csv, line 2: hours must be like 07:00-18:00, within one day, or closed"
-  expect complaint("Quay,,,,,,,\nQuay,,,,,,,", "") == "shops.csv, line 3: Quay is listed twice"
-  expect complaint("", "") == "shops.csv, line 1: there are no shops"
-  expect complaint("Quay,,,,,,,", "2027-01-01,Key") == "closed.csv, line 2: Key isn't in shops.csv"
+  expect complaint(
+    () => from_rows("Quay,{each("18:00-7:00", "7:00-7:00", "7:00", "open")},,,,,,", "")
+  ) == "shops.csv, line 2: hours must be like 07:00-18:00, within one day, or closed"
+  expect complaint(() => from_rows("Quay,,,,,,,\nQuay,,,,,,,", ""))
+    == "shops.csv, line 3: Quay is listed twice"
+  expect complaint(() => from_rows("", "")) == "shops.csv, line 1: there are no shops"
+  expect complaint(() => from_rows("Quay,,,,,,,", "2027-01-01,Key"))
+    == "closed.csv, line 2: Key isn't in shops.csv"
 }

@@ -1,12 +1,12 @@
 // A Session runs the view with no terminal.
 import ./bake { Bake }
-import ./helpers { bun, friday, fridays, histories }
+import ./helpers { Key, bun, friday, fridays, histories, squeezed, typing }
 import ./products { Product }
 
-const up = "\x1b[A"
-const down = "\x1b[B"
-const right = "\x1b[C"
-const left = "\x1b[D"
+const up = Key.up.bytes
+const down = Key.down.bytes
+const right = Key.right.bytes
+const left = Key.left.bytes
 
 fn render(edit session: ui.Session, edit app: App) -> tui.Frame {
   session.render((edit provider) => with ui.View = edit provider { show(edit app) })
@@ -18,7 +18,7 @@ fn after(keys: Str) -> (App, Text) { after_in(helpers.two_shop_plan(), keys) }
 fn after_in(plan: Plan, keys: Str) -> (App, Text) {
   var app = App.new(plan), session = ui.Session.new((80, 24))
   session.send_keys(keys)
-  screen = render(edit session, edit app).text().words().list().join(" ")
+  screen = squeezed(render(edit session, edit app).text())
   (app, screen)
 }
 
@@ -45,7 +45,7 @@ test "the first doubt is shown, with the waste and shortage for a tray either wa
 }
 
 // Both shops have had the same three Fridays running, or no deliveries if that's none.
-fn buns(quay: Str?, mill: Str?) -> Plan {
+fn bun_plan(quay: Str?, mill: Str?) -> Plan {
   var rows = List<Text>()
   if quay is some(counts) { rows += fridays("Quay", "Bun", [counts; 3]) }
   if mill is some(counts) { rows += fridays("Mill", "Bun", [counts; 3]) }
@@ -55,12 +55,12 @@ fn buns(quay: Str?, mill: Str?) -> Plan {
 fn card_of(plan: Plan) -> Text { after_in(plan, "1").1 }
 
 test "the card gives the right reason for each doubt" {
-  expect card_of(buns("21,1,", "19,2,")).contains("The usual order looks about right.")
-  expect card_of(buns("40,11,", "20,1,")).contains("The usual order looks too large.")
-  expect card_of(buns("30,21,", "20,1,")).contains("Quay wanted less on its last 3 Fridays.")
-  expect card_of(buns("20,0,16:00", "20,6,")).contains("The trays look right, but not who gets")
-  expect card_of(buns("20,1,", none)).contains("Mill has no recent sales")
-  expect card_of(buns(none, none)).contains("No shop has had this in 8 weeks")
+  expect card_of(bun_plan("21,1,", "19,2,")).contains("The usual order looks about right.")
+  expect card_of(bun_plan("40,11,", "20,1,")).contains("The usual order looks too large.")
+  expect card_of(bun_plan("30,21,", "20,1,")).contains("Quay wanted less on its last 3 Fridays.")
+  expect card_of(bun_plan("20,0,16:00", "20,6,")).contains("The trays look right, but not who gets")
+  expect card_of(bun_plan("20,1,", none)).contains("Mill has no recent sales")
+  expect card_of(bun_plan(none, none)).contains("No shop has had this in 8 weeks")
 
   var plan = Plan.new([bun], histories(["Quay"], ["2027-01-07,Quay,Bun,20,1,"]), friday)
   expect card_of(plan).contains("Quay hasn't had this on a Friday yet")
@@ -78,7 +78,7 @@ test "a shop's long name leaves room for the date when it last had the product" 
 }
 
 test "a shop with nothing to go on shows no estimate, rather than one of no waste" {
-  plan = buns("20,1,", none)
+  plan = bun_plan("20,1,", none)
   expect card_of(plan).contains("Quay 20 19 0.0 0.0") and card_of(plan).contains("Mill 0 0 ? ?")
   expect after_in(plan, "\th").1.contains("There are no recent deliveries to go on.")
 }
@@ -107,21 +107,11 @@ test "the chosen shop is in sight, even if they don't all fit" {
   expect after_in(plan, "\t".repeat(19) + "+").1.contains("Shop T 0 1")
 }
 
-table Key    | bytes: Str {
-  tray_less  | left
-  tray_more  | right
-  previous   | up
-  next       | down
-  next_shop  | "\t"
-  piece_more | "+"
-  piece_less | "-"
-  usual      | "u"
-}
-
 type Keys = List<Key> where it.size <= 12
 
 test "what Enter accepts is what the card shows" (keys: Keys) {
-  typed = keys.map(key => key.bytes).join("")
+  // An earlier Enter may have gone on to the totals, where there's no card.
+  typed = typing(keys) + Key.queue.bytes
   (app, screen) = after(typed)
   line = after("{typed}\r").0.line_at(app.row)
   (name, bake, usual) = (line.product.name, line.bake, line.usual)
@@ -201,7 +191,7 @@ test "no name is so long that it hides a figure, on any page" (
     ("3", "1234"),
   ] {
     session.send_keys(key)
-    expect render(edit session, edit app).text().words().list().join(" ").contains(" {figures} ")
+    expect squeezed(render(edit session, edit app).text()).contains(" {figures} ")
   }
 }
 
