@@ -1,6 +1,7 @@
 // This runs several copies of the real main on one simulated machine.
 import extra/tui
 import server/scenarios { HostProcess, becomes_true, read_file, start_command, write_file }
+import ./bakeries { two_shops }
 import ./helpers
 import ./main
 
@@ -49,14 +50,7 @@ test "a kill, a power cut or a bad disk in the middle of a change leaves an even
   set_time_limit(120s)
   scenarios.run(main.main, autostart: false, () => {
     go_to_eve_of_bake()
-    hours = ",8:00-18:00".repeat(6)
-    write_file("shop/shops.csv", "shop,mon,tue,wed,thu,fri,sat,sun\nQuay{hours},\nMill{hours},\n")
-    write_file("shop/doughs.csv", "dough,batch_kg\nWhite,10\n")
-    write_file(
-      "shop/products.csv",
-      "product,dough,grams,per_tray\nBun,White,100,10\nLoaf,White,900,4\n",
-    )
-    write_file("shop/sales.csv", helpers.sales_heading + helpers.two_shop_sales().join("\n"))
+    for name, text in two_shops() { write_file("shop/{name}", text) }
     expect evening("\r") == :has_sheets and quay_loaves() == (10, 10)
 
     // One more loaf is sent to the Quay, and accepted.

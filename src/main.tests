@@ -4,24 +4,9 @@ import sockets { FakeSignals }
 import system { FakeDisk, FakeEnv, FakeLog, FakeStdin, FakeStdout }
 import tasks
 import unix { FakeTerminal }
+import ./bakeries { Files, harbour, two_shops }
 import ./helpers { Key, daily, squeezed, typing }
 import ./paperwork { Paperwork }
-
-fn bakery_disk() -> FakeDisk {
-  var disk = FakeDisk.new()
-  hours = ",8:00-18:00".repeat(6)
-  disk.write_file(
-    "shop/shops.csv",
-    "shop,mon,tue,wed,thu,fri,sat,sun\nQuay{hours},\nMill{hours},\n",
-  )
-  disk.write_file("shop/doughs.csv", "dough,batch_kg\nWhite,10\n")
-  disk.write_file(
-    "shop/products.csv",
-    "product,dough,grams,per_tray\nBun,White,100,10\nLoaf,White,900,4\n",
-  )
-  disk.write_file("shop/sales.csv", helpers.sales_heading + helpers.two_shop_sales().join("\n"))
-  disk
-}
 
 fn utc_ms(moment: Str) -> Int {
   (time.parse("{moment}:00Z") else panic("that's not a time")).ms()
@@ -29,14 +14,20 @@ fn utc_ms(moment: Str) -> Int {
 
 with Clock = FakeClock { ms: utc_ms("2027-01-07T20:00") },
   Env = FakeEnv { vars: Map(), arguments: ["shop", "--date", "2027-01-08"] },
-  Fs, Disk, FileInfo, FileControl = bakery_disk(),
+  Fs, Disk, FileInfo, FileControl = FakeDisk.new(),
   Log = FakeLog.new(),
   Signals = FakeSignals.new(),
   Stdin = FakeStdin { input: [], stays_open: true },
   Stdout, Console = FakeStdout.new(),
   Terminal = FakeTerminal.new()
 
+fn write_bakery(files: Files) {
+  for name, text in files { Fs.write_file("shop/{name}", text) }
+}
+
 test "q quits, and the terminal is put back" {
+  write_bakery(two_shops())
+
   // If the q were lost, the program would rightly keep running.
   run_as_written()
   Stdin.after(2s, each("q", "2q", "hq", "oq"))
@@ -45,12 +36,14 @@ test "q quits, and the terminal is put back" {
 }
 
 test "Ctrl-C isn't a success" {
+  write_bakery(two_shops())
   run_as_written()
   Stdin.after(1s, "\x03")
   expect main() == 130
 }
 
 test "the terminal is put back after SIGTERM" {
+  write_bakery(two_shops())
   run_as_written()  // If the signal were lost, the program would rightly keep running.
   Signals.after(1s, :term)
   _ = main()
@@ -58,11 +51,13 @@ test "the terminal is put back after SIGTERM" {
 }
 
 test "it says so if there's no terminal" {
+  write_bakery(two_shops())
   Terminal.attached = false
   expect main() == 1 and Log.lines.any(line => line.contains("can't use the terminal"))
 }
 
 test "a mistake in a file stops the program before it draws" {
+  write_bakery(two_shops())
   Fs.write_file("shop/doughs.csv", "dough,batch_kg\nRye,10\n")
   expect main() == 1 and Stdout.out.is_empty()
   expect Log.lines == ["bake: products.csv, line 2: White isn't in doughs.csv"]
@@ -76,12 +71,14 @@ test "--sample makes a bakery to try" {
 }
 
 test "--sample leaves real records alone" {
+  write_bakery(two_shops())
   Env.arguments = ["shop", "--sample"]
   before = Fs.files
   expect main() == 1 and Fs.files == before
 }
 
 test "there's nothing to decide if every shop is closed" {
+  write_bakery(two_shops())
   Env.arguments = ["shop", "--date", "2027-01-10"]
   expect main() == 0 and Stdout.out.starts_with("Every shop is closed on Sunday 10 January 2027.")
 }
@@ -102,6 +99,7 @@ fn evening(keys: Str) -> Text {
 }
 
 test "accepting the last product writes the sheets" {
+  write_bakery(two_shops())
   expect evening("").ends_with("No sheets yet, with 1 product to decide.")
   expect saved_sheets() is none
   expect evening("\r").ends_with("The sheets are ready to print, in orders/2027-01-08.txt")
@@ -109,6 +107,7 @@ test "accepting the last product writes the sheets" {
 }
 
 test "a change of mind withdraws the sheets, and is remembered until it's accepted" {
+  write_bakery(two_shops())
   _ = evening("\r")
   expect evening("1++").ends_with("The sheets are withdrawn, with 1 product to decide.")
   expect saved_sheets() is none
@@ -117,6 +116,7 @@ test "a change of mind withdraws the sheets, and is remembered until it's accept
 }
 
 test "a heavier recipe changes the dough, and the owner is told" {
+  write_bakery(two_shops())
   _ = evening("\r")
   Fs.write_file(
     "shop/products.csv",
@@ -127,6 +127,7 @@ test "a heavier recipe changes the dough, and the owner is told" {
 }
 
 test "closing one shop or all of them withdraws sheets that were already written" {
+  write_bakery(two_shops())
   _ = evening("\r")
   Fs.write_file("shop/closed.csv", "date,shop\n2027-01-08,Quay\n{each("", "2027-01-08,Mill")}")
   _ = evening("")
@@ -134,6 +135,7 @@ test "closing one shop or all of them withdraws sheets that were already written
 }
 
 test "a closure that's entered by mistake and taken back loses no figure" {
+  write_bakery(two_shops())
   _ = evening("++\r")
   approved = saved_sheets()
   Fs.write_file("shop/closed.csv", "date,shop\n2027-01-08,Quay")
@@ -144,6 +146,7 @@ test "a closure that's entered by mistake and taken back loses no figure" {
 }
 
 test "an outdated figure says why it waits at every start, until a new one replaces it" {
+  write_bakery(two_shops())
   _ = evening("\r")
   replace_in_records("900,4", "900,6")
   _ = evening("")
@@ -162,6 +165,7 @@ fn replace_in_records(from: Str, to: Str) {
 }
 
 test "a figure for a product that has been renamed is kept, and the owner is told" {
+  write_bakery(two_shops())
   _ = evening("u\r")
   replace_in_records("Loaf", "Cob")
   _ = evening("\r")
@@ -172,6 +176,7 @@ test "a figure for a product that has been renamed is kept, and the owner is tol
 }
 
 test "sheets that can't be saved are printed at the end" {
+  write_bakery(two_shops())
   run_as_written()
   Fs.free_bytes = 0
   Stdin.after(1s, "\r")
@@ -181,6 +186,7 @@ test "sheets that can't be saved are printed at the end" {
 }
 
 test "a save that failed is tried again" {
+  write_bakery(two_shops())
   run_as_written()
   Fs.failing_syncs = 3
   Stdin.after(1s, "\r")
@@ -198,6 +204,7 @@ fn write_loaves(quay: Int, mill: Int) {
 }
 
 test "+ does nothing to the largest figure that can be saved" {
+  write_bakery(two_shops())
   write_loaves(1_000_000_000, 5)
   var desk = reopen(), session = ui.Session.new((80, 24))
   session.send_keys("+")
@@ -206,6 +213,7 @@ test "+ does nothing to the largest figure that can be saved" {
 }
 
 test "damaged sheets are written again, whatever they hold" {
+  write_bakery(two_shops())
   _ = evening("\r")
   approved = saved_sheets()
   Fs.write_file(sheets_file, [each(u8('x'), u8(0xff))])
@@ -214,6 +222,7 @@ test "damaged sheets are written again, whatever they hold" {
 }
 
 test "damaged decisions are left alone" {
+  write_bakery(two_shops())
   Fs.write_file("shop/orders/2027-01-08.json", "shopping list")
   before = Fs.files
   expect main() == 1 and Fs.files == before
@@ -221,6 +230,7 @@ test "damaged decisions are left alone" {
 }
 
 test "a file that's there but can't be read isn't taken to be missing" {
+  write_bakery(two_shops())
   name = each("closed.csv", "customers.csv", "orders/2027-01-08.json")
   Fs.write_file("shop/{name}", [0xff])
   before = Fs.files
@@ -229,6 +239,7 @@ test "a file that's there but can't be read isn't taken to be missing" {
 }
 
 test "without --date, it's for tomorrow where the bakery is" {
+  write_bakery(two_shops())
   Env.arguments = ["shop"]
   (zone_rule, local_day) =
     each(("UTC0", "Friday 7 January 2028"), ("JST-9", "Saturday 8 January 2028"))
@@ -255,6 +266,7 @@ fn draw(edit session: ui.Session, edit desk: Desk) -> Text {
 }
 
 test "if a key is undone after its save, as a panic would undo it, the files are put back too" {
+  write_bakery(two_shops())
   _ = evening("\r")
   var desk = reopen(), session = ui.Session.new((80, 24))
   _ = draw(edit session, edit desk)
@@ -273,6 +285,7 @@ test "all evening, the disk has what's on the screen, or the screen says that it
   events: Events,
 ) {
   set_time_limit(120s)
+  write_bakery(two_shops())
   var desk = reopen(), session = ui.Session.new((80, 24))
   _ = draw(edit session, edit desk)
   for event in events {
@@ -340,6 +353,7 @@ test "whatever the records say in between, only a key changes what was decided" 
   slips: Slips,
 ) {
   set_time_limit(120s)
+  write_bakery(two_shops())
   _ = evening(typing(keys))
   Fs.write_file("shop/closed.csv", "date,shop")
   write_book([])
@@ -364,6 +378,7 @@ test "whatever the keys make of a figure that was read can be saved and read aga
   keys: Keys,
 ) {
   set_time_limit(120s)
+  write_bakery(two_shops())
   write_loaves(quay, mill)
   var desk = reopen(), session = ui.Session.new((80, 24))
   for key in keys {
@@ -371,17 +386,6 @@ test "whatever the keys make of a figure that was read can be saved and read aga
     _ = draw(edit session, edit desk)
     expect reopen().app.plan == desk.app.plan
   }
-}
-
-// Replaces the records with those of one shop that opens every day, and sells loaves and pies.
-fn write_harbour(rows: [Text]) {
-  hours = ",07:00-18:00".repeat(7)
-  Fs.write_file("shop/shops.csv", "shop,mon,tue,wed,thu,fri,sat,sun\nHarbour{hours}\n")
-  Fs.write_file(
-    "shop/products.csv",
-    "product,dough,grams,per_tray\nLoaf,White,900,6\nPie,White,100,6\n",
-  )
-  Fs.write_file("shop/sales.csv", helpers.sales_heading + rows.join("\n"))
 }
 
 // The screen after these keys, with each run of spaces as one.
@@ -397,12 +401,10 @@ test "one dead day doesn't hide a product that always sells out" {
     (7, 12, 2, "Harbour wanted more on its last 2 Fridays.", "4 24 0.0 0.0"),
     (6, 4, 7, "The usual order looks too small.", "3 18 3.3 0.0"),
   )
-  write_harbour(
-    daily("Pie")
-      + daily("Loaf", "12,0,10:00", to: "2026-12-17")
-      + ["2026-12-18,Harbour,Loaf,12,{left},"]
-      + daily("Loaf", "12,0,10:00", from: "2026-12-19")
-  )
+  loaves = daily("Loaf", "12,0,10:00", to: "2026-12-17")
+    + ["2026-12-18,Harbour,Loaf,12,{left},"]
+    + daily("Loaf", "12,0,10:00", from: "2026-12-19")
+  write_bakery(harbour(loaves))
   expect screen_after("h").count("12 0 10:00 12 {missed} {12 + missed} ") == sellouts
   screen = screen_after("")
   expect screen.contains("? Loaf") and screen.contains(reason)
@@ -410,7 +412,7 @@ test "one dead day doesn't hide a product that always sells out" {
 }
 
 test "a product that has stopped waits, and can be taken off" {
-  write_harbour(daily("Loaf") + daily("Pie", to: "2026-12-24"))
+  write_bakery(harbour(pies: daily("Pie", to: "2026-12-24")))
   Fs.write_file("shop/closed.csv", "date,shop\n2026-12-25,Harbour\n2027-01-01,Harbour")
   screen = screen_after("")
   expect screen.contains("1 to decide") and screen.contains("? Pie 2 ")
@@ -425,25 +427,26 @@ test "a product that has stopped waits, and can be taken off" {
 }
 
 test "the card doesn't urge a restart once a stopped product's usual order is nothing" {
-  write_harbour(daily("Loaf") + daily("Pie", to: "2026-12-24"))
+  write_bakery(harbour(pies: daily("Pie", to: "2026-12-24")))
   screen = screen_after("")
   expect screen.contains("? Pie 0→2 ") and screen.contains("Harbour last had this on 24 December")
 
-  write_harbour(daily("Loaf") + daily("Pie", to: "2026-12-17"))
+  write_bakery(harbour(pies: daily("Pie", to: "2026-12-17")))
   expect not sheets_after("").contains("Pie ")
 }
 
 test "the last week is the seven dates before the bake" {
-  write_harbour(daily("Loaf") + daily("Pie", to: "2026-12-31"))
+  write_bakery(harbour(pies: daily("Pie", to: "2026-12-31")))
   expect screen_after("").contains("? Pie 2 ") and saved_sheets() is none
 
-  write_harbour(daily("Loaf") + daily("Pie", to: "2027-01-01"))
+  write_bakery(harbour(pies: daily("Pie", to: "2027-01-01")))
   _ = evening("")
   expect saved_sheets() is some(text) and text.contains("Harbour Product Pieces Loaf 12 Pie 12")
 }
 
 test "everything waits if the records ended over a week ago" {
-  write_harbour(daily("Loaf", to: "2026-12-09") + daily("Pie", to: "2026-12-09"))
+  (loaves, pies) = (daily("Loaf", to: "2026-12-09"), daily("Pie", to: "2026-12-09"))
+  write_bakery(harbour(loaves, pies, grams: 900))
   for keys in ["", Key.down.bytes] {
     screen = screen_after(keys)
     expect screen.contains("? Loaf 2 ") and screen.contains("? Pie 2 ")
@@ -456,7 +459,7 @@ test "everything waits if the records ended over a week ago" {
 }
 
 test "a product that has come back waits for its figure" {
-  write_harbour(daily("Loaf") + daily("Pie", to: "2026-12-17") + daily("Pie", from: "2027-01-07"))
+  write_bakery(harbour(pies: daily("Pie", to: "2026-12-17") + daily("Pie", from: "2027-01-07")))
   screen = screen_after("")
   expect screen.contains("1 to decide") and screen.contains("? Pie 0 ")
   expect screen.contains("This is back at Harbour, so set its figure.")
@@ -467,13 +470,13 @@ test "a product that has come back waits for its figure" {
 test "a product that's only for Thursdays hasn't come back" {
   thursdays = daily("Pie").chunks(7).map(week => week[6])
   expect thursdays.size == 8 and thursdays[7].starts_with("2027-01-07")
-  write_harbour(daily("Loaf") + thursdays)
+  write_bakery(harbour(pies: thursdays))
   _ = evening("")
   expect saved_sheets() is some(text) and not text.contains("Pie ")
 }
 
 test "a product that's launched after a trial waits for its figure" {
-  write_harbour(daily("Loaf") + ["2026-12-29,Harbour,Pie,12,1,"] + daily("Pie", from: "2027-01-02"))
+  write_bakery(harbour(pies: ["2026-12-29,Harbour,Pie,12,1,"] + daily("Pie", from: "2027-01-02")))
   screen = screen_after("")
   expect screen.contains("? Pie 0 ") and screen.contains("This is back at Harbour")
 }
@@ -483,12 +486,12 @@ test "a product that was sent as often before the last week hasn't come back" {
     daily("Pie").chunks(7).list().flat_map(week => week[1..]),  // every day but Fridays
     ["2026-12-31,Harbour,Pie,12,1,", "2027-01-07,Harbour,Pie,12,1,"],
   )
-  write_harbour(daily("Loaf") + pies)
+  write_bakery(harbour(pies: pies))
   expect not sheets_after("").contains("Pie ")
 }
 
 test "looking back at a day that has been baked prints its sheets, and changes nothing" {
-  write_harbour(daily("Loaf") + daily("Pie"))
+  write_bakery(harbour(pies: daily("Pie")))
   Env.arguments = ["shop", "--date", "2027-01-05"]
   _ = evening("")
   if each(true, false) {
@@ -519,6 +522,7 @@ test "from midnight after a bake, its sheets are printed as they are, whatever a
   keys: Keys,
 ) {
   set_time_limit(120s)
+  write_bakery(two_shops())
   Env.vars["TZ"] = "JST-9"
   _ = evening("\r")
   for slip in slips { make(slip) }
@@ -532,6 +536,7 @@ test "from midnight after a bake, its sheets are printed as they are, whatever a
 }
 
 test "a bake can be changed until the end of its own day" {
+  write_bakery(two_shops())
   Env.vars["TZ"] = "EST5"
   _ = evening("\r")
   Clock.ms = utc_ms("2027-01-09T04:59")
@@ -539,6 +544,7 @@ test "a bake can be changed until the end of its own day" {
 }
 
 test "a past date with decisions but no sheets can still be decided" {
+  write_bakery(two_shops())
   _ = evening("++")
   Clock.ms = utc_ms("2027-01-12T20:00")
   _ = evening("\r")
@@ -546,6 +552,7 @@ test "a past date with decisions but no sheets can still be decided" {
 }
 
 test "if the time zone is unknown, so is today, and nothing is opened" {
+  write_bakery(two_shops())
   Env.vars["TZ"] = "Nowhere/Land"
   before = Fs.files
   expect main() == 1 and Fs.files == before
@@ -553,6 +560,7 @@ test "if the time zone is unknown, so is today, and nothing is opened" {
 }
 
 test "the evening lasts until 04:00, and its sheets can be changed all through it" {
+  write_bakery(two_shops())
   Env.arguments = ["shop"]
   _ = evening("\r")
   for moment in ["2027-01-07T23:59", "2027-01-08T00:00", "2027-01-08T03:59"] {
@@ -566,6 +574,7 @@ test "the evening lasts until 04:00, and its sheets can be changed all through i
 }
 
 test "--date wins in the small hours too" {
+  write_bakery(two_shops())
   Clock.ms = utc_ms("2027-01-07T00:30")
   expect evening("\r").ends_with("The sheets are ready to print, in orders/2027-01-08.txt")
 }
@@ -576,6 +585,7 @@ test "in any zone and season, the bake that opens is the one whose 04:00 comes n
   minute: MinuteOfYear,
 ) {
   set_time_limit(120s)
+  write_bakery(two_shops())
   rule = each("GMT0BST,M3.5.0/1,M10.5.0", "IST-5:30", "HST10")
   Env.vars["TZ"] = rule
   Env.arguments = ["shop"]
@@ -588,16 +598,6 @@ test "in any zone and season, the bake that opens is the one whose 04:00 comes n
   expect Stdout.out.contains(wording.long_date(here.to_local(moment + 1h).date))
 }
 
-// The Harbour has had loaves and pies every day, and these rows are in the order book.
-fn write_orders(rows: [Text], loaves: Str = "12,1,") {
-  write_harbour(daily("Loaf", loaves) + daily("Pie"))
-  Fs.write_file(
-    "shop/products.csv",
-    "product,dough,grams,per_tray\nLoaf,White,500,6\nPie,White,500,6\n",
-  )
-  write_book(rows)
-}
-
 fn sheets_after(keys: Str) -> Text {
   _ = evening(keys)
   saved_sheets() else panic("something is waiting")
@@ -607,7 +607,7 @@ const cafe_row = "fri,Cafe,Loaf,10,Harbour"
 const hotel_row = "2027-01-08,Hotel,Loaf,8,"
 
 test "customers' orders are baked with the shop's, and packed apart" {
-  write_orders([cafe_row, hotel_row])
+  write_bakery(harbour(book: [cafe_row, hotel_row]))
   text = sheets_after("")
   expect text.contains("Loaf 5 30 12 18 0 ") and text.contains("White 3 10.0 kg 30.0 kg 21.0 kg")
   expect text.contains(
@@ -621,7 +621,7 @@ test "customers' orders are baked with the shop's, and packed apart" {
 test "a bake with no orders due has the same sheets as with no book" {
   (day, row) = each(("2027-01-09", hotel_row), ("2027-01-08", "2027-01-08,Cafe,Loaf,0,"))
   Env.arguments = ["shop", "--date", day]
-  write_orders([cafe_row, row])
+  write_bakery(harbour(book: [cafe_row, row]))
   _ = evening("")
   with_book = Fs.files["shop/orders/{day}.txt"]
   io.remove("shop/customers.csv")
@@ -630,7 +630,11 @@ test "a bake with no orders due has the same sheets as with no book" {
 }
 
 test "a dated row moves and changes a standing order, and a past one changes nothing" {
-  write_orders([cafe_row, "2027-01-08,Cafe,Loaf,6,", each("", "2026-12-20,Cafe,Stollen,6,")])
+  write_bakery(harbour(book: [
+    cafe_row,
+    "2027-01-08,Cafe,Loaf,6,",
+    each("", "2026-12-20,Cafe,Stollen,6,"),
+  ]))
   text = sheets_after("")
   expect text.contains("Loaf 3 18 12 6 0 ") and text.count("ORDER") == 1
   expect text.contains("ORDER: Cafe, from the bakehouse Product Pieces Loaf 6 SPARES")
@@ -638,14 +642,14 @@ test "a dated row moves and changes a standing order, and a past one changes not
 
 test "a mistake in the book stops the program" {
   third = each("fri,Cafe,Loaf,2,", "sat,Cafe,Lof,6,", "sat,Cafe,Loaf,-1,")
-  write_orders([cafe_row, "2027-01-08,Cafe,Loaf,6,", third])
+  write_bakery(harbour(book: [cafe_row, "2027-01-08,Cafe,Loaf,6,", third]))
   expect main() == 1 and Log.lines[0].starts_with("bake: customers.csv, line 4: ")
 }
 
 test "two spellings of one customer's name stop the program" {
   (standing, dated, quantity) =
     each(("Cafe", "cafe", 0), ("Cafe", "Cafe\u{a0}", 12), ("Caf\u{e9}", "Cafe\u{301}", 0))
-  write_orders(["fri,{standing},Loaf,6,", "2027-01-08,{dated},Loaf,{quantity},"])
+  write_bakery(harbour(book: ["fri,{standing},Loaf,6,", "2027-01-08,{dated},Loaf,{quantity},"]))
   run_as_written()
   Stdin.after(1s, "q")
   expect main() == 1 and saved_sheets() is none
@@ -654,7 +658,7 @@ test "two spellings of one customer's name stop the program" {
 }
 
 test "a slip in a name on another day doesn't" {
-  write_orders(["fri,Cafe,Loaf,6,", "2027-01-01,cafe,Loaf,0,"])
+  write_bakery(harbour(book: ["fri,Cafe,Loaf,6,", "2027-01-01,cafe,Loaf,0,"]))
   text = sheets_after("")
   expect text.contains("Loaf 3 18 12 6 0 ")
   expect text.contains("ORDER: Cafe, from the bakehouse Product Pieces Loaf 6 ")
@@ -677,7 +681,7 @@ test "an order book is read whatever separators its notes have" {
       Rye, Sussex"
       """,
   )
-  write_orders([])
+  write_bakery(harbour())
   Fs.write_file("shop/customers.csv", book)
   text = sheets_after("")
   expect text.contains("Loaf 4 24 12 12 0 ")
@@ -687,7 +691,7 @@ test "an order book is read whatever separators its notes have" {
 }
 
 test "one piece for a customer can make the usual order too large" {
-  write_orders(["2027-01-08,Hotel,Loaf,1,"])
+  write_bakery(harbour(book: ["2027-01-08,Hotel,Loaf,1,"]))
   screen = screen_after("")
   for shown in [
     "The usual order looks too large.",
@@ -708,14 +712,15 @@ test "a large order doesn't hide a shop that sells out" {
     ("10:00", "Harbour wanted more on its last 8 Fridays.", 104, 24),
     ("15:15", "The usual order looks too small.", 103, 16),
   )
-  write_orders(["2027-01-08,Hotel,Loaf,600,"], loaves: "12,0,{sold_out}")
+  loaves = daily("Loaf", "12,0,{sold_out}")
+  write_bakery(harbour(loaves, book: ["2027-01-08,Hotel,Loaf,600,"]))
   screen = screen_after("")
   expect screen.contains("? Loaf 102→{trays}") and screen.contains(reason)
   expect screen.contains("Harbour 12 {wanted} ")
 }
 
 test "no key takes a piece from a customer" {
-  write_orders([hotel_row])
+  write_bakery(harbour(book: [hotel_row]))
   expect screen_after("").contains("As suggested 3 18 0.0 1.0")
   expect screen_after("").contains("Harbour 12 10 ")
   fewest = screen_after(Key.left.bytes)
@@ -730,7 +735,7 @@ test "no key takes a piece from a customer" {
 }
 
 test "a figure waits while its ordered total is different, but not for a new name" {
-  write_orders(["2027-01-08,Hotel,Loaf,1,"])
+  write_bakery(harbour(book: ["2027-01-08,Hotel,Loaf,1,"]))
   approved = sheets_after("\r")
   expect approved.contains("Loaf 2 12 11 1 0 ")
 
@@ -748,7 +753,7 @@ test "a figure waits while its ordered total is different, but not for a new nam
 }
 
 test "a product that's only for wholesale goes ahead, if it has a standing order" {
-  write_orders(["fri,Cafe,Bun,30,Harbour"])
+  write_bakery(harbour(book: ["fri,Cafe,Bun,30,Harbour"]))
   replace_in_records("Pie,White,500,6", "Pie,White,500,6\nBun,White,100,12")
   text = sheets_after("")
   expect text.contains("Bun 3 36 0 30 6 ")
@@ -769,6 +774,7 @@ test "whatever was pressed or ordered earlier, the sheets give the hotel what's 
   evenings: Evenings,
 ) {
   set_time_limit(120s)
+  write_bakery(two_shops())
   for (due, keys) in evenings {
     write_book(["fri,Hotel,Loaf,5,Quay", "2027-01-08,Hotel,Loaf,{due},"])
     for typed in [typing(keys), "1\r1\r"] {
@@ -787,13 +793,13 @@ fn close_harbour() {
 }
 
 test "an order that's to be collected at a closed shop stops the program" {
-  write_orders([cafe_row, hotel_row])
+  write_bakery(harbour(book: [cafe_row, hotel_row]))
   close_harbour()
   expect main() == 1 and Log.lines[0].starts_with("bake: customers.csv, line 2: Harbour is closed")
 }
 
 test "with every shop closed, the orders are baked with no queue, even if no shop has had them" {
-  write_orders([hotel_row])
+  write_bakery(harbour(book: [hotel_row]))
   if each(true, false) { Fs.write_file("shop/sales.csv", helpers.sales_heading) }
   close_harbour()
   Terminal.attached = false
@@ -804,7 +810,7 @@ test "with every shop closed, the orders are baked with no queue, even if no sho
 }
 
 test "closing every shop leaves the saved figures, and cancelling the orders withdraws the sheets" {
-  write_orders([hotel_row])
+  write_bakery(harbour(book: [hotel_row]))
   approved = sheets_after("++\r")
   close_harbour()
   expect sheets_after("").contains("Loaf 2 12 0 8 4 ")
@@ -818,21 +824,10 @@ test "closing every shop leaves the saved figures, and cancelling the orders wit
 }
 
 test "sheets for the orders alone are printed if they can't be saved" {
-  write_orders([hotel_row])
+  write_bakery(harbour(book: [hotel_row]))
   close_harbour()
   Fs.free_bytes = 0
   expect main() == 1 and saved_sheets() is none and Stdout.out.contains("ORDER: Hotel")
-}
-
-// Loaves and pies of this weight are both made of White, and two trays of each are baked.
-// `doughs` has the rows of doughs.csv.
-fn write_doughs(doughs: Str, grams: Int = 500) {
-  write_harbour(daily("Loaf") + daily("Pie"))
-  Fs.write_file("shop/doughs.csv", "dough,batch_kg,smallest_kg\n{doughs}\n")
-  Fs.write_file(
-    "shop/products.csv",
-    "product,dough,grams,per_tray\nLoaf,White,{grams},6\nPie,White,{grams},6\n",
-  )
 }
 
 test "a smallest batch that can't be right stops the program" {
@@ -841,7 +836,7 @@ test "a smallest batch that can't be right stops the program" {
     ("10.5", "must be above 0, and at most batch_kg"),
     ("some", "must be a number with at most 3 decimal places"),
   )
-  write_doughs("White,10,{kg}")
+  write_bakery(harbour(doughs: "White,10,{kg}"))
   expect main() == 1 and Log.lines == ["bake: doughs.csv, line 2: smallest_kg {reason}"]
 }
 
@@ -862,12 +857,12 @@ test "the last batch is for what remains, and has a column of its own" {
     ("White,10,2.2", 500, "White 2 10.0 kg 2.2 kg 12.2 kg 12.0 kg 0.2 kg"),
     ("White,25,3", 500, "White 1 25.0 kg 12.0 kg 12.0 kg 12.0 kg 0.0 kg"),
   )
-  write_doughs(dough, grams)
+  write_bakery(harbour(grams: grams, doughs: dough))
   expect_mixing("{with_last} {row}")
 }
 
 test "the sheets never round a dough down to less than is needed" {
-  write_doughs("White,10,3", grams: 590)
+  write_bakery(harbour(grams: 590, doughs: "White,10,3"))
   expect_mixing("{with_last} White 2 10.0 kg 4.5 kg 14.5 kg 14.16 kg 0.34 kg")
 }
 
@@ -879,7 +874,7 @@ test "when every batch is full, the sheets are the same as with no smallest_kg" 
     ("10", "3", 825, "White 2 10.0 kg 20.0 kg 19.8 kg 0.2 kg"),
     ("7.4", "3", 615, "White 2 7.4 kg 14.8 kg 14.76 kg 0.04 kg"),
   )
-  write_doughs("White,{batch},{smallest}", grams)
+  write_bakery(harbour(grams: grams, doughs: "White,{batch},{smallest}"))
   expect_mixing("{without_last} {row}")
 
   with_column = Fs.files[sheets_file]
@@ -889,7 +884,7 @@ test "when every batch is full, the sheets are the same as with no smallest_kg" 
 }
 
 test "one smaller batch gives every dough a Last" {
-  write_doughs("White,10,3\nRye,4,")
+  write_bakery(harbour(doughs: "White,10,3\nRye,4,"))
   replace_in_records("Pie,White", "Pie,Rye")
   expect_mixing(
     "{with_last} White 1 10.0 kg 6.0 kg 6.0 kg 6.0 kg 0.0 kg Rye 2 4.0 kg 4.0 kg 8.0 kg 6.0 kg 2.0 kg"
@@ -897,7 +892,7 @@ test "one smaller batch gives every dough a Last" {
 }
 
 test "a dough that isn't mixed doesn't bring a Last column" {
-  write_doughs("White,10,\nRye,4,1")
+  write_bakery(harbour(doughs: "White,10,\nRye,4,1"))
   replace_in_records("Pie,White", "Pie,Rye")
   write_book(["fri,Hotel,Loaf,6,"])
   close_harbour()
@@ -905,15 +900,14 @@ test "a dough that isn't mixed doesn't bring a Last column" {
 }
 
 test "the last batch follows the orders, the keys and a new smallest_kg, which makes nothing wait" {
-  write_doughs("White,10,3")
-  write_book(["2027-01-08,Hotel,Loaf,6,"])
+  write_bakery(harbour(doughs: "White,10,3", book: ["2027-01-08,Hotel,Loaf,6,"]))
   expect_mixing("{with_last} White 2 10.0 kg 5.0 kg 15.0 kg 15.0 kg 0.0 kg")
   expect_mixing(
     "{with_last} White 2 10.0 kg 8.0 kg 18.0 kg 18.0 kg 0.0 kg",
     keys: "1{Key.right.bytes}\r",
   )
 
-  write_doughs("White,10,9")
+  write_bakery(harbour(doughs: "White,10,9"))
   expect evening("").ends_with("The sheets have changed. Print orders/2027-01-08.txt again.")
   expect_mixing("{with_last} White 2 10.0 kg 9.0 kg 19.0 kg 18.0 kg 1.0 kg")
   expect sheets_after("").contains("Loaf 4 24 ")
@@ -941,6 +935,7 @@ test "smallest_kg changes nothing but the mixing" (
   keys: Keys,
 ) {
   set_time_limit(120s)
+  write_bakery(two_shops())
   write_book(["fri,Hotel,Loaf,{due},Quay"])
   typed = typing(keys) + each("", "1\r1\r")
   without = all_but_mixing(typed)
@@ -949,14 +944,14 @@ test "smallest_kg changes nothing but the mixing" (
   expect all_but_mixing(typed) == without
 }
 
-// The Harbour's loaves end in `before` until the date `from`, and in `since` from then on.
-fn write_change(before: Str, from: Str, since: Str) {
+// The Harbour's rows for loaves, which end in `before` until the date `from`, and then in `since`.
+fn changing(before: Str, from: Str, since: Str) -> List<Text> {
   changed = daily("Loaf", since, from)
-  write_harbour(daily("Pie") + daily("Loaf", before).first_items(56 - changed.size) + changed)
+  daily("Loaf", before).first_items(56 - changed.size) + changed
 }
 
 test "two Fridays of sellouts wait, and the figures go by those alone" {
-  write_change("12,1,", "2026-12-19", "12,0,09:00")
+  write_bakery(harbour(loaves: changing("12,1,", "2026-12-19", "12,0,09:00")))
   screen = screen_after("")
   expect screen.contains("? Loaf 2→4")
   expect screen.contains("Harbour wanted more on its last 2 Fridays.")
@@ -970,7 +965,11 @@ test "two Fridays of sellouts wait, and the figures go by those alone" {
 
 test "one Friday isn't a run, and a closed one doesn't make it two" {
   is_closed = each(false, true)
-  write_change("12,1,", if is_closed { "2026-12-19" } else { "2026-12-26" }, "12,0,09:00")
+  write_bakery(
+    harbour(
+      loaves: changing("12,1,", if is_closed { "2026-12-19" } else { "2026-12-26" }, "12,0,09:00")
+    )
+  )
   if is_closed {
     Fs.write_file("shop/closed.csv", "date,shop\n2026-12-25,Harbour")
   }
@@ -981,7 +980,7 @@ test "one Friday isn't a run, and a closed one doesn't make it two" {
 test "five weeks of waste wait, from 5 pieces and a third of the order" {
   (sent, left, trays, suggested) =
     each((60, 50, "10→2", 10), (60, 20, "10→7", 40), (12, 5, "2→1", 6))
-  write_change("{sent},1,", "2026-12-04", "{sent},{left},")
+  write_bakery(harbour(loaves: changing("{sent},1,", "2026-12-04", "{sent},{left},")))
   screen = screen_after("")
   expect screen.contains("? Loaf {trays} ") and screen.contains("Harbour {sent} {suggested} ")
   expect screen.contains("Harbour wanted less on its last 5 Fridays.")
@@ -989,12 +988,12 @@ test "five weeks of waste wait, from 5 pieces and a third of the order" {
 
 test "a little less waste than that goes ahead" {
   (sent, left) = each((60, 19), (12, 4))
-  write_change("{sent},1,", "2026-12-04", "{sent},{left},")
+  write_bakery(harbour(loaves: changing("{sent},1,", "2026-12-04", "{sent},{left},")))
   expect sheets_after("").contains("Loaf {sent / 6} {sent} {sent} 0 ")
 }
 
 test "large shops don't hide a small one that always sells out" {
-  write_harbour(daily("Pie") + daily("Loaf", "12,0,09:00"))
+  write_bakery(harbour(loaves: daily("Loaf", "12,0,09:00")))
   for name in ["North", "South", "East"] {
     io.append_lines("shop/shops.csv", "{name}{",07:00-18:00".repeat(7)}\n")
     rows = daily("Loaf", "180,1,").join("\n").replace("Harbour", name)
