@@ -1,29 +1,10 @@
-// These tests run the real main on a fake terminal. Time is simulated, so waiting takes no time.
-import clock { FakeClock }
-import sockets { FakeSignals }
-import system { FakeDisk, FakeEnv, FakeLog, FakeStdin, FakeStdout }
+// Starting the program and ending it. The tests of each other subject are in evenings/.
 import tasks
-import unix { FakeTerminal }
-import ./bakeries { Files, harbour, two_shops }
-import ./helpers { Key, daily, squeezed, typing }
+import ./bakeries { harbour, two_shops }
+import ./helpers { Key, daily, typing }
 import ./paperwork { Paperwork }
 
-fn utc_ms(moment: Str) -> Int {
-  (time.parse("{moment}:00Z") else panic("that's not a time")).ms()
-}
-
-with Clock = FakeClock { ms: utc_ms("2027-01-07T20:00") },
-  Env = FakeEnv { vars: Map(), arguments: ["shop", "--date", "2027-01-08"] },
-  Fs, Disk, FileInfo, FileControl = FakeDisk.new(),
-  Log = FakeLog.new(),
-  Signals = FakeSignals.new(),
-  Stdin = FakeStdin { input: [], stays_open: true },
-  Stdout, Console = FakeStdout.new(),
-  Terminal = FakeTerminal.new()
-
-fn write_bakery(files: Files) {
-  for name, text in files { Fs.write_file("shop/{name}", text) }
-}
+with main
 
 test "q quits, and the terminal is put back" {
   write_bakery(two_shops())
@@ -83,21 +64,6 @@ test "there's nothing to decide if every shop is closed" {
   expect main() == 0 and Stdout.out.starts_with("Every shop is closed on Sunday 10 January 2027.")
 }
 
-const sheets_file = "shop/orders/2027-01-08.txt"
-
-// The sheets, with each run of spaces as one.
-fn saved_sheets() -> Text? {
-  Fs.files.get(sheets_file).map(bytes => squeezed(bytes.utf8_lossy()))
-}
-
-// Runs the program with these keys and then q, and returns the last line that it prints.
-fn evening(keys: Str) -> Text {
-  run_as_written()
-  Stdin.after(1s, "{keys}q")
-  expect main() == 0
-  Stdout.out.utf8_lossy().trim_end().lines().last() else ""
-}
-
 test "accepting the last product writes the sheets" {
   write_bakery(two_shops())
   expect evening("").ends_with("No sheets yet, with 1 product to decide.")
@@ -155,13 +121,6 @@ test "an outdated figure says why it waits at every start, until a new one repla
   line = reopen().app.plan.lines[1]
   expect line.status is :accepted and line.bake.quantities == [11, 5]
   expect Fs.files["shop/orders/2027-01-08.json"].utf8_lossy().count("Loaf") == 1
-}
-
-fn replace_in_records(from: Str, to: Str) {
-  for name in ["shops.csv", "products.csv", "sales.csv", "customers.csv"] {
-    bytes = Fs.files.get("shop/{name}") else continue
-    Fs.write_file("shop/{name}", bytes.replace(from, to))
-  }
 }
 
 test "a figure for a product that has been renamed is kept, and the owner is told" {
@@ -238,17 +197,6 @@ test "a file that's there but can't be read isn't taken to be missing" {
   expect main() == 1 and Fs.files == before and Log.lines.any(line => line.contains(name))
 }
 
-test "without --date, it's for tomorrow where the bakery is" {
-  write_bakery(two_shops())
-  Env.arguments = ["shop"]
-  (zone_rule, local_day) =
-    each(("UTC0", "Friday 7 January 2028"), ("JST-9", "Saturday 8 January 2028"))
-  Env.vars["TZ"] = zone_rule
-  _ = tasks.sleep(helpers.friday.start_of_day() + 24h * 364 - 4h - Clock.now())
-  _ = evening("")
-  expect Stdout.out.contains("Bake for {local_day}")
-}
-
 type Event =
   | press(Key)
   | accept_all
@@ -258,12 +206,6 @@ type Event =
   | power_cut(seed: u8)
 
 type Events = List<Event> where it.size <= 20
-
-fn reopen() -> Desk { resume("shop", folder.read_plan("shop", helpers.friday)) }
-
-fn draw(edit session: ui.Session, edit desk: Desk) -> Text {
-  session.render((edit provider) => with ui.View = edit provider { desk.show("shop") }).text()
-}
 
 test "if a key is undone after its save, as a panic would undo it, the files are put back too" {
   write_bakery(two_shops())
@@ -317,37 +259,6 @@ test "all evening, the disk has what's on the screen, or the screen says that it
   }
 }
 
-type Slip =
-  | close_shop
-  | rename_shop
-  | rename_bun
-  | rename_loaf
-  | change_tray
-  | change_sales
-  | add_order
-
-type Slips = List<Slip> where it.size <= 4
-type Keys = List<Key> where it.size <= 10
-
-fn write_book(rows: [Text]) {
-  Fs.write_file("shop/customers.csv", helpers.book_heading + rows.join("\n"))
-}
-
-fn make(slip: Slip) {
-  match slip {
-    :close_shop => Fs.write_file("shop/closed.csv", "date,shop\n2027-01-08,Quay")
-    :rename_shop => replace_in_records("Mill", "Pier")
-    :rename_bun => replace_in_records("Bun", "Bap")
-    :rename_loaf => replace_in_records("Loaf", "Cob")
-    :change_tray => replace_in_records("900,4", "900,6")
-    :change_sales => replace_in_records("6,0,14:00", "6,1,")
-    :add_order => {
-      product = if Fs.files["shop/products.csv"].contains("Cob") { "Cob" } else { "Loaf" }
-      write_book(["fri,Cafe,{product},3,"])
-    }
-  }
-}
-
 test "whatever the records say in between, only a key changes what was decided" (
   keys: Keys,
   slips: Slips,
@@ -386,13 +297,6 @@ test "whatever the keys make of a figure that was read can be saved and read aga
     _ = draw(edit session, edit desk)
     expect reopen().app.plan == desk.app.plan
   }
-}
-
-// The screen after these keys, with each run of spaces as one.
-fn screen_after(keys: Str) -> Text {
-  var desk = reopen(), session = ui.Session.new((80, 24))
-  session.send_keys(keys)
-  squeezed(draw(edit session, edit desk))
 }
 
 test "one dead day doesn't hide a product that always sells out" {
@@ -488,119 +392,6 @@ test "a product that was sent as often before the last week hasn't come back" {
   )
   write_bakery(harbour(pies: pies))
   expect not sheets_after("").contains("Pie ")
-}
-
-test "looking back at a day that has been baked prints its sheets, and changes nothing" {
-  write_bakery(harbour(pies: daily("Pie")))
-  Env.arguments = ["shop", "--date", "2027-01-05"]
-  _ = evening("")
-  if each(true, false) {
-    replace_in_records("Pie,White,100,6", "Pie,White,100,6\nScone,White,80,12")
-  } else {
-    Fs.write_file("shop/closed.csv", "date,shop\n2027-01-05,Harbour")
-  }
-
-  before = Fs.files
-  Stdout.out = []
-  last_line = evening("")
-  expect Fs.files == before
-  expect Stdout.out.starts_with(before["shop/orders/2027-01-05.txt"])
-  expect last_line == "Tuesday 5 January 2027 has been baked, so its sheets stay as they are."
-}
-
-table Damage | file: Str {
-  sales      | "sales.csv"
-  book       | "customers.csv"
-  decisions  | "orders/2027-01-08.json"
-  sheets     | "orders/2027-01-08.txt"
-}
-
-test "from midnight after a bake, its sheets are printed as they are, whatever any file holds" (
-  minutes_later: u32,
-  slips: Slips,
-  damage: (Damage, List<u8>)?,
-  keys: Keys,
-) {
-  set_time_limit(120s)
-  write_bakery(two_shops())
-  Env.vars["TZ"] = "JST-9"
-  _ = evening("\r")
-  for slip in slips { make(slip) }
-  if damage is some((damaged, bytes)) { Fs.write_file("shop/{damaged.file}", bytes) }
-
-  Clock.ms = utc_ms("2027-01-08T15:00") + Int(minutes_later) * 60_000
-  before = Fs.files
-  Stdout.out = []
-  expect evening(typing(keys)).starts_with("Friday 8 January 2027 has been baked")
-  expect Fs.files == before and Stdout.out.starts_with(before[sheets_file])
-}
-
-test "a bake can be changed until the end of its own day" {
-  write_bakery(two_shops())
-  Env.vars["TZ"] = "EST5"
-  _ = evening("\r")
-  Clock.ms = utc_ms("2027-01-09T04:59")
-  expect evening("1+\r").ends_with("The sheets have changed. Print orders/2027-01-08.txt again.")
-}
-
-test "a past date with decisions but no sheets can still be decided" {
-  write_bakery(two_shops())
-  _ = evening("++")
-  Clock.ms = utc_ms("2027-01-12T20:00")
-  _ = evening("\r")
-  expect saved_sheets() is some(text) and text.contains("White 3 10.0 kg 30.0 kg 22.0 kg")
-}
-
-test "if the time zone is unknown, so is today, and nothing is opened" {
-  write_bakery(two_shops())
-  Env.vars["TZ"] = "Nowhere/Land"
-  before = Fs.files
-  expect main() == 1 and Fs.files == before
-  expect Log.lines.any(line => line.starts_with("bake: ") and line.contains("zone"))
-}
-
-test "the evening lasts until 04:00, and its sheets can be changed all through it" {
-  write_bakery(two_shops())
-  Env.arguments = ["shop"]
-  _ = evening("\r")
-  for moment in ["2027-01-07T23:59", "2027-01-08T00:00", "2027-01-08T03:59"] {
-    Clock.ms = utc_ms(moment)
-    expect evening("1+\r").ends_with("The sheets have changed. Print orders/2027-01-08.txt again.")
-  }
-
-  Clock.ms = utc_ms("2027-01-08T04:00")
-  _ = evening("")
-  expect Stdout.out.contains("Bake for Saturday 9 January 2027")
-}
-
-test "--date wins in the small hours too" {
-  write_bakery(two_shops())
-  Clock.ms = utc_ms("2027-01-07T00:30")
-  expect evening("\r").ends_with("The sheets are ready to print, in orders/2027-01-08.txt")
-}
-
-type MinuteOfYear = Int where 0 <= it < 365 * 24 * 60
-
-test "in any zone and season, the bake that opens is the one whose 04:00 comes next" (
-  minute: MinuteOfYear,
-) {
-  set_time_limit(120s)
-  write_bakery(two_shops())
-  rule = each("GMT0BST,M3.5.0/1,M10.5.0", "IST-5:30", "HST10")
-  Env.vars["TZ"] = rule
-  Env.arguments = ["shop"]
-  Clock.ms = utc_ms("2027-01-01T00:00") + minute * 60_000
-
-  here = zone.local(rule)
-  var moment = Clock.now()
-  while here.to_local(moment).time.hour != 3 { moment += 1h }
-  _ = evening("")
-  expect Stdout.out.contains(wording.long_date(here.to_local(moment + 1h).date))
-}
-
-fn sheets_after(keys: Str) -> Text {
-  _ = evening(keys)
-  saved_sheets() else panic("something is waiting")
 }
 
 const cafe_row = "fri,Cafe,Loaf,10,Harbour"
@@ -786,10 +577,6 @@ test "whatever was pressed or ordered earlier, the sheets give the hotel what's 
 
     expect saved_sheets() is not none
   }
-}
-
-fn close_harbour() {
-  Fs.write_file("shop/closed.csv", "date,shop\n2027-01-08,Harbour")
 }
 
 test "an order that's to be collected at a closed shop stops the program" {
