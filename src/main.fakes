@@ -105,3 +105,6 @@ pub fn screen_after(keys: Str) -> Text {
   session.send_keys(keys)
   squeezed(draw(edit session, edit desk))
 }
+
+// Does what main does once the screen has closed.
+pub fn quit(edit desk: Desk) { finish(edit desk, "shop") }
