@@ -37,6 +37,9 @@ pub fn histories(names: [Str], rows: [Text]) -> List<History> {
   }
 }
 
+// A few pieces for a customer, or none.
+pub type Booked = Int where 0 <= it <= 9
+
 // Returns the order book for the Quay and the Mill, from rows of customers.csv.
 pub fn book_of(rows: [Text]) -> Book {
   customers.read(
