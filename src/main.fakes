@@ -6,7 +6,7 @@ import sockets { FakeSignals }
 import system { FakeDisk, FakeEnv, FakeLog, FakeStdin, FakeStdout }
 import unix { FakeTerminal }
 import ./bakeries { Files }
-import ./helpers { Key, squeezed }
+import ./helpers { Key, friday, squeezed }
 
 with Clock = FakeClock { ms: utc_ms("2027-01-07T20:00") },
   Env = FakeEnv { vars: Map(), arguments: ["shop", "--date", "2027-01-08"] },
@@ -93,15 +93,15 @@ pub fn sheets_after(keys: Str) -> Text {
   saved_sheets() else panic("something is waiting")
 }
 
-pub fn reopen() -> Desk { resume("shop", folder.read_plan("shop", helpers.friday)) }
+pub fn reopen(on: Date = friday) -> Desk { resume("shop", folder.read_plan("shop", on)) }
 
 pub fn draw(edit session: ui.Session, edit desk: Desk) -> Text {
   session.render((edit provider) => with ui.View = edit provider { desk.show("shop") }).text()
 }
 
 // The screen after these keys, with each run of spaces as one.
-pub fn screen_after(keys: Str) -> Text {
-  var desk = reopen(), session = ui.Session.new((80, 24))
+pub fn screen_after(keys: Str, on: Date = friday) -> Text {
+  var desk = reopen(on), session = ui.Session.new((80, 24))
   session.send_keys(keys)
   squeezed(draw(edit session, edit desk))
 }

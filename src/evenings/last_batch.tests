@@ -79,6 +79,24 @@ test "a dough that isn't mixed doesn't bring a Last column" {
   expect sheets_after("").contains("{without_last} White 1 10.0 kg 10.0 kg 3.0 kg 7.0 kg BAKING")
 }
 
+test "Last and Ordered can both be on the sheets, whichever separator the files have" {
+  separator = each(",", "\t", "|")
+  var files = harbour(pies: none, doughs: "White,10,3", book: ["fri,Cafe,Loaf,12,Harbour"])
+  for _, edit text in files { text = text.replace(",", separator) }
+  write_bakery(files)
+  _ = evening("")
+  tables = """
+    MIXING
+    Dough  Batches    Batch    Last      Mix   Needed    Over
+    White        2  10.0 kg  3.0 kg  13.0 kg  12.0 kg  1.0 kg
+
+    BAKING
+    Product  Trays  Pieces  To shops  Ordered  Spares    Dough
+    Loaf         4      24        12       12       0  12.0 kg
+    """
+  expect Fs.files[sheets_file].contains("\n\n{tables}\n\n")
+}
+
 test "the last batch follows the orders, the keys and a new smallest_kg, which makes nothing wait" {
   write_bakery(harbour(doughs: "White,10,3", book: ["2027-01-08,Hotel,Loaf,6,"]))
   expect_mixing("{with_last} White 2 10.0 kg 5.0 kg 15.0 kg 15.0 kg 0.0 kg")

@@ -200,6 +200,18 @@ test "an order that's to be collected at a closed shop stops the program" {
     and Log.lines[0].starts_with("bake: customers.csv, line 2: Harbour is closed")
 }
 
+test "an unknown product is reported before two spellings, and those before a closed shop" {
+  rows: List<Text> = ["fri,Cafe,Loaf,6,Harbour", "fri,cafe,Loaf,6,", "sat,Inn,Lof,6,"]
+  (count, said) = each(
+    (3, "line 4: Lof isn't in products.csv"),
+    (2, `line 3: "cafe" differs from "Cafe"`),
+    (1, "line 2: Harbour is closed"),
+  )
+  write_bakery(harbour(pies: none, book: rows.first_items(count)))
+  close_harbour()
+  expect main.main() == 1 and Log.lines[0].starts_with("bake: customers.csv, {said}")
+}
+
 test "with every shop closed, the orders are baked with no queue, even if no shop has had them" {
   write_bakery(harbour(book: [hotel_row]))
   if each(true, false) { Fs.write_file("shop/sales.csv", helpers.sales_heading) }

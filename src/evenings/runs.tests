@@ -36,6 +36,40 @@ test "one Friday isn't a run, and a closed one doesn't make it two" {
   expect sheets_after("").contains("Loaf 2 12 12 0 ")
 }
 
+// The Harbour's rows for loaves, with 1 left on every day but these. Each is a date and its counts.
+fn steady_except(odd_days: [(Str, Str)]) -> List<Text> {
+  var rows = daily("Loaf").filter(row => not odd_days.any(((day, _)) => row.starts_with(day)))
+  for (day, counts) in odd_days { rows += daily("Loaf", counts, from: day, to: day) }
+  rows
+}
+
+test "a run of Saturdays makes Saturday's bake wait, and not Friday's" {
+  loaves = steady_except([("2026-12-26", "12,8,"), ("2027-01-02", "12,8,")])
+  write_bakery(harbour(loaves, pies: none))
+  screen = screen_after("", on: helpers.date("2027-01-09"))
+  expect screen.contains("? Loaf 2→1 ")
+  expect screen.contains("Harbour 12 4 ") and screen.contains("Spares 0 2 ")
+  expect screen.contains("Harbour wanted less on its last 2 Saturdays.")
+  expect sheets_after("").contains("Loaf 2 12 12 0 ")
+}
+
+test "a sellout ends a run of waste, whatever came before it" {
+  loaves = steady_except([
+    ("2026-12-11", "12,8,"),
+    ("2026-12-18", "12,0,09:00"),
+    ("2026-12-25", "12,8,"),
+    ("2027-01-01", "12,8,"),
+  ])
+  write_bakery(harbour(loaves, pies: none))
+  screen = screen_after("")
+  expect screen.contains("? Loaf 2→1 ")
+  expect screen.contains("Harbour wanted less on its last 2 Fridays.")
+
+  past = screen_after("h")
+  expect past.count("Fri ") == 2
+  for day in ["25 Dec", "1 Jan"] { expect past.contains("Fri {day} 12 8 4 4 ") }
+}
+
 test "five weeks of waste wait, from 5 pieces and a third of the order" {
   (sent, left, trays, suggested) =
     each((60, 50, "10→2", 10), (60, 20, "10→7", 40), (12, 5, "2→1", 6))

@@ -1,10 +1,10 @@
 // What an evening leaves on the disk, and what the next start makes of it.
 import extra/term_ui as ui
-import ../bakeries { two_shops }
+import ../bakeries { harbour, two_shops }
 import ../helpers { Key, typing }
 import ../main {
-  Keys, Slips, draw, evening, make, quit, reopen, replace_in_records, saved_sheets, sheets_file,
-  write_bakery, write_book,
+  Keys, Slips, draw, evening, make, quit, reopen, replace_in_records, saved_sheets, screen_after,
+  sheets_after, sheets_file, write_bakery, write_book,
 }
 import ../paperwork { Paperwork }
 import ../sheets
@@ -28,6 +28,14 @@ test "a change of mind withdraws the sheets, and is remembered until it's accept
   expect saved_sheets() is none
   _ = evening("\r")
   expect saved_sheets() is some(text) and text.contains("White 3 10.0 kg 30.0 kg 22.0 kg")
+}
+
+test "a nudge to a usual order withdraws the sheets, and doesn't put that order in doubt" {
+  write_bakery(harbour(pies: none))
+  expect evening("1+").ends_with("The sheets are withdrawn, with 1 product to decide.")
+  screen = screen_after("")
+  expect screen.contains("* Loaf 2→3 ") and screen.contains("The usual order looks about right.")
+  expect screen.contains("Harbour 12 13 ") and screen.contains("Spares 0 5 ")
 }
 
 test "a heavier recipe changes the dough, and the owner is told" {
@@ -70,6 +78,32 @@ test "an outdated figure says why it waits at every start, until a new one repla
   line = reopen().app.plan.lines[1]
   expect line.status is :accepted and line.bake.quantities == [11, 5]
   expect Fs.files["shop/orders/2027-01-08.json"].utf8_lossy().count("Loaf") == 1
+}
+
+test "a figure waits for a new tray and a new order together, until both are undone" {
+  write_bakery(harbour(pies: none))
+  _ = evening("1+")
+  approved = sheets_after("\r")
+
+  replace_in_records("500,6", "500,4")
+  write_book(["fri,Cafe,Loaf,2,"])
+  screen = screen_after("").replace(" ││", "").replace(" │", "")
+  expect screen.contains("* Loaf 4 ") and screen.contains("Harbour 12 13 ")
+  expect screen.contains("Customers 2 2 ") and screen.contains("Spares 2 1 ")
+  expect screen.contains("The orders have changed, and so have the tray size or the open shops.")
+
+  replace_in_records("500,4", "500,6")
+  write_book(["fri,Cafe,Loaf,0,"])
+  expect sheets_after("") == approved and screen_after("1").contains("✓ Loaf 2→3 ")
+}
+
+test "an outdated figure is listed with the doubts, and keeps its reason once it's touched" {
+  write_bakery(harbour())
+  _ = evening("1{Key.down.bytes}\r")
+  write_book(["fri,Cafe,Pie,6,"])
+  screen = screen_after(each("", "+", "\r1"))
+  expect screen.contains("The orders have changed") and screen.contains("Pie, 6 to a tray")
+  expect screen.cut_text("Loaf 2 ").0.contains("Pie 3")
 }
 
 test "a figure for a product that has been renamed is kept, and the owner is told" {
