@@ -5,10 +5,10 @@ import ./products { BatchGrams, Dough, Product }
 // The recipe cards go in these steps.
 const half_kilo = 500
 
-// An approved product.
-pub data Order { product: Product, bake: Bake }
+// A product, and the figure that goes ahead for it.
+pub data Approved { product: Product, bake: Bake }
 
-pub fn Order.grams(self) -> Size { @bake.pieces() * @product.grams }
+pub fn Approved.grams(self) -> Size { @bake.pieces() * @product.grams }
 
 // `batches` counts the last one, and all the others are full.
 pub data Mix { dough: Dough, needed_grams: Size, batches: Size, last_grams: BatchGrams }
@@ -16,9 +16,9 @@ pub data Mix { dough: Dough, needed_grams: Size, batches: Size, last_grams: Batc
 pub fn Mix.grams(self) -> Size { (@batches - 1) * @dough.batch_grams + @last_grams }
 
 // The dough for every piece that goes to a shop or a customer, or is kept as a spare.
-pub spec fn dough_for(orders: [Order], dough: Dough) -> Int {
-  orders.sum(order => if order.product.dough == dough {
-    (order.bake.quantities.sum() + order.bake.ordered + order.bake.spares) * order.product.grams
+pub spec fn dough_for(approved: [Approved], dough: Dough) -> Int {
+  approved.sum(item => if item.product.dough == dough {
+    (item.bake.quantities.sum() + item.bake.ordered + item.bake.spares) * item.product.grams
   } else {
     0
   })
@@ -38,14 +38,14 @@ pub spec fn last_batch_for(dough: Dough, needed: Int) -> Int {
 }
 
 // The products that share a dough are added up before it's rounded to batches.
-pub fn mixes(orders: [Order]) -> List<Mix> {
-  // Every product's dough is ordered, once, and no other.
-  claim every order in orders {
-    any mix in result { mix.dough == order.product.dough }
+pub fn mixes(approved: [Approved]) -> List<Mix> {
+  // Every product's dough is mixed, once, and no other.
+  claim every item in approved {
+    any mix in result { mix.dough == item.product.dough }
   }
 
   claim every mix in result {
-    any order in orders { mix.dough == order.product.dough }
+    any item in approved { mix.dough == item.product.dough }
   }
 
   claim every i in 0..result.size {
@@ -54,7 +54,7 @@ pub fn mixes(orders: [Order]) -> List<Mix> {
 
   // There's enough of it, and a batch fewer wouldn't be.
   claim every mix in result {
-    mix.needed_grams == dough_for(orders, mix.dough)
+    mix.needed_grams == dough_for(approved, mix.dough)
       and (mix.batches - 1) * mix.dough.batch_grams + mix.last_grams >= mix.needed_grams
       and (mix.batches - 1) * mix.dough.batch_grams < mix.needed_grams
   }
@@ -64,13 +64,13 @@ pub fn mixes(orders: [Order]) -> List<Mix> {
       and mix.dough.can_mix(mix.last_grams)
   }
 
-  doughs_of(orders).map(dough => Mix.of(dough, orders))
+  doughs_of(approved).map(dough => Mix.of(dough, approved))
 }
 
-fn doughs_of(orders: [Order]) -> List<Dough> {
-  claim every order in orders { result.has(order.product.dough) }
+fn doughs_of(approved: [Approved]) -> List<Dough> {
+  claim every item in approved { result.has(item.product.dough) }
   claim every dough in result {
-    any order in orders { dough == order.product.dough }
+    any item in approved { dough == item.product.dough }
   }
 
   claim every i in 0..result.size {
@@ -78,20 +78,20 @@ fn doughs_of(orders: [Order]) -> List<Dough> {
   }
 
   var doughs = List<Dough>()
-  for order in orders { doughs.push_unique(order.product.dough) }
+  for item in approved { doughs.push_unique(item.product.dough) }
 
   doughs
 }
 
-fn Mix.of(dough: Dough, orders: [Order]) -> Mix {
-  claim result.dough == dough and result.needed_grams == dough_for(orders, dough)
+fn Mix.of(dough: Dough, approved: [Approved]) -> Mix {
+  claim result.dough == dough and result.needed_grams == dough_for(approved, dough)
   claim (result.batches - 1) * dough.batch_grams
     < result.needed_grams
     <= (result.batches - 1) * dough.batch_grams + result.last_grams
   claim result.last_grams == last_batch_for(dough, result.needed_grams)
     and dough.can_mix(result.last_grams)
 
-  needed_grams = orders.sum(order => if order.product.dough == dough { order.grams() } else { 0 })
+  needed_grams = approved.sum(item => if item.product.dough == dough { item.grams() } else { 0 })
   Mix {
     dough,
     needed_grams,

@@ -1,33 +1,33 @@
 import ./helpers { bun, loaf, white }
 
-fn order(product: Product, quantity: Size) -> Order {
-  Order { product, bake: Bake.of(product.per_tray, [quantity]) }
+fn approved(product: Product, quantity: Size) -> Approved {
+  Approved { product, bake: Bake.of(product.per_tray, [quantity]) }
 }
 
 test "products share their dough's batches" {
-  expect mixes([order(bun, 20), order(loaf, 8)])
+  expect mixes([approved(bun, 20), approved(loaf, 8)])
     == [Mix { dough: white, needed_grams: 9200, batches: 1, last_grams: 10_000 }]
 }
 
 test "spares need dough too" {
-  expect mixes([order(loaf, 9)])
+  expect mixes([approved(loaf, 9)])
     == [Mix { dough: white, needed_grams: 10_800, batches: 2, last_grams: 10_000 }]
 }
 
 test "so do customers' orders" {
-  expect mixes([Order { product: loaf, bake: Bake.of(4, [8], ordered: 3) }])
+  expect mixes([Approved { product: loaf, bake: Bake.of(4, [8], ordered: 3) }])
     == [Mix { dough: white, needed_grams: 10_800, batches: 2, last_grams: 10_000 }]
 }
 
 test "an exact fit takes no extra batch, and nothing takes none" {
-  expect mixes([order(bun, 100)])[0].batches == 1
-  expect mixes([order(bun, 0)])[0].batches == 0
+  expect mixes([approved(bun, 100)])[0].batches == 1
+  expect mixes([approved(bun, 0)])[0].batches == 0
 }
 
 test "each dough is counted by itself" {
   rye = Dough { name: "Rye", batch_grams: 3000 }
-  orders = [order(bun, 10), order(Product { ..loaf, dough: rye }, 4), order(loaf, 4)]
-  expect mixes(orders).map(mix => (mix.dough.name, mix.grams()))
+  items = [approved(bun, 10), approved(Product { ..loaf, dough: rye }, 4), approved(loaf, 4)]
+  expect mixes(items).map(mix => (mix.dough.name, mix.grams()))
     == [("White", 10_000), ("Rye", 6000)]
 }
 
@@ -38,7 +38,7 @@ fn mixed(
   smallest: BatchGrams? = 3000,
 ) -> (Int, Int, Int) {
   dough = Dough { ..white, batch_grams: batch, smallest_grams: smallest }
-  mix = mixes([order(Product { ..bun, dough, grams: 1, per_tray: 1 }, needed)])[0]
+  mix = mixes([approved(Product { ..bun, dough, grams: 1, per_tray: 1 }, needed)])[0]
   (mix.batches, mix.last_grams, mix.grams())
 }
 

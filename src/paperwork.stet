@@ -13,7 +13,7 @@ const orders_folder = "orders"
 pub data Paperwork { decisions: Text?, sheets: Text? }
 
 pub fn Paperwork.of(plan: Plan, earlier: [Decision]) -> Paperwork {
-  claim (result.sheets is none) == (plan.orders() is none)
+  claim (result.sheets is none) == (plan.approved() is none)
   claim result.decisions == decisions.encode(plan, earlier)
     and result.sheets == sheets.printable(plan)
 

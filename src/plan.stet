@@ -3,7 +3,7 @@ import time { Date }
 import ./customers { Book }
 import ./history { History }
 import ./line { Kept, Line, Nudge, open_shops, status_of }
-import ./mixing { Order }
+import ./mixing { Approved }
 import ./products { Product, has_clear_names }
 import ./shops { is_closed, open_names }
 
@@ -119,7 +119,7 @@ pub fn Plan.queue(self) -> List<Size> {
 pub fn Plan.waiting_count(self) -> Size { @lines.count(line => line.is_waiting()) }
 
 // Returns what's to be baked, or none until everything has been decided.
-pub fn Plan.orders(self) -> List<Order>? {
+pub fn Plan.approved(self) -> List<Approved>? {
   claim (result is not none) == every line in @lines { line.status is :accepted | :standing }
 
   // Nothing that's in doubt, or differs from the usual order, is baked without being accepted.
@@ -129,13 +129,13 @@ pub fn Plan.orders(self) -> List<Order>? {
     }
   }
 
-  // Every product is ordered, with the figure that the owner saw.
-  claim if result is some(orders) {
-    orders.size == @lines.size and every at, line in @lines {
-      orders[at].product == line.product and orders[at].bake == line.bake
+  // Every product is there, with the figure that the owner saw.
+  claim if result is some(approved) {
+    approved.size == @lines.size and every at, line in @lines {
+      approved[at].product == line.product and approved[at].bake == line.bake
     }
   }
 
   if @lines.any(line => line.is_waiting()) { return none }
-  @lines.map(line => Order { product: line.product, bake: line.bake })
+  @lines.map(line => Approved { product: line.product, bake: line.bake })
 }

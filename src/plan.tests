@@ -2,12 +2,12 @@ import ./helpers { bun, date, friday, fridays, histories, loaf, sales_heading, s
 import ./history
 import ./shops
 
-test "there are no orders until every doubt is settled" {
+test "nothing is approved until every doubt is settled" {
   var plan = helpers.two_shop_plan()
-  expect plan.queue() == [1, 0] and plan.waiting_count() == 1 and plan.orders() is none
+  expect plan.queue() == [1, 0] and plan.waiting_count() == 1 and plan.approved() is none
   plan.accept(1)
-  orders = plan.orders() else panic("nothing is waiting")
-  expect orders.map(order => order.bake.quantities) == [[21, 17], [10, 5]]
+  approved = plan.approved() else panic("nothing is waiting")
+  expect approved.map(item => item.bake.quantities) == [[21, 17], [10, 5]]
 }
 
 test "the costliest mistake comes first" {

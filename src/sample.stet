@@ -102,7 +102,7 @@ fn sales_csv(days: [Date], closure: Date?) -> Text {
       if branch is :harbour and date == closure { continue }
       for item in Item.all {
         counts =
-          counts(branch, delivery(branch, item, date), customers(edit rng, branch, item, date))
+          counts(branch, delivery(branch, item, date), random_demand(edit rng, branch, item, date))
         text.add("{date},{branch.title},{item.title},{counts}\n")
       }
     }
@@ -133,7 +133,7 @@ fn request(branch: Branch, item: Item, date: Date) -> Int {
   whole_pieces(average_demand(branch, item, date) * item.habit * skew)
 }
 
-fn customers(edit rng: random.Rng, branch: Branch, item: Item, date: Date) -> Int {
+fn random_demand(edit rng: random.Rng, branch: Branch, item: Item, date: Date) -> Int {
   whole_pieces(average_demand(branch, item, date) * (0.78 + 0.44 * rng.float()))
 }
 

@@ -11,7 +11,7 @@ fn sample_plan(date: Date) -> Plan {
   Plan.new(listed, history.read(texts["sales.csv"], branches, listed, date), date, book)
 }
 
-// The sample knows what its customers really want, which the program never sees.
+// The sample knows each shop's true demand, which the program never sees.
 test "the queue finds the planted mistakes, and its suggestions do better on new days" {
   date = friday.plus_days(each(0..7)) else panic("that's a date")
   plan = sample_plan(date)
@@ -37,7 +37,7 @@ test "the queue finds the planted mistakes, and its suggestions do better on new
     var saved = 200 * (line.usual.spares - line.suggested.spares)
     for _ in 0..200 {
       for shop, branch in open {
-        wanted = customers(edit rng, branch, item, date)
+        wanted = random_demand(edit rng, branch, item, date)
         saved += loss(line.usual.quantities[shop], wanted)
         saved -= loss(line.suggested.quantities[shop], wanted)
       }

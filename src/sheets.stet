@@ -2,7 +2,7 @@
 // each customer.
 import time { Date }
 import ./customers { Pickup }
-import ./mixing { Mix, Order, dough_for, last_batch_for }
+import ./mixing { Mix, Approved, dough_for, last_batch_for }
 import ./plan { Plan }
 import ./products { Dough, has_clear_names }
 import ./section { Section }
@@ -26,7 +26,7 @@ pub type Sheets {
 
 // Returns none until everything has been decided.
 pub fn Sheets.of(plan: Plan) -> Sheets? {
-  claim (result is none) == (plan.orders() is none)
+  claim (result is none) == (plan.approved() is none)
 
   // Each open shop has one list, under its own name, and a closed shop has none.
   claim if result is some(sheets) {
@@ -37,24 +37,24 @@ pub fn Sheets.of(plan: Plan) -> Sheets? {
   }
 
   // Each customer has one list for each place, with exactly what's due there.
-  claim if result is some(sheets) and plan.orders() is some(orders) {
+  claim if result is some(sheets) and plan.approved() is some(approved) {
     sheets.pickups.size == plan.book.pickups.size and every at, pickup in plan.book.pickups {
       sheets.pickups[at].title == pickup_title(pickup)
         and shows_pieces(
           sheets.pickups[at],
-          orders,
-          orders.map(order => pickup.quantity(order.product.name)),
+          approved,
+          approved.map(item => pickup.quantity(item.product.name)),
         )
     }
   }
 
   // The sheets show the figures that the owner approved.
-  claim if result is some(sheets) and plan.orders() is some(orders) {
-    shows_dough(sheets.mixing, orders)
-      and shows_trays(sheets.baking, orders, plan.book.has_orders())
-      and shows_pieces(sheets.spares, orders, orders.map(order => order.bake.spares))
+  claim if result is some(sheets) and plan.approved() is some(approved) {
+    shows_dough(sheets.mixing, approved)
+      and shows_trays(sheets.baking, approved, plan.book.has_orders())
+      and shows_pieces(sheets.spares, approved, approved.map(item => item.bake.spares))
       and every shop, list in sheets.packing {
-        shows_pieces(list, orders, orders.map(order => order.bake.quantities[shop]))
+        shows_pieces(list, approved, approved.map(item => item.bake.quantities[shop]))
       }
   }
 
@@ -68,44 +68,44 @@ pub fn Sheets.of(plan: Plan) -> Sheets? {
     }
   }
 
-  orders = try plan.orders()
+  approved = try plan.approved()
   sheets = Sheets {
     date: plan.date,
-    mixing: mixing_totals(orders),
-    baking: trays(orders, plan.book.has_orders()),
+    mixing: mixing_totals(approved),
+    baking: trays(approved, plan.book.has_orders()),
     packing: List.filled_by(plan.shops.size, shop => {
       packing_list(
         "PACKING: {plan.shops[shop]}",
-        orders,
-        orders.map(order => order.bake.quantities[shop]),
+        approved,
+        approved.map(item => item.bake.quantities[shop]),
       )
     }),
     closed_shops: plan.closed_shops,
     pickups: plan.book.pickups.map(pickup => {
       packing_list(
         pickup_title(pickup),
-        orders,
-        orders.map(order => pickup.quantity(order.product.name)),
+        approved,
+        approved.map(item => pickup.quantity(item.product.name)),
       )
     }),
     spares: packing_list(
       "SPARES, kept at the bakehouse",
-      orders,
-      orders.map(order => order.bake.spares),
+      approved,
+      approved.map(item => item.bake.spares),
     ),
   }
 
-  prove every order in orders {
-    sheets.packing.sum(list => list.number(order.product.name, 1)) == order.bake.quantities.sum()
+  prove every item in approved {
+    sheets.packing.sum(list => list.number(item.product.name, 1)) == item.bake.quantities.sum()
   } by {
-    prove sheets.packing.map(list => list.number(order.product.name, 1)) == order.bake.quantities
+    prove sheets.packing.map(list => list.number(item.product.name, 1)) == item.bake.quantities
   }
 
-  prove every order in orders {
-    sheets.pickups.sum(list => list.number(order.product.name, 1)) == order.bake.ordered
+  prove every item in approved {
+    sheets.pickups.sum(list => list.number(item.product.name, 1)) == item.bake.ordered
   } by {
-    prove sheets.pickups.map(list => list.number(order.product.name, 1))
-      == plan.book.pickups.map(pickup => pickup.quantity(order.product.name))
+    prove sheets.pickups.map(list => list.number(item.product.name, 1))
+      == plan.book.pickups.map(pickup => pickup.quantity(item.product.name))
   }
 
   sheets
@@ -113,7 +113,7 @@ pub fn Sheets.of(plan: Plan) -> Sheets? {
 
 // Returns none until everything has been decided.
 pub fn printable(plan: Plan) -> Text? {
-  claim (result is none) == (plan.orders() is none)
+  claim (result is none) == (plan.approved() is none)
   claim if Sheets.of(plan) is some(sheets) { result == sheets.text() }
 
   Sheets.of(plan).map(sheets => sheets.text())
@@ -133,11 +133,11 @@ pub fn Sheets.packing_text(self, columns: Size?) -> Text {
   (@packing.map(list => list.text(columns)) + closed + pickups + [@spares.text(columns)]).join("\n")
 }
 
-fn mixing_totals(orders: [Order]) -> Section {
-  proved require has_clear_names(orders.map(order => order.product))
-  claim shows_dough(result, orders)
+fn mixing_totals(approved: [Approved]) -> Section {
+  proved require has_clear_names(approved.map(item => item.product))
+  claim shows_dough(result, approved)
 
-  mixes = mixing.mixes(orders)
+  mixes = mixing.mixes(approved)
   has_last = mixes.any(mix => mix.last_grams < mix.dough.batch_grams)
   var headings: List<Text> = ["Dough", "Batches", "Batch", "Mix", "Needed", "Over"]
   if has_last { headings.insert(last_batch_column, "Last") }
@@ -162,52 +162,52 @@ fn mixing_row(mix: Mix, has_last: Bool) -> List<Text> {
   cells
 }
 
-fn trays(orders: [Order], has_customers: Bool) -> Section {
-  proved require orders.all_distinct(order => order.product.name)
-  claim shows_trays(result, orders, has_customers)
+fn trays(approved: [Approved], has_orders: Bool) -> Section {
+  proved require approved.all_distinct(item => item.product.name)
+  claim shows_trays(result, approved, has_orders)
 
   var headings: List<Text> = ["Product", "Trays", "Pieces", "To shops", "Spares", "Dough"]
-  if has_customers { headings.insert(ordered_column, "Ordered") }
-  Section.of("BAKING", headings, orders.map(order => baking_row(order, has_customers)))
+  if has_orders { headings.insert(ordered_column, "Ordered") }
+  Section.of("BAKING", headings, approved.map(item => baking_row(item, has_orders)))
 }
 
-fn baking_row(order: Order, has_customers: Bool) -> List<Text> {
+fn baking_row(item: Approved, has_orders: Bool) -> List<Text> {
   var cells: List<Text> = [
-    order.product.name,
-    "{order.bake.trays}",
-    "{order.bake.pieces()}",
-    "{order.bake.quantities.sum()}",
-    "{order.bake.spares}",
-    kilograms(order.grams()),
+    item.product.name,
+    "{item.bake.trays}",
+    "{item.bake.pieces()}",
+    "{item.bake.quantities.sum()}",
+    "{item.bake.spares}",
+    kilograms(item.grams()),
   ]
-  if has_customers { cells.insert(ordered_column, "{order.bake.ordered}") }
+  if has_orders { cells.insert(ordered_column, "{item.bake.ordered}") }
   cells
 }
 
 fn pickup_title(pickup: Pickup) -> Text { "ORDER: {pickup.customer}, from {pickup.place()}" }
 
-// `pieces` has a number for each of the orders.
-fn packing_list(title: Str, orders: [Order], pieces: [Size]) -> Section {
-  proved require orders.all_distinct(order => order.product.name) and pieces.size == orders.size
-  claim result.title == title and shows_pieces(result, orders, pieces)
+// `pieces` has a number for each approved product.
+fn packing_list(title: Str, approved: [Approved], pieces: [Size]) -> Section {
+  proved require approved.all_distinct(item => item.product.name) and pieces.size == approved.size
+  claim result.title == title and shows_pieces(result, approved, pieces)
 
   rows: List<List<Text>> =
-    List.filled_by(orders.size, at => [orders[at].product.name, "{pieces[at]}"])
+    List.filled_by(approved.size, at => [approved[at].product.name, "{pieces[at]}"])
   Section.of(title, ["Product", "Pieces"], rows)
 }
 
 // Each dough has the fewest batches that cover all of its products, and the weights are theirs.
-spec fn shows_dough(section: Section, orders: [Order]) -> Bool {
+spec fn shows_dough(section: Section, approved: [Approved]) -> Bool {
   opaque
-  has_last = any order in orders {
-    last_batch_for(order.product.dough, dough_for(orders, order.product.dough))
-      < order.product.dough.batch_grams
+  has_last = any item in approved {
+    last_batch_for(item.product.dough, dough_for(approved, item.product.dough))
+      < item.product.dough.batch_grams
   }
 
-  section.lists_only(orders.map(order => order.product.dough.name))
+  section.lists_only(approved.map(item => item.product.dough.name))
     and section.headings.size == 6 + Int(has_last)
-    and every order in orders {
-      shows_batches(section, order.product.dough, dough_for(orders, order.product.dough), has_last)
+    and every item in approved {
+      shows_batches(section, item.product.dough, dough_for(approved, item.product.dough), has_last)
     }
 }
 
@@ -225,20 +225,20 @@ spec fn shows_batches(section: Section, dough: Dough, needed: Int, has_last: Boo
     }
 }
 
-spec fn shows_trays(section: Section, orders: [Order], has_customers: Bool) -> Bool {
+spec fn shows_trays(section: Section, approved: [Approved], has_orders: Bool) -> Bool {
   opaque
-  section.lists_only(orders.map(order => order.product.name)) and every order in orders {
-    section.number(order.product.name, 1) == order.bake.trays
-      and section.number(order.product.name, 2) == order.bake.trays * order.bake.per_tray
-      and section.number(order.product.name, 3) == order.bake.quantities.sum()
-      and section.number(order.product.name, 4 + Int(has_customers)) == order.bake.spares
-      and if has_customers { section.number(order.product.name, 4) == order.bake.ordered }
+  section.lists_only(approved.map(item => item.product.name)) and every item in approved {
+    section.number(item.product.name, 1) == item.bake.trays
+      and section.number(item.product.name, 2) == item.bake.trays * item.bake.per_tray
+      and section.number(item.product.name, 3) == item.bake.quantities.sum()
+      and section.number(item.product.name, 4 + Int(has_orders)) == item.bake.spares
+      and if has_orders { section.number(item.product.name, 4) == item.bake.ordered }
   }
 }
 
-spec fn shows_pieces(section: Section, orders: [Order], pieces: [Size]) -> Bool {
+spec fn shows_pieces(section: Section, approved: [Approved], pieces: [Size]) -> Bool {
   opaque
-  section.lists_only(orders.map(order => order.product.name))
-    and pieces.size == orders.size
-    and every at, order in orders { section.number(order.product.name, 1) == pieces[at] }
+  section.lists_only(approved.map(item => item.product.name))
+    and pieces.size == approved.size
+    and every at, item in approved { section.number(item.product.name, 1) == pieces[at] }
 }
