@@ -28,7 +28,7 @@ pub fn loss(bake: Bake, forecasts: [Forecast]) -> F64 {
 }
 
 // Returns the bake with the least loss, of those that include the `ordered` pieces.
-pub fn suggest(per_tray: PerTray, forecasts: [Forecast], ordered: Size = 0) -> Bake {
+pub fn suggest(per_tray: PerTray, forecasts: [Forecast], ordered: Size) -> Bake {
   claim result.per_tray == per_tray and result.quantities.size == forecasts.size
   claim result.ordered == ordered
 

@@ -23,11 +23,11 @@ test "the outlook adds up the shops, and counts spares as waste" {
 }
 
 test "spares are kept only if no shop could sell them" {
-  expect suggest(10, [selling([8, 8, 9]), selling([9, 9, 9])]) == Bake.of(10, [9, 9])
+  expect suggest(10, [selling([8, 8, 9]), selling([9, 9, 9])], ordered: 0) == Bake.of(10, [9, 9])
 }
 
 test "a whole tray isn't baked for a piece or two" {
-  expect suggest(10, [selling([11]), selling([11])]) == Bake.of(10, [10, 10])
+  expect suggest(10, [selling([11]), selling([11])], ordered: 0) == Bake.of(10, [10, 10])
 }
 
 test "a tray goes where it's likeliest to sell, and comes from where it's least likely to" {

@@ -37,6 +37,8 @@ pub fn histories(names: [Str], rows: [Text]) -> List<History> {
   }
 }
 
+pub const no_orders = Book {}
+
 // A few pieces for a customer, or none.
 pub type Booked = Int where 0 <= it <= 9
 

@@ -63,7 +63,7 @@ pub type Line {
   }
 
 // `histories` has every shop, including any that's closed on `date`.
-pub fn Line.new(product: Product, histories: [History], date: Date, book: Book = Book {}) -> Line {
+pub fn Line.new(product: Product, histories: [History], date: Date, book: Book) -> Line {
   claim result.product == product and result.bake.ordered == book.pieces_due(product.name)
   claim result.status == if result.doubt is none { :standing } else { :proposed }
 

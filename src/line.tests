@@ -1,4 +1,4 @@
-import ./helpers { book_of, bun, date, friday, fridays, histories, loaf }
+import ./helpers { book_of, bun, date, friday, fridays, histories, loaf, no_orders }
 
 // Buns come ten to a tray. Each shop has had the same three Fridays running.
 fn bun_line(quay: Str, mill: Str, booked: [Text] = []) -> Line {
@@ -43,9 +43,10 @@ test "a big seller isn't questioned over one tray" {
 
 test "the owner is asked when there's little to go on" {
   rows = fridays("Quay", "Bun", ["20,1,"])
-  expect Line.new(loaf, histories(["Quay"], rows), friday).doubt == :never_delivered
-  expect Line.new(bun, histories(["Quay", "Mill"], rows), friday).doubt == :no_records("Mill")
-  expect Line.new(bun, histories(["Quay"], ["2027-01-07,Quay,Bun,20,1,"]), friday).doubt
+  expect Line.new(loaf, histories(["Quay"], rows), friday, no_orders).doubt == :never_delivered
+  expect Line.new(bun, histories(["Quay", "Mill"], rows), friday, no_orders).doubt
+    == :no_records("Mill")
+  expect Line.new(bun, histories(["Quay"], ["2027-01-07,Quay,Bun,20,1,"]), friday, no_orders).doubt
     == :untried_weekday("Quay")
 }
 
@@ -80,7 +81,7 @@ test "a stoppage is the reason given, even if the order is also too small or too
   rows = fridays("Quay", "Bun", ["21,1,"; 3])
     + until_christmas("Mill", counts)
     + ["2027-01-07,Mill,Bun,0,0,", "2027-01-07,Mill,Loaf,4,1,"]
-  line = Line.new(bun, histories(["Quay", "Mill"], rows), friday)
+  line = Line.new(bun, histories(["Quay", "Mill"], rows), friday, no_orders)
   expect line.doubt == :stopped("Mill", date("2026-12-25"))
   expect line.bake.quantities == [20, wanted]
 }
@@ -89,7 +90,7 @@ test "the first shop's records end at its last sale of anything, whatever a clos
   rows = until_christmas("Quay", "20,1,")
     + until_christmas("Mill", "20,1,")
     + ["2026-12-29,Quay,Loaf,4,1,", "2027-01-03,Quay,Bun,20,1,", "2027-01-07,Quay,Bun,20,20,"]
-  expect Line.new(bun, histories(["Quay", "Mill"], rows), friday).doubt
+  expect Line.new(bun, histories(["Quay", "Mill"], rows), friday, no_orders).doubt
     == :records_ended("Quay", date("2026-12-29"))
 }
 
@@ -97,7 +98,7 @@ test "a return is the reason given, even if the order is also too small" {
   rows = fridays("Quay", "Bun", ["21,1,"; 4])
     + fridays("Mill", "Bun", ["20,1,", "0,0,", "0,0,", "20,1,"])
     + fridays("Mill", "Loaf", ["4,1,"; 4])
-  line = Line.new(bun, histories(["Quay", "Mill"], rows), friday)
+  line = Line.new(bun, histories(["Quay", "Mill"], rows), friday, no_orders)
   expect line.doubt == :came_back("Mill")
   expect line.usual.quantities == [21, 0] and line.bake.quantities == [20, 19]
 }
@@ -116,7 +117,7 @@ test "whenever it was tried, a product that has since sold on more days isn't le
     if launch.has(ago) or trial.any(tried => tried == ago) { rows.push("{day},Quay,Bun,2,1,") }
   }
 
-  line = Line.new(bun, histories(["Quay"], rows), friday)
+  line = Line.new(bun, histories(["Quay"], rows), friday, no_orders)
   expect line.is_waiting() or line.bake.quantities == [2]
 }
 
@@ -132,7 +133,7 @@ test "the first shop with a run is named, unless some shop has stopped or has no
   )
   names = ["Quay", "Mill", "Pier"] + fourth
   own = rows.filter(row => names.any(name => row.contains(name)))
-  expect Line.new(bun, histories(names, own), friday).doubt == doubt
+  expect Line.new(bun, histories(names, own), friday, no_orders).doubt == doubt
 }
 
 test "a suggested restart is the reason for a product that waits, but makes none wait" {
@@ -141,7 +142,7 @@ test "a suggested restart is the reason for a product that waits, but makes none
   rows = fridays("Quay", "Bun", [quay; 3])
     + fridays("Mill", "Bun", ["20,1,", "0,0,", "0,0,"])
     + fridays("Mill", "Loaf", ["4,1,"; 3])
-  line = Line.new(bun, histories(["Quay", "Mill"], rows), friday)
+  line = Line.new(bun, histories(["Quay", "Mill"], rows), friday, no_orders)
   expect line.doubt == doubt
     and line.usual.quantities[1] == 0
     and line.suggested.quantities[1] == 19

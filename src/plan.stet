@@ -33,12 +33,7 @@ pub type Plan {
       and @lines.map(line => line.product) == (old @lines).map(line => line.product)
   }
 
-pub fn Plan.new(
-  products: [Product],
-  histories: [History],
-  date: Date,
-  book: Book = Book {},
-) -> Plan {
+pub fn Plan.new(products: [Product], histories: [History], date: Date, book: Book) -> Plan {
   proved require has_clear_names(products)
   proved require histories.all_distinct(history => history.shop.name)
   claim result.date == date and identical(result.book, book)

@@ -1,4 +1,4 @@
-import ./helpers { bun, date, friday, fridays, histories, loaf, sales_heading, shop }
+import ./helpers { bun, date, friday, fridays, histories, loaf, no_orders, sales_heading, shop }
 import ./history
 import ./shops
 
@@ -12,18 +12,23 @@ test "nothing is approved until every doubt is settled" {
 
 test "the costliest mistake comes first" {
   rows = fridays("Quay", "Bun", ["20,10,"; 3]) + fridays("Quay", "Loaf", ["20,12,"; 3])
-  expect Plan.new([bun, loaf], histories(["Quay"], rows), friday).queue() == [1, 0]
+  expect Plan.new([bun, loaf], histories(["Quay"], rows), friday, no_orders).queue() == [1, 0]
 }
 
 test "a mistake is measured in trays, so that small pieces don't crowd out large ones" {
   rows = fridays("Quay", "Bun", ["20,10,"; 3]) + fridays("Quay", "Loaf", ["20,8,"; 3])
-  expect Plan.new([bun, loaf], histories(["Quay"], rows), friday).queue() == [1, 0]
+  expect Plan.new([bun, loaf], histories(["Quay"], rows), friday, no_orders).queue() == [1, 0]
 }
 
 fn plan_with_mill_closed(on: [Str], rows: [Text]) -> Plan {
   mill = shop("Mill", closed_on: on.map(day => date(day)))
   sales = sales_heading + (helpers.two_shop_sales() + rows).join("\n")
-  Plan.new([bun, loaf], history.read(sales, [shop("Quay"), mill], [bun, loaf], friday), friday)
+  Plan.new(
+    [bun, loaf],
+    history.read(sales, [shop("Quay"), mill], [bun, loaf], friday),
+    friday,
+    no_orders,
+  )
 }
 
 test "a shop that's closed tomorrow gets nothing" {
@@ -35,7 +40,9 @@ test "a shop that's closed tomorrow gets nothing" {
 test "nor is it asked about, however old its records are" {
   branches = [shop("Mill", closed_on: [friday]), shop("Quay")]
   sales = sales_heading + "2026-12-18,Mill,Bun,20,1,\n2027-01-01,Quay,Bun,20,1,"
-  expect Plan.new([bun], history.read(sales, branches, [bun], friday), friday).waiting_count() == 0
+  expect Plan.new([bun], history.read(sales, branches, [bun], friday), friday, no_orders)
+      .waiting_count()
+    == 0
 }
 
 // The Mill was closed on a Friday and a Tuesday, and both shops close on Sundays.
@@ -271,7 +278,7 @@ test "apart from being too small, a steady seller is in doubt just when it stops
   }
 
   days = open_days(ledger, none)
-  line = Line.new(loaf, histories(["Quay"], rows_of("Quay", ledger)), friday)
+  line = Line.new(loaf, histories(["Quay"], rows_of("Quay", ledger)), friday, no_orders)
   expect (line.is_waiting() and line.doubt != :too_few)
     == (has_stopped(days, line.suggested.quantities[0]) or has_come_back(days))
 }
@@ -287,7 +294,7 @@ test "a small shop's run waits, and is all that it goes by, beside a shop of any
   }
 
   rows = rows_of("Quay", ledger) + fridays("Mill", "Loaf", ["{each(1000, 100_000)},1,"])
-  line = Line.new(loaf, histories(["Mill", "Quay"], rows), friday)
+  line = Line.new(loaf, histories(["Mill", "Quay"], rows), friday, no_orders)
   days = open_days(ledger, none)
   expected = expected_of(days)
   expect line.is_waiting() == (expected.has_run or has_come_back(days))

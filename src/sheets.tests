@@ -1,4 +1,4 @@
-import ./helpers { bun, friday, loaf, shop }
+import ./helpers { bun, friday, loaf, no_orders, shop }
 import ./history
 import ./products { BatchGrams, PieceGrams, Product }
 
@@ -10,7 +10,7 @@ test "the sheets have the dough, the trays and each shop's list" {
   pier = shop("Pier", closed_on: [friday])
   sales = helpers.sales_heading + helpers.two_shop_sales().join("\n")
   histories = history.read(sales, [shop("Quay"), pier, shop("Mill")], [bun, loaf], friday)
-  var plan = Plan.new([bun, loaf], histories, friday)
+  var plan = Plan.new([bun, loaf], histories, friday, no_orders)
   plan.accept(1)
   expect printable(plan) == """
     Bake for Friday 8 January 2027
@@ -167,7 +167,12 @@ test "the printed text has every figure, in the right table and row" (
     if open.has(at) { shop(shop_names[at]) } else { shop(shop_names[at], closed_on: [friday]) }
   })
 
-  var plan = Plan.new(listed, history.read(helpers.sales_heading, branches, listed, friday), friday)
+  var plan = Plan.new(
+    listed,
+    history.read(helpers.sales_heading, branches, listed, friday),
+    friday,
+    no_orders,
+  )
   for at, figure in figures {
     plan.restore(at, open.map(branch => Size(figure.sent[branch])), :accepted)
   }

@@ -1,6 +1,6 @@
 // A Session runs the view with no terminal.
 import ./bake { Bake }
-import ./helpers { Key, bun, friday, fridays, histories, squeezed, typing }
+import ./helpers { Key, bun, friday, fridays, histories, no_orders, squeezed, typing }
 import ./products { Product }
 
 const up = Key.up.bytes
@@ -49,7 +49,7 @@ fn bun_plan(quay: Str?, mill: Str?) -> Plan {
   var rows = List<Text>()
   if quay is some(counts) { rows += fridays("Quay", "Bun", [counts; 3]) }
   if mill is some(counts) { rows += fridays("Mill", "Bun", [counts; 3]) }
-  Plan.new([bun], histories(["Quay", "Mill"], rows), friday)
+  Plan.new([bun], histories(["Quay", "Mill"], rows), friday, no_orders)
 }
 
 fn card_of(plan: Plan) -> Text { after_in(plan, "1").1 }
@@ -62,7 +62,7 @@ test "the card gives the right reason for each doubt" {
   expect card_of(bun_plan("20,1,", none)).contains("Mill has no recent sales")
   expect card_of(bun_plan(none, none)).contains("No shop has had this in 8 weeks")
 
-  var plan = Plan.new([bun], histories(["Quay"], ["2027-01-07,Quay,Bun,20,1,"]), friday)
+  var plan = Plan.new([bun], histories(["Quay"], ["2027-01-07,Quay,Bun,20,1,"]), friday, no_orders)
   expect card_of(plan).contains("Quay hasn't had this on a Friday yet")
   plan.restore(0, [20], :outdated(:setup_changed))
   expect card_of(plan).contains("The tray size or the open shops have changed")
@@ -73,7 +73,7 @@ test "the card gives the right reason for each doubt" {
 test "a shop's long name leaves room for the date when it last had the product" {
   name = "The Old Corn Exchange in Lower Market Street"
   rows: List<Text> = ["2026-12-25,{name},Bun,20,1,", "2027-01-07,{name},Loaf,4,1,"]
-  screen = card_of(Plan.new([bun], histories([name], rows), friday))
+  screen = card_of(Plan.new([bun], histories([name], rows), friday, no_orders))
   expect screen.contains(name) and screen.contains("this on 25 December")
 }
 
@@ -102,7 +102,7 @@ test "Tab chooses a shop, and - and + move a piece" {
 
 test "the chosen shop is in sight, even if they don't all fit" {
   names = List.filled_by(20, at => "Shop {Char(u8(65 + at))}")
-  plan = Plan.new([bun], histories(names.map(name => name[..]), []), friday)
+  plan = Plan.new([bun], histories(names.map(name => name[..]), []), friday, no_orders)
   expect not after_in(plan, "").1.contains("Shop T")
   expect after_in(plan, "\t".repeat(19) + "+").1.contains("Shop T 0 1")
 }
@@ -145,7 +145,7 @@ test "Enter accepts, and goes on to whatever still waits" {
 
 test "Enter carries on down the queue before it goes back for what was skipped" {
   scone = Product { ..bun, name: "Scone" }
-  plan = Plan.new([bun, helpers.loaf, scone], histories(["Quay"], []), friday)
+  plan = Plan.new([bun, helpers.loaf, scone], histories(["Quay"], []), friday, no_orders)
   expect after_in(plan, "{down}\r").0.line().product.name == "Scone"
   expect after_in(plan, "{down}\r\r").0.line().product.name == "Bun"
 }
@@ -159,7 +159,7 @@ test "the totals are held back until the last product is accepted, and then show
 // An approved bake of 1,234 buns, under this name for the product and its dough.
 fn approved_as(name: Str, smallest_grams: products.BatchGrams? = none) -> Plan {
   product = Product { ..bun, name, dough: products.Dough { ..bun.dough, name, smallest_grams } }
-  var plan = Plan.new([product], histories(["Quay"], []), friday)
+  var plan = Plan.new([product], histories(["Quay"], []), friday, no_orders)
   plan.restore(0, [1234], :accepted)
   plan
 }
@@ -196,7 +196,7 @@ test "no name is so long that it hides a figure, on any page" (
 }
 
 test "a sheet that's longer than the screen scrolls" {
-  var plan = Plan.new([bun], histories(["A", "B", "C", "D", "E", "F", "G"], []), friday)
+  var plan = Plan.new([bun], histories(["A", "B", "C", "D", "E", "F", "G"], []), friday, no_orders)
   plan.accept(0)
   expect not after_in(plan, "3").1.contains("SPARES")
   expect after_in(plan, "3{down.repeat(5)}").1.contains("SPARES")
