@@ -7,7 +7,7 @@ import ./advice
 import ./bake { Bake }
 import ./forecast { Outlook }
 import ./history
-import ./line { Line }
+import ./line { Line, Mismatch }
 import ./wording
 
 const heading = Style { dim: true }
@@ -26,6 +26,7 @@ pub fn show(line: Line, date: Date, selected_shop: Size) {
 }
 
 fn reason(line: Line, date: Date) -> Text {
+  if line.mismatch is some(mismatch) { return what_changed(mismatch) }
   doubt = line.doubt else return "The usual order looks about right."
   weekday = wording.weekday(date)
   days = line.forecasts.flat_map(forecast => forecast.days)
@@ -46,6 +47,11 @@ fn reason(line: Line, date: Date) -> Text {
       "{shop}'s records end on {wording.day_and_month(last_sale)}, over a week before this bake."
     :came_back(shop) => "This is back at {shop}, so set its figure."
     :run(shop, wanted, count) => "{shop} wanted {wanted.name} on its last {count} {weekday}s."
+  }
+}
+
+fn what_changed(mismatch: Mismatch) -> Text {
+  match mismatch {
     :setup_changed => "The tray size or the open shops have changed since you set this figure."
     :orders_changed => "The orders have changed since you set this figure."
     :orders_and_setup_changed =>

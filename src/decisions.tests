@@ -48,7 +48,7 @@ test "reordering the shops or the products moves nothing" {
 
 test "a new tray size has to be accepted again" {
   line = restored([Product { ..loaf, per_tray: 6 }], ["Quay", "Mill"]).lines[0]
-  expect line.is_waiting() and line.doubt == :setup_changed
+  expect line.is_waiting() and line.mismatch == :setup_changed
   expect line.bake.quantities == [11, 5] and line.bake.spares == 2
 }
 
@@ -60,10 +60,10 @@ test "so does a figure for which a shop has closed or opened" {
 }
 
 test "so does a figure whose ordered total has changed, and the shops keep their quantities" {
-  (per_tray, reason): (products.PerTray, line.Doubt) =
+  (per_tray, reason): (products.PerTray, line.Mismatch) =
     each((4, :orders_changed), (6, :orders_and_setup_changed))
   loaves = restored([Product { ..loaf, per_tray }], ["Quay", "Mill"], ["fri,Cafe,Loaf,3,"]).lines[0]
-  expect loaves.is_waiting() and loaves.doubt == reason
+  expect loaves.is_waiting() and loaves.mismatch == reason
   expect loaves.bake == Bake.of(per_tray, [11, 5], ordered: 3)
 }
 

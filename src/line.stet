@@ -20,9 +20,9 @@ pub type Doubt =
   | records_ended(shop: Text, last_sale: Date)
   | came_back(shop: Text)
   | run(shop: Text, wanted: Direction, days: Size)
-  | setup_changed
-  | orders_changed
-  | orders_and_setup_changed
+
+// Why a saved figure no longer fits. The setup is the tray size and the open shops.
+pub type Mismatch = setup_changed | orders_changed | orders_and_setup_changed
 
 pub type Status =
   | standing  // The usual order looks right, and hasn't been touched.
@@ -39,9 +39,10 @@ pub type Line {
   pub readonly doubt: Doubt?,
   pub readonly bake: Bake,
   pub readonly status: Status,
+  pub readonly mismatch: Mismatch? = none,  // stays on the card after the figure is touched
 }
   // The only figure that goes ahead unasked is a usual order that isn't in doubt.
-  claim if @status is :standing { @doubt is none and @bake == @usual }
+  claim if @status is :standing { @doubt is none and @mismatch is none and @bake == @usual }
   // Nor does it go ahead while any one shop has a run, however large the others are.
   claim if @status is :standing {
     every forecast in @forecasts { not ends_in_run(forecast.days, forecast.usual) }
@@ -55,8 +56,9 @@ pub type Line {
   // Every figure includes the customers' orders, which no decision changes.
   claim @bake.ordered == @usual.ordered and @suggested.ordered == @usual.ordered
   claim every method { @bake.ordered == old @bake.ordered }
-  // The owner's decisions change the figure, and never what it's a figure for.
+  // The owner's decisions change the figure, and never what it's a figure for or how it was judged.
   claim every method { @product == old @product and @forecasts == old @forecasts }
+  claim every method { @doubt == old @doubt }
   // Once a figure has waited, only accepting it lets it go ahead.
   claim every method {
     if @status is :standing { old @status is :standing }
@@ -326,7 +328,7 @@ pub fn Line.nudge(edit self, nudge: Nudge) {
 }
 
 // How a figure from earlier in the evening stands now.
-pub type Kept = changed | outdated(reason: Doubt) | accepted
+pub type Kept = changed | outdated(Mismatch) | accepted
 
 pub table status_of(kept: Kept) -> Status {
   :changed     => :changed
@@ -339,9 +341,9 @@ pub fn Line.restore(edit self, take quantities: List<Size>, kept: Kept) {
   require quantities.size == @forecasts.size
   claim @bake.quantities == quantities
   claim @status == status_of(kept)
-  claim @doubt == if kept is :outdated(reason) { reason } else { old @doubt }
+  claim @mismatch == if kept is :outdated(mismatch) { mismatch } else { old @mismatch }
 
   @status = status_of(kept)
   @bake = @bake.with_quantities(quantities)
-  if kept is :outdated(reason) { @doubt = reason }
+  if kept is :outdated(mismatch) { @mismatch = mismatch }
 }

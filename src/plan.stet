@@ -100,14 +100,16 @@ pub fn Plan.restore(edit self, at: Size, take quantities: List<Size>, kept: Kept
   @lines[at].restore(quantities, kept)
 }
 
-// Returns the positions of the lines, with those in doubt first and the highest stakes on top.
+// Returns the positions of the lines, with those in doubt or outdated first and the highest stakes
+// on top.
 pub fn Plan.queue(self) -> List<Size> {
   // Every product can be reached.
   claim result.size == @lines.size
   claim every at in 0..@lines.size { result.has(at) }
 
   List.filled_by(@lines.size, at => Size(at)).sorted_by(at => {
-    if @lines[at].doubt is none { (1, 0.0) } else { (0, -@lines[at].stakes()) }
+    line = @lines[at]
+    if line.doubt is none and line.mismatch is none { (1, 0.0) } else { (0, -line.stakes()) }
   })
 }
 
@@ -120,7 +122,8 @@ pub fn Plan.approved(self) -> List<Approved>? {
   // Nothing that's in doubt, or differs from the usual order, is baked without being accepted.
   claim if result is not none {
     every line in @lines {
-      line.status is :accepted or (line.doubt is none and line.bake == line.usual)
+      line.status is :accepted
+        or (line.doubt is none and line.mismatch is none and line.bake == line.usual)
     }
   }
 

@@ -73,7 +73,7 @@ test "an outdated figure says why it waits at every start, until a new one repla
   _ = evening("\r")
   replace_in_records("900,4", "900,6")
   _ = evening("")
-  expect reopen().app.plan.lines[1].doubt == :setup_changed
+  expect reopen().app.plan.lines[1].mismatch == :setup_changed
   _ = evening("+\r")
   line = reopen().app.plan.lines[1]
   expect line.status is :accepted and line.bake.quantities == [11, 5]
