@@ -7,19 +7,7 @@ import ./forecast { Direction, Forecast, ends_in_run }
 import ./history { Day, History }
 import ./products { Product }
 import ./shops { is_closed }
-
-// Why the usual order can't simply stand.
-pub type Doubt =
-  | too_few
-  | too_many
-  | badly_shared
-  | never_delivered
-  | untried_weekday(shop: Text)
-  | no_records(shop: Text)
-  | stopped(shop: Text, last_had: Date)
-  | records_ended(shop: Text, last_sale: Date)
-  | came_back(shop: Text)
-  | run(shop: Text, wanted: Direction, days: Size)
+import ./doubt
 
 // Why a saved figure no longer fits. The setup is the tray size and the open shops.
 pub type Mismatch = setup_changed | orders_changed | orders_and_setup_changed
@@ -36,7 +24,7 @@ pub type Line {
   pub readonly forecasts: List<Forecast>,  // for each shop that's open
   pub readonly usual: Bake,
   pub readonly suggested: Bake,
-  pub readonly doubt: Doubt?,
+  pub readonly doubt: doubt.Doubt?,
   pub readonly bake: Bake,
   pub readonly status: Status,
   pub readonly mismatch: Mismatch? = none,  // stays on the card after the figure is touched
@@ -94,14 +82,14 @@ pub fn Line.new(product: Product, histories: [History], date: Date, book: Book) 
   // No shop is sent a product unasked, unless it has had some in the last week.
   claim every at, history in histories.filter(history => history.shop.hours_on(date) is not none) {
     if result.status is :standing and result.bake.quantities[at] > 0 {
-      had_in_last_week(history, product.name, date)
+      doubt.had_in_last_week(history, product.name, date)
     }
   }
 
   // A card never argues from the figures while it suggests some for a shop that had none last week.
   claim every at, history in histories.filter(history => history.shop.hours_on(date) is not none) {
     if result.doubt is some(:too_few | :too_many | :badly_shared | :run(_, _, _)) {
-      result.suggested.quantities[at] == 0 or had_in_last_week(history, product.name, date)
+      result.suggested.quantities[at] == 0 or doubt.had_in_last_week(history, product.name, date)
     }
   }
 
@@ -113,8 +101,8 @@ pub fn Line.new(product: Product, histories: [History], date: Date, book: Book) 
   doubt = if open.is_empty() {
     none
   } else {
-    missing_evidence(product, histories, forecasts, book)
-      else order_doubt(product, open, forecasts, usual, suggested, date)
+    doubt.missing_evidence(product, histories, forecasts, book)
+      else doubt.order_doubt(product, open, forecasts, usual, suggested, date)
   }
 
   (bake, status): (Bake, Status) = if doubt is none {
@@ -150,133 +138,9 @@ pub spec fn open_shops(histories: [History], date: Date) -> [Text] {
   histories.filter(history => not is_closed(history.shop, date)).map(history => history.shop.name)
 }
 
-spec fn had_in_last_week(history: History, product: Str, date: Date) -> Bool {
-  any day in history.days {
-    1 <= time.days_between(day.date, date) <= 7 and day.sales.has(product)
-  }
-}
-
-fn missing_evidence(
-  product: Product,
-  histories: [History],
-  forecasts: [Forecast],
-  book: Book,
-) -> Doubt? {
-  was_delivered = histories.any(history => history.days.any(day => day.sales.has(product.name)))
-  if not was_delivered and not book.wholesale.has(product.name) { return :never_delivered }
-
-  forecasts
-    .filter_map(forecast => match forecast.basis {
-      :no_records => Doubt.no_records(forecast.shop)
-      :other_weekdays => Doubt.untried_weekday(forecast.shop)
-      :same_weekday | :run(_) | :not_stocked => none
-    })
-    .first()
-}
-
-fn order_doubt(
-  product: Product,
-  open: [History],
-  forecasts: [Forecast],
-  usual: Bake,
-  suggested: Bake,
-  date: Date,
-) -> Doubt? {
-  doubt = try (first_stock_change(product, open, usual, usual, date)
-    else first_run(forecasts)
-    else misfit(usual, suggested, forecasts))
-
-  // A product that waits starts at the suggestion, which may restart it where it has stopped.
-  first_stock_change(product, open, usual, suggested, date) else doubt
-}
-
-// The usual order takes weeks to follow a change in what a shop stocks, so it's checked against the
-// last week, along with the figure that's `offered`.
-fn first_stock_change(
-  product: Product,
-  open: [History],
-  usual: Bake,
-  offered: Bake,
-  date: Date,
-) -> Doubt? {
-  require usual.quantities.size == open.size and offered.quantities.size == open.size
-  claim result is none | some(:stopped(_, _) | :records_ended(_, _) | :came_back(_))
-  claim (result is none) == every shop, history in open {
-    (usual.quantities[shop] + offered.quantities[shop] == 0
-        or had_in_last_week(history, product.name, date))
-      and (usual.quantities[shop] > 0 or comeback(history, product.name, date) is none)
-  }
-
-  for shop, history in open {
-    is_usual = usual.quantities[shop] > 0
-    is_sent = is_usual or offered.quantities[shop] > 0
-    if is_sent and stoppage(history, product.name, date) is some(doubt) { return doubt }
-    if not is_usual and comeback(history, product.name, date) is some(doubt) { return doubt }
-  }
-
-  none
-}
-
-fn stoppage(history: History, product: Str, date: Date) -> Doubt? {
-  if history.days.any(day => is_in_last_week(day, date) and day.sales.has(product)) { return none }
-  last_had = history.days.last_where(day => day.sales.has(product))
-    else panic("a usual order or a suggestion comes from deliveries")
-  latest = history.days[history.days.size - 1]
-  if is_in_last_week(latest, date) {
-    :stopped(history.shop.name, last_had.date)
-  } else {
-    :records_ended(history.shop.name, latest.date)
-  }
-}
-
-fn comeback(history: History, product: Str, date: Date) -> Doubt? {
-  latest = try history.days.last()
-  if not (is_in_last_week(latest, date) and latest.sales.has(product)) { return none }
-
-  // A weekly special had at least as many outings before, so it isn't asked about after each one.
-  before = history.days.count(day => is_in_fortnight_before(day, date) and day.sales.has(product))
-  lately = history.days.count(day => is_in_last_week(day, date) and day.sales.has(product))
-  if before < lately { :came_back(history.shop.name) } else { none }
-}
-
-fn is_in_last_week(day: Day, bake_date: Date) -> Bool {
-  1 <= time.days_between(day.date, bake_date) <= 7
-}
-
-// The fourteen dates before the last week.
-fn is_in_fortnight_before(day: Day, bake_date: Date) -> Bool {
-  8 <= time.days_between(day.date, bake_date) <= 21
-}
-
-// Each shop is judged by itself, so that large ones can't hide a small one.
-fn first_run(forecasts: [Forecast]) -> Doubt? {
-  for forecast in forecasts {
-    if forecast.basis is :run(wanted) { return :run(forecast.shop, wanted, forecast.days.size) }
-  }
-
-  none
-}
-
-// A few weeks of sales are noisy, and more so for a big seller. So a change has to save half a tray
-// of waste, and a twentieth of the usual bake. Customers are left out of that, or a large order
-// would hide a shop's problem.
-fn misfit(usual: Bake, suggested: Bake, forecasts: [Forecast]) -> Doubt? {
-  shops_alone = Bake.of(usual.per_tray, usual.quantities)
-  enough = max(F64(usual.per_tray) / 2.0, F64(shops_alone.pieces()) / 20.0)
-
-  // A gain of exactly enough counts, even if rounding has shaved it.
-  if gain(usual, suggested, forecasts) < enough - 1e-9 { return none }
-  if usual.trays == suggested.trays { return :badly_shared }
-  if usual.trays < suggested.trays { :too_few } else { :too_many }
-}
-
-fn gain(usual: Bake, suggested: Bake, forecasts: [Forecast]) -> F64 {
-  advice.loss(usual, forecasts) - advice.loss(suggested, forecasts)
-}
-
 // How much better the suggestion is than the usual order, in trays of waste.
 pub fn Line.stakes(self) -> F64 {
-  gain(@usual, @suggested, @forecasts) / F64(@product.per_tray)
+  doubt.gain(@usual, @suggested, @forecasts) / F64(@product.per_tray)
 }
 
 pub fn Line.is_waiting(self) -> Bool { @status is :proposed | :changed | :outdated }
