@@ -27,6 +27,11 @@ pub fn loss(bake: Bake, forecasts: [Forecast]) -> F64 {
   likely.waste + F64(shortage_weight) * likely.shortage
 }
 
+// How much loss the suggestion saves.
+pub fn gain(usual: Bake, suggested: Bake, forecasts: [Forecast]) -> F64 {
+  loss(usual, forecasts) - loss(suggested, forecasts)
+}
+
 // Returns the bake with the least loss, of those that include the `ordered` pieces.
 pub fn suggest(per_tray: PerTray, forecasts: [Forecast], ordered: Size) -> Bake {
   claim result.per_tray == per_tray and result.quantities.size == forecasts.size

@@ -1,10 +1,9 @@
-import time
+// Judges whether a product's usual order can go ahead unasked, and if not, which reason to give.
+import time { Date }
 import ./advice
-import ./bake
-import ./customers
-import ./forecast
-import ./history
-import ./products
+import ./bake { Bake }
+import ./forecast { Direction, Forecast }
+import ./history { Day, History }
 
 // Why the usual order can't simply stand.
 pub type Doubt =
@@ -14,27 +13,41 @@ pub type Doubt =
   | never_delivered
   | untried_weekday(shop: Text)
   | no_records(shop: Text)
-  | stopped(shop: Text, last_had: time.Date)
-  | records_ended(shop: Text, last_sale: time.Date)
+  | stopped(shop: Text, last_had: Date)
+  | records_ended(shop: Text, last_sale: Date)
   | came_back(shop: Text)
-  | run(shop: Text, wanted: forecast.Direction, days: Size)
+  | run(shop: Text, wanted: Direction, days: Size)
 
-pub spec fn had_in_last_week(history: history.History, product: Str, date: time.Date) -> Bool {
-  any day in history.days {
-    1 <= time.days_between(day.date, date) <= 7 and day.sales.has(product)
-  }
+// What one product's usual order is judged on.
+pub data Evidence {
+  product: Str,
+  date: Date,
+  is_wholesale: Bool,
+  all_shops: [History],
+  open_shops: [History],
+  forecasts: [Forecast],  // for each shop that's open
+  usual: read Bake,
+  suggested: read Bake,
 }
 
-pub fn missing_evidence(
-  product: products.Product,
-  histories: [history.History],
-  forecasts: [forecast.Forecast],
-  book: customers.Book,
-) -> Doubt? {
-  was_delivered = histories.any(history => history.days.any(day => day.sales.has(product.name)))
-  if not was_delivered and not book.wholesale.has(product.name) { return :never_delivered }
+// The reasons rank as in NOTES.md: little to go on, a change of stock, a run, and then a misfit.
+pub fn Evidence.doubt(self) -> Doubt? {
+  if @open_shops.is_empty() { return none }
+  if @first_gap() is some(gap) { return gap }
 
-  forecasts
+  // If the usual order goes ahead, it doesn't matter where the suggestion would restart the
+  // product.
+  from_figures = @first_run() else @misfit()
+  if from_figures is none and not @is_usual_stale() { return none }
+  @first_stock_change() else from_figures
+}
+
+// Looks for a sign that there's too little to go on.
+fn Evidence.first_gap(self) -> Doubt? {
+  was_delivered = @all_shops.any(history => history.days.any(day => day.sales.has(@product)))
+  if not was_delivered and not @is_wholesale { return :never_delivered }
+
+  @forecasts
     .filter_map(forecast => match forecast.basis {
       :no_records => Doubt.no_records(forecast.shop)
       :other_weekdays => Doubt.untried_weekday(forecast.shop)
@@ -43,50 +56,50 @@ pub fn missing_evidence(
     .first()
 }
 
-pub fn order_doubt(
-  product: products.Product,
-  open: [history.History],
-  forecasts: [forecast.Forecast],
-  usual: bake.Bake,
-  suggested: bake.Bake,
-  date: time.Date,
-) -> Doubt? {
-  doubt = try (first_stock_change(product, open, usual, usual, date)
-    else first_run(forecasts)
-    else misfit(usual, suggested, forecasts))
-
-  // A product that waits starts at the suggestion, which may restart it where it has stopped.
-  first_stock_change(product, open, usual, suggested, date) else doubt
-}
-
 // The usual order takes weeks to follow a change in what a shop stocks, so it's checked against the
-// last week, along with the figure that's `offered`.
-fn first_stock_change(
-  product: products.Product,
-  open: [history.History],
-  usual: bake.Bake,
-  offered: bake.Bake,
-  date: time.Date,
-) -> Doubt? {
-  require usual.quantities.size == open.size and offered.quantities.size == open.size
-  claim result is none | some(:stopped(_, _) | :records_ended(_, _) | :came_back(_))
-  claim (result is none) == every shop, history in open {
-    (usual.quantities[shop] + offered.quantities[shop] == 0
-        or had_in_last_week(history, product.name, date))
-      and (usual.quantities[shop] > 0 or comeback(history, product.name, date) is none)
+// last week.
+fn Evidence.is_usual_stale(self) -> Bool {
+  require @usual.quantities.size == @open_shops.size
+  claim (not result) == every shop, history in @open_shops {
+    if @usual.quantities[shop] > 0 {
+      had_in_last_week(history, @product, @date)
+    } else {
+      comeback(history, @product, @date) is none
+    }
   }
 
-  for shop, history in open {
-    is_usual = usual.quantities[shop] > 0
-    is_sent = is_usual or offered.quantities[shop] > 0
-    if is_sent and stoppage(history, product.name, date) is some(doubt) { return doubt }
-    if not is_usual and comeback(history, product.name, date) is some(doubt) { return doubt }
+  for shop, history in @open_shops {
+    is_usual = @usual.quantities[shop] > 0
+    if is_usual and stoppage(history, @product, @date) is not none { return true }
+    if not is_usual and comeback(history, @product, @date) is not none { return true }
+  }
+
+  false
+}
+
+// A product that waits starts at the suggestion, so it also counts as stopped wherever that would
+// restart it.
+fn Evidence.first_stock_change(self) -> Doubt? {
+  require @usual.quantities.size == @open_shops.size
+  require @suggested.quantities.size == @open_shops.size
+  claim result is none | some(:stopped(_, _) | :records_ended(_, _) | :came_back(_))
+  claim (result is none) == every shop, history in @open_shops {
+    (@usual.quantities[shop] + @suggested.quantities[shop] == 0
+        or had_in_last_week(history, @product, @date))
+      and (@usual.quantities[shop] > 0 or comeback(history, @product, @date) is none)
+  }
+
+  for shop, history in @open_shops {
+    is_usual = @usual.quantities[shop] > 0
+    is_sent = is_usual or @suggested.quantities[shop] > 0
+    if is_sent and stoppage(history, @product, @date) is some(doubt) { return doubt }
+    if not is_usual and comeback(history, @product, @date) is some(doubt) { return doubt }
   }
 
   none
 }
 
-fn stoppage(history: history.History, product: Str, date: time.Date) -> Doubt? {
+fn stoppage(history: History, product: Str, date: Date) -> Doubt? {
   if history.days.any(day => is_in_last_week(day, date) and day.sales.has(product)) { return none }
   last_had = history.days.last_where(day => day.sales.has(product))
     else panic("a usual order or a suggestion comes from deliveries")
@@ -98,7 +111,7 @@ fn stoppage(history: history.History, product: Str, date: time.Date) -> Doubt? {
   }
 }
 
-fn comeback(history: history.History, product: Str, date: time.Date) -> Doubt? {
+fn comeback(history: History, product: Str, date: Date) -> Doubt? {
   latest = try history.days.last()
   if not (is_in_last_week(latest, date) and latest.sales.has(product)) { return none }
 
@@ -108,18 +121,18 @@ fn comeback(history: history.History, product: Str, date: time.Date) -> Doubt? {
   if before < lately { :came_back(history.shop.name) } else { none }
 }
 
-fn is_in_last_week(day: history.Day, bake_date: time.Date) -> Bool {
+fn is_in_last_week(day: Day, bake_date: Date) -> Bool {
   1 <= time.days_between(day.date, bake_date) <= 7
 }
 
 // The fourteen dates before the last week.
-fn is_in_fortnight_before(day: history.Day, bake_date: time.Date) -> Bool {
+fn is_in_fortnight_before(day: Day, bake_date: Date) -> Bool {
   8 <= time.days_between(day.date, bake_date) <= 21
 }
 
 // Each shop is judged by itself, so that large ones can't hide a small one.
-fn first_run(forecasts: [forecast.Forecast]) -> Doubt? {
-  for forecast in forecasts {
+fn Evidence.first_run(self) -> Doubt? {
+  for forecast in @forecasts {
     if forecast.basis is :run(wanted) { return :run(forecast.shop, wanted, forecast.days.size) }
   }
 
@@ -129,16 +142,18 @@ fn first_run(forecasts: [forecast.Forecast]) -> Doubt? {
 // A few weeks of sales are noisy, and more so for a big seller. So a change has to save half a tray
 // of waste, and a twentieth of the usual bake. Customers are left out of that, or a large order
 // would hide a shop's problem.
-fn misfit(usual: bake.Bake, suggested: bake.Bake, forecasts: [forecast.Forecast]) -> Doubt? {
-  shops_alone = bake.Bake.of(usual.per_tray, usual.quantities)
-  enough = max(F64(usual.per_tray) / 2.0, F64(shops_alone.pieces()) / 20.0)
+fn Evidence.misfit(self) -> Doubt? {
+  shops_alone = Bake.of(@usual.per_tray, @usual.quantities)
+  enough = max(F64(@usual.per_tray) / 2.0, F64(shops_alone.pieces()) / 20.0)
 
   // A gain of exactly enough counts, even if rounding has shaved it.
-  if gain(usual, suggested, forecasts) < enough - 1e-9 { return none }
-  if usual.trays == suggested.trays { return :badly_shared }
-  if usual.trays < suggested.trays { :too_few } else { :too_many }
+  if advice.gain(@usual, @suggested, @forecasts) < enough - 1e-9 { return none }
+  if @usual.trays == @suggested.trays { return :badly_shared }
+  if @usual.trays < @suggested.trays { :too_few } else { :too_many }
 }
 
-pub fn gain(usual: bake.Bake, suggested: bake.Bake, forecasts: [forecast.Forecast]) -> F64 {
-  advice.loss(usual, forecasts) - advice.loss(suggested, forecasts)
+pub spec fn had_in_last_week(history: History, product: Str, date: Date) -> Bool {
+  any day in history.days {
+    1 <= time.days_between(day.date, date) <= 7 and day.sales.has(product)
+  }
 }

@@ -1,13 +1,13 @@
-// One product's place in the queue: why it's there, and what the owner has done about it.
+// One product's place in the queue: its figures, and what the owner has done about them.
 import time { Date }
 import ./advice
 import ./bake { Bake }
 import ./customers { Book }
-import ./forecast { Direction, Forecast, ends_in_run }
-import ./history { Day, History }
+import ./doubt { Doubt, Evidence, had_in_last_week }
+import ./forecast { Forecast, ends_in_run }
+import ./history { History }
 import ./products { Product }
 import ./shops { is_closed }
-import ./doubt
 
 // Why a saved figure no longer fits. The setup is the tray size and the open shops.
 pub type Mismatch = setup_changed | orders_changed | orders_and_setup_changed
@@ -24,7 +24,7 @@ pub type Line {
   pub readonly forecasts: List<Forecast>,  // for each shop that's open
   pub readonly usual: Bake,
   pub readonly suggested: Bake,
-  pub readonly doubt: doubt.Doubt?,
+  pub readonly doubt: Doubt?,
   pub readonly bake: Bake,
   pub readonly status: Status,
   pub readonly mismatch: Mismatch? = none,  // stays on the card after the figure is touched
@@ -58,10 +58,8 @@ pub fn Line.new(product: Product, histories: [History], date: Date, book: Book) 
   claim result.status == if result.doubt is none { :standing } else { :proposed }
 
   // Each open shop's forecast is made from its own history of this product.
-  claim result.forecasts
-    == histories
-      .filter(history => history.shop.hours_on(date) is not none)
-      .map(history => Forecast.of(history, product.name, date))
+  spec open_histories = histories.filter(history => history.shop.hours_on(date) is not none)
+  claim result.forecasts == open_histories.map(history => Forecast.of(history, product.name, date))
   claim result.forecasts.map(forecast => forecast.shop) == open_shops(histories, date)
 
   // A figure that rests on no records, or on other weekdays, never goes ahead unasked.
@@ -80,16 +78,16 @@ pub fn Line.new(product: Product, histories: [History], date: Date, book: Book) 
   }
 
   // No shop is sent a product unasked, unless it has had some in the last week.
-  claim every at, history in histories.filter(history => history.shop.hours_on(date) is not none) {
+  claim every at, history in open_histories {
     if result.status is :standing and result.bake.quantities[at] > 0 {
-      doubt.had_in_last_week(history, product.name, date)
+      had_in_last_week(history, product.name, date)
     }
   }
 
   // A card never argues from the figures while it suggests some for a shop that had none last week.
-  claim every at, history in histories.filter(history => history.shop.hours_on(date) is not none) {
+  claim every at, history in open_histories {
     if result.doubt is some(:too_few | :too_many | :badly_shared | :run(_, _, _)) {
-      result.suggested.quantities[at] == 0 or doubt.had_in_last_week(history, product.name, date)
+      result.suggested.quantities[at] == 0 or had_in_last_week(history, product.name, date)
     }
   }
 
@@ -98,13 +96,18 @@ pub fn Line.new(product: Product, histories: [History], date: Date, book: Book) 
   ordered = book.total(product.name)
   usual = Bake.of(product.per_tray, forecasts.map(forecast => forecast.usual), ordered)
   suggested = advice.suggest(product.per_tray, forecasts, ordered)
-  doubt = if open.is_empty() {
-    none
-  } else {
-    doubt.missing_evidence(product, histories, forecasts, book)
-      else doubt.order_doubt(product, open, forecasts, usual, suggested, date)
+  evidence = Evidence {
+    product: product.name,
+    date,
+    is_wholesale: book.wholesale.has(product.name),
+    all_shops: histories,
+    open_shops: open,
+    forecasts,
+    usual,
+    suggested,
   }
 
+  doubt = evidence.doubt()
   (bake, status): (Bake, Status) = if doubt is none {
     (usual, :standing)
   } else {
@@ -140,7 +143,7 @@ pub spec fn open_shops(histories: [History], date: Date) -> [Text] {
 
 // How much better the suggestion is than the usual order, in trays of waste.
 pub fn Line.stakes(self) -> F64 {
-  doubt.gain(@usual, @suggested, @forecasts) / F64(@product.per_tray)
+  advice.gain(@usual, @suggested, @forecasts) / F64(@product.per_tray)
 }
 
 pub fn Line.is_waiting(self) -> Bool { @status is :proposed | :changed | :outdated }

@@ -1,5 +1,5 @@
+import ./doubt { Doubt }
 import ./helpers { book_of, bun, date, friday, fridays, histories, loaf, no_orders }
-import ./doubt
 
 // Buns come ten to a tray. Each shop has had the same three Fridays running.
 fn bun_line(quay: Str, mill: Str, booked: [Text] = []) -> Line {
@@ -13,14 +13,14 @@ test "a usual order that's about right stands" {
 }
 
 test "an order that sells out early waits, with more suggested" {
-  (quay, doubt, wanted): (Str, doubt.Doubt, Size) =
+  (quay, doubt, wanted): (Str, Doubt, Size) =
     each(("20,0,13:00", :run("Quay", :more, 3), 40), ("40,0,16:00", :too_few, 50))
   line = bun_line(quay, "20,1,")
   expect line.doubt == doubt and line.is_waiting() and line.bake == Bake.of(10, [wanted, 19])
 }
 
 test "an order that's mostly left over waits, with less suggested" {
-  (quay, doubt, wanted): (Str, doubt.Doubt, Size) =
+  (quay, doubt, wanted): (Str, Doubt, Size) =
     each(("30,21,", :run("Quay", :less, 3), 9), ("40,11,", :too_many, 29))
   line = bun_line(quay, "20,1,")
   expect line.doubt == doubt and line.bake == Bake.of(10, [wanted, 19])
@@ -127,7 +127,7 @@ test "the first shop with a run is named, unless some shop has stopped or has no
     + fridays("Mill", "Bun", ["20,1,", "20,9,", "20,9,"])
     + fridays("Pier", "Bun", ["20,0,13:00"; 3])
     + until_christmas("Dock", "20,1,")
-  (fourth, doubt): (List<Str>, doubt.Doubt) = each(
+  (fourth, doubt): (List<Str>, Doubt) = each(
     ([], :run("Mill", :less, 2)),
     (["Dock"], :records_ended("Dock", date("2026-12-25"))),
     (["Lane"], :no_records("Lane")),
@@ -138,7 +138,7 @@ test "the first shop with a run is named, unless some shop has stopped or has no
 }
 
 test "a suggested restart is the reason for a product that waits, but makes none wait" {
-  (quay, doubt): (Str, doubt.Doubt?) =
+  (quay, doubt): (Str, Doubt?) =
     each(("2000,1,", none), ("20,0,13:00", :stopped("Mill", date("2026-12-18"))))
   rows = fridays("Quay", "Bun", [quay; 3])
     + fridays("Mill", "Bun", ["20,1,", "0,0,", "0,0,"])

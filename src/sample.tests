@@ -1,7 +1,7 @@
+import ./doubt { Doubt }
 import ./helpers { friday, squeezed }
 import ./plan { Plan }
 import ./sheets
-import ./doubt
 
 fn sample_plan(date: Date) -> Plan {
   texts = Map.of_pairs(files(date))
@@ -21,7 +21,7 @@ test "the queue finds the planted mistakes, and its suggestions do better on new
   expect plan.waiting_count() <= 7 and plan.book.has_orders()
 
   // About a third of the brioche is left over, which makes a run on three weekdays.
-  brioche: doubt.Doubt = if date.weekday() is 3 | 5 | 7 {
+  brioche: Doubt = if date.weekday() is 3 | 5 | 7 {
     :run("High Street", :less, 3)
   } else {
     :too_many
