@@ -59,42 +59,55 @@ pub fn Forecast.of(history: History, product: Str, bake_date: Date) -> Forecast 
 
   shop = history.shop.name
   if history.days.is_empty() { return Forecast { shop, basis: :no_records } }
-  first = history.days.find_where(day => day.sales.has(product))
+  usual = usual_order(history.days, product, bake_date)
     else return Forecast { shop, basis: :not_stocked }
 
-  // The days before its first delivery don't count as orders of nothing.
-  since_first = history.days[first..]
-  tried = on_weekday(since_first, bake_date)
-  ordered_on: [Day] = if tried.is_empty() { since_first } else { tried }
-  orders = ordered_on.last_items(recent_orders).map(day => delivered_on(day, product))
-  if orders.all(order => order == 0) { return Forecast { shop, basis: :not_stocked } }
+  days_on_weekday = on_weekday(history.days, bake_date)
+  pace = demand.pace_of(days_on_weekday, product) else demand.pace_of(history.days, product)
+  demands = demand_on(days_on_weekday, product, pace)
+  proof holds_for_all_days(demands, history.days, product, bake_date, sold, minutes)
+  if demands.is_empty() {
+    Forecast { shop, basis: :other_weekdays, usual, days: demand_on(history.days, product, pace) }
+  } else if latest_run(demands, usual) is some((direction, start)) {
+    Forecast { shop, basis: :run(direction), usual, days: demands[start..] }
+  } else {
+    Forecast { shop, basis: :same_weekday, usual, days: demands }
+  }
+}
 
-  same_weekday = on_weekday(history.days, bake_date)
-  prove identical(same_weekday, weekdays)
-  prove every day in same_weekday {
-    any at in 0..history.days.size { identical(history.days[at], day) }
+// Returns none if the shop has never had the product, or its recent orders were all for nothing.
+fn usual_order(days: [Day], product: Str, bake_date: Date) -> Size? {
+  // The days before its first delivery don't count as orders of nothing.
+  since_launch = days[try days.find_where(day => day.sales.has(product))..]
+  on_weekday_since_launch = on_weekday(since_launch, bake_date)
+  orders = latest_orders(
+    if on_weekday_since_launch.is_empty() { since_launch } else { on_weekday_since_launch },
+    product,
+  )
+  if orders.all(order => order == 0) { none } else { usual_of(orders) }
+}
+
+fn latest_orders(days: [Day], product: Str) -> List<Size> {
+  days.last_items(recent_orders).map(day => delivered_on(day, product))
+}
+
+fn delivered_on(day: Day, product: Str) -> Size {
+  if day.sales.get(product) is some(sales) { sales.delivered() } else { 0 }
+}
+
+// Until there are enough orders to have a middle one, the latest is the usual one.
+fn usual_of(orders: [Size]) -> Size {
+  require 1 <= orders.size <= recent_orders
+  claim if orders is [a, b, c] {
+    result == max(min(a, b), min(max(a, b), c))
+  } else {
+    result == orders[orders.size - 1]
   }
 
-  pace = demand.pace_of(same_weekday, product) else demand.pace_of(history.days, product)
-  usual = usual_of(orders)
-  if tried.is_empty() {
-    prove every day in since_first { day.date.weekday() != bake_date.weekday() }
-    prove every at, day in history.days { at < first or identical(day, since_first[at - first]) }
-    prove every day in weekdays { not day.sales.has(product) }
-    Forecast { shop, basis: :other_weekdays, usual, days: demand_on(history.days, product, pace) }
+  if orders.size < recent_orders {
+    orders[orders.size - 1]
   } else {
-    days = demand_on(same_weekday, product, pace)
-    prove every used in days { is_recorded(used, history.days, product) }
-    prove every used in days { is_paced(used, same_weekday, sold, minutes) }
-    match latest_run(days, usual) {
-      some((direction, start)) => Forecast {
-        shop,
-        basis: :run(direction),
-        usual,
-        days: days[start..],
-      }
-      none => Forecast { shop, basis: :same_weekday, usual, days }
-    }
+    orders.sorted()[orders.size / 2]
   }
 }
 
@@ -136,6 +149,25 @@ fn demand_on(days: [Day], product: Str, pace: demand.Pace?) -> List<Demand> {
   days.filter_map(day => Demand.estimate(day.date, day.hours, try day.sales.get(product), pace))
 }
 
+// `demand_on` vouches only for the days that it's given. One weekday's are among all the days, so
+// this carries its claims over to the whole history.
+proof fn holds_for_all_days(
+  demands: [Demand],
+  days: [Day],
+  product: Str,
+  date: Date,
+  sold: Int,
+  minutes: Int,
+) {
+  spec weekdays = days.filter(day => day.date.weekday() == date.weekday())
+
+  require every used in demands { is_recorded(used, weekdays, product) }
+  require every used in demands { is_paced(used, weekdays, sold, minutes) }
+
+  claim every used in demands { is_recorded(used, days, product) }
+  claim every used in demands { is_paced(used, days, sold, minutes) }
+}
+
 // Whether the latest two days are both far off a usual order, in the same direction.
 pub spec fn ends_in_run(days: [Demand], usual: Int) -> Bool {
   if usual == 0 or days.size < 2 { return false }
@@ -170,26 +202,6 @@ spec fn dates_of(used: [Demand]) -> [Date] { used.map(day => day.date) }
 
 spec fn delivery_dates(days: [Day], product: Str) -> [Date] {
   days.filter(day => day.sales.has(product)).map(day => day.date)
-}
-
-fn delivered_on(day: Day, product: Str) -> Size {
-  if day.sales.get(product) is some(sales) { sales.delivered() } else { 0 }
-}
-
-// Until there are enough orders to have a middle one, the latest is the usual one.
-fn usual_of(orders: [Size]) -> Size {
-  require 1 <= orders.size <= recent_orders
-  claim if orders is [a, b, c] {
-    result == max(min(a, b), min(max(a, b), c))
-  } else {
-    result == orders[orders.size - 1]
-  }
-
-  if orders.size < recent_orders {
-    orders[orders.size - 1]
-  } else {
-    orders.sorted()[orders.size / 2]
-  }
 }
 
 pub fn Forecast.is_known(self) -> Bool { not @days.is_empty() }
