@@ -4,18 +4,31 @@ import unicode
 // The first column holds names, and the rest hold numbers.
 pub data Section { title: Text, headings: List<Text>, rows: List<List<Text>> }
 
+pub data Column { heading: Text, cells: List<Text> }
+
+pub fn Column.new(heading: Str, take cells: List<Text>) -> Column { Column { heading, cells } }
+
 // Leaves out each row whose first number is 0, since there's nothing to make or to pack.
-pub fn Section.of(title: Str, headings: [Text], rows: [List<Text>]) -> Section {
-  proved require headings.size >= 2 and every row in rows { row.size == headings.size }
-  proved require rows.all_distinct(row => row[0])
-  claim result.title == title and result.lists_only(rows.map(row => row[0]))
-  claim every row in rows {
-    every column in 1..row.size {
-      result.cell(row[0], column) == if row[1] == "0" { "0" } else { row[column] }
+pub fn Section.of(title: Str, columns: [Column]) -> Section {
+  proved require columns.size >= 2 and columns[0].cells.all_distinct(name => name)
+  proved require every column in columns { column.cells.size == columns[0].cells.size }
+  proved require columns.all_distinct(column => column.heading)
+  claim result.title == title and result.headings == columns.map(column => column.heading)
+  claim result.lists_only(columns[0].cells)
+  claim every row, name in columns[0].cells {
+    every at in 1..columns.size {
+      result.cell(name, columns[at].heading)
+        == if columns[1].cells[row] == "0" { "0" } else { columns[at].cells[row] }
     }
   }
 
-  Section { title, headings, rows: rows.filter(row => row[1] != "0") }
+  listed =
+    List.filled_by(columns[0].cells.size, row => row).filter(row => columns[1].cells[row] != "0")
+  Section {
+    title,
+    headings: columns.map(column => column.heading),
+    rows: listed.map(row => columns.map(column => column.cells[row])),
+  }
 }
 
 // A screen has only so many `columns`, and there a long name gives way, so that no number is cut.
@@ -51,13 +64,14 @@ pub spec fn Section.lists_only(self, names: [Text]) -> Bool {
   }
 }
 
-// What's written in this column of the row for `name`. What isn't listed reads as 0.
-pub spec fn Section.cell(self, name: Str, column: Size) -> Str {
+// What's written under this heading in the row for `name`. What isn't listed reads as 0.
+pub spec fn Section.cell(self, name: Str, heading: Str) -> Str {
   at = @rows.find_where(row => row.first() == name) else return "0"
+  column = @headings.find_where(each => each == heading) else return ""
   @rows[at].get(column) else ""
 }
 
 // A cell that isn't a whole number reads as -1, which no claim accepts.
-pub spec fn Section.number(self, name: Str, column: Size) -> Int {
-  parsed_int(@cell(name, column)) else -1
+pub spec fn Section.number(self, name: Str, heading: Str) -> Int {
+  parsed_int(@cell(name, heading)) else -1
 }

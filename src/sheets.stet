@@ -2,17 +2,11 @@
 // each customer.
 import time { Date }
 import ./customers { Pickup }
-import ./mixing { Mix, Approved, dough_for, last_batch_for }
+import ./mixing { Approved, dough_for, last_batch_for }
 import ./plan { Plan }
 import ./products { Dough, has_clear_names }
-import ./section { Section }
+import ./section { Column, Section }
 import ./wording { is_weight, kilograms }
-
-// MIXING has this column only if some dough's last batch is less than full.
-const last_batch_column = 3
-
-// BAKING has this column only if some customer has an order.
-const ordered_column = 4
 
 pub type Sheets {
   date: Date,
@@ -61,10 +55,10 @@ pub fn Sheets.of(plan: Plan) -> Sheets? {
   // Read off the sheets, what's packed plus the spares is exactly the trays that are baked.
   claim if result is some(sheets) {
     every line in plan.lines {
-      sheets.packing.sum(list => list.number(line.product.name, 1))
-          + sheets.pickups.sum(list => list.number(line.product.name, 1))
-          + sheets.spares.number(line.product.name, 1)
-        == sheets.baking.number(line.product.name, 1) * line.product.per_tray
+      sheets.packing.sum(list => list.number(line.product.name, "Pieces"))
+          + sheets.pickups.sum(list => list.number(line.product.name, "Pieces"))
+          + sheets.spares.number(line.product.name, "Pieces")
+        == sheets.baking.number(line.product.name, "Trays") * line.product.per_tray
     }
   }
 
@@ -96,15 +90,17 @@ pub fn Sheets.of(plan: Plan) -> Sheets? {
   }
 
   prove every item in approved {
-    sheets.packing.sum(list => list.number(item.product.name, 1)) == item.bake.quantities.sum()
+    sheets.packing.sum(list => list.number(item.product.name, "Pieces"))
+      == item.bake.quantities.sum()
   } by {
-    prove sheets.packing.map(list => list.number(item.product.name, 1)) == item.bake.quantities
+    prove sheets.packing.map(list => list.number(item.product.name, "Pieces"))
+      == item.bake.quantities
   }
 
   prove every item in approved {
-    sheets.pickups.sum(list => list.number(item.product.name, 1)) == item.bake.ordered
+    sheets.pickups.sum(list => list.number(item.product.name, "Pieces")) == item.bake.ordered
   } by {
-    prove sheets.pickups.map(list => list.number(item.product.name, 1))
+    prove sheets.pickups.map(list => list.number(item.product.name, "Pieces"))
       == plan.book.pickups.map(pickup => pickup.quantity(item.product.name))
   }
 
@@ -138,50 +134,42 @@ fn mixing_totals(approved: [Approved]) -> Section {
   claim shows_dough(result, approved)
 
   mixes = mixing.mixes(approved)
-  has_last = mixes.any(mix => mix.last_grams < mix.dough.batch_grams)
-  var headings: List<Text> = ["Dough", "Batches", "Batch", "Mix", "Needed", "Over"]
-  if has_last { headings.insert(last_batch_column, "Last") }
-  section = Section.of("MIXING", headings, mixes.map(mix => mixing_row(mix, has_last)))
-  prove every mix in mixes {
-    shows_batches(section, mix.dough, mix.needed_grams, has_last)
+  var columns: List<Column> = [
+    Column("Dough", mixes.map(mix => mix.dough.name)),
+    Column("Batches", mixes.map(mix => "{mix.batches}")),
+    Column("Batch", mixes.map(mix => kilograms(mix.dough.batch_grams))),
+  ]
+  if mixes.any(mix => mix.last_grams < mix.dough.batch_grams) {
+    columns.push(Column("Last", mixes.map(mix => kilograms(mix.last_grams))))
   }
 
-  section
-}
-
-fn mixing_row(mix: Mix, has_last: Bool) -> List<Text> {
-  var cells: List<Text> = [
-    mix.dough.name,
-    "{mix.batches}",
-    kilograms(mix.dough.batch_grams),
-    kilograms(mix.grams()),
-    kilograms(mix.needed_grams),
-    kilograms(mix.grams() - mix.needed_grams),
+  columns += [
+    Column("Mix", mixes.map(mix => kilograms(mix.grams()))),
+    Column("Needed", mixes.map(mix => kilograms(mix.needed_grams))),
+    Column("Over", mixes.map(mix => kilograms(mix.grams() - mix.needed_grams))),
   ]
-  if has_last { cells.insert(last_batch_column, kilograms(mix.last_grams)) }
-  cells
+  Section.of("MIXING", columns)
 }
 
 fn trays(approved: [Approved], has_orders: Bool) -> Section {
   proved require approved.all_distinct(item => item.product.name)
   claim shows_trays(result, approved, has_orders)
 
-  var headings: List<Text> = ["Product", "Trays", "Pieces", "To shops", "Spares", "Dough"]
-  if has_orders { headings.insert(ordered_column, "Ordered") }
-  Section.of("BAKING", headings, approved.map(item => baking_row(item, has_orders)))
-}
-
-fn baking_row(item: Approved, has_orders: Bool) -> List<Text> {
-  var cells: List<Text> = [
-    item.product.name,
-    "{item.bake.trays}",
-    "{item.bake.pieces()}",
-    "{item.bake.quantities.sum()}",
-    "{item.bake.spares}",
-    kilograms(item.grams()),
+  var columns: List<Column> = [
+    Column("Product", approved.map(item => item.product.name)),
+    Column("Trays", approved.map(item => "{item.bake.trays}")),
+    Column("Pieces", approved.map(item => "{item.bake.pieces()}")),
+    Column("To shops", approved.map(item => "{item.bake.quantities.sum()}")),
   ]
-  if has_orders { cells.insert(ordered_column, "{item.bake.ordered}") }
-  cells
+  if has_orders {
+    columns.push(Column("Ordered", approved.map(item => "{item.bake.ordered}")))
+  }
+
+  columns += [
+    Column("Spares", approved.map(item => "{item.bake.spares}")),
+    Column("Dough", approved.map(item => kilograms(item.grams()))),
+  ]
+  Section.of("BAKING", columns)
 }
 
 fn pickup_title(pickup: Pickup) -> Text { "ORDER: {pickup.customer}, from {pickup.place()}" }
@@ -191,9 +179,10 @@ fn packing_list(title: Str, approved: [Approved], pieces: [Size]) -> Section {
   proved require approved.all_distinct(item => item.product.name) and pieces.size == approved.size
   claim result.title == title and shows_pieces(result, approved, pieces)
 
-  rows: List<List<Text>> =
-    List.filled_by(approved.size, at => [approved[at].product.name, "{pieces[at]}"])
-  Section.of(title, ["Product", "Pieces"], rows)
+  Section.of(title, [
+    Column("Product", approved.map(item => item.product.name)),
+    Column("Pieces", pieces.map(count => "{count}")),
+  ])
 }
 
 // Each dough has the fewest batches that cover all of its products, and the weights are theirs.
@@ -204,8 +193,14 @@ spec fn shows_dough(section: Section, approved: [Approved]) -> Bool {
       < item.product.dough.batch_grams
   }
 
+  headings: [Text] = if has_last {
+    ["Dough", "Batches", "Batch", "Last", "Mix", "Needed", "Over"]
+  } else {
+    ["Dough", "Batches", "Batch", "Mix", "Needed", "Over"]
+  }
+
   section.lists_only(approved.map(item => item.product.dough.name))
-    and section.headings.size == 6 + Int(has_last)
+    and section.headings == headings
     and every item in approved {
       shows_batches(section, item.product.dough, dough_for(approved, item.product.dough), has_last)
     }
@@ -213,32 +208,43 @@ spec fn shows_dough(section: Section, approved: [Approved]) -> Bool {
 
 // Without a Last column, a baker mixes every batch full.
 spec fn shows_batches(section: Section, dough: Dough, needed: Int, has_last: Bool) -> Bool {
-  before_last = (section.number(dough.name, 1) - 1) * dough.batch_grams
+  before_last = (section.number(dough.name, "Batches") - 1) * dough.batch_grams
   last = last_batch_for(dough, needed)
   before_last < needed <= before_last + last
     and dough.can_mix(last)
     and if needed > 0 {
-      is_weight(section.cell(dough.name, 2), dough.batch_grams)
-        and is_weight(section.cell(dough.name, 2 + Int(has_last)), last)
-        and is_weight(section.cell(dough.name, 3 + Int(has_last)), before_last + last)
-        and is_weight(section.cell(dough.name, 4 + Int(has_last)), needed)
+      is_weight(section.cell(dough.name, "Batch"), dough.batch_grams)
+        and is_weight(section.cell(dough.name, if has_last { "Last" } else { "Batch" }), last)
+        and is_weight(section.cell(dough.name, "Mix"), before_last + last)
+        and is_weight(section.cell(dough.name, "Needed"), needed)
     }
 }
 
 spec fn shows_trays(section: Section, approved: [Approved], has_orders: Bool) -> Bool {
   opaque
-  section.lists_only(approved.map(item => item.product.name)) and every item in approved {
-    section.number(item.product.name, 1) == item.bake.trays
-      and section.number(item.product.name, 2) == item.bake.trays * item.bake.per_tray
-      and section.number(item.product.name, 3) == item.bake.quantities.sum()
-      and section.number(item.product.name, 4 + Int(has_orders)) == item.bake.spares
-      and if has_orders { section.number(item.product.name, 4) == item.bake.ordered }
+  headings: [Text] = if has_orders {
+    ["Product", "Trays", "Pieces", "To shops", "Ordered", "Spares", "Dough"]
+  } else {
+    ["Product", "Trays", "Pieces", "To shops", "Spares", "Dough"]
   }
+
+  section.lists_only(approved.map(item => item.product.name))
+    and section.headings == headings
+    and every item in approved {
+      section.number(item.product.name, "Trays") == item.bake.trays
+        and section.number(item.product.name, "Pieces") == item.bake.trays * item.bake.per_tray
+        and section.number(item.product.name, "To shops") == item.bake.quantities.sum()
+        and section.number(item.product.name, "Spares") == item.bake.spares
+        and if has_orders {
+          section.number(item.product.name, "Ordered") == item.bake.ordered
+        }
+    }
 }
 
 spec fn shows_pieces(section: Section, approved: [Approved], pieces: [Size]) -> Bool {
   opaque
   section.lists_only(approved.map(item => item.product.name))
+    and section.headings == ["Product", "Pieces"]
     and pieces.size == approved.size
-    and every at, item in approved { section.number(item.product.name, 1) == pieces[at] }
+    and every at, item in approved { section.number(item.product.name, "Pieces") == pieces[at] }
 }
