@@ -48,6 +48,15 @@ test "--sample makes a bakery to try" {
   expect main() == 0 and Stdout.out.contains("Croissant") and Fs.files.has("demo/sales.csv")
 }
 
+test "README.md's example gives the same sheets before its date, on it and after it" {
+  Clock.ms = utc_ms(each("2026-06-01T12:00", "2027-01-08T02:00", "2031-03-04T20:00"))
+  Env.arguments = ["shop", "--sample", "--date", "2027-01-08"]
+  text = sheets_after("\r".repeat(6))
+  expect Stdout.out.contains("6 to decide")
+  expect text.contains("White 5 25.0 kg 5.0 kg 105.0 kg 100.04 kg 4.96 kg")
+  expect text.contains("Seeded loaf 10 60 54 6 0 48.0 kg")
+}
+
 test "--sample leaves real records alone" {
   write_bakery(two_shops())
   Env.arguments = ["shop", "--sample"]
