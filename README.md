@@ -170,17 +170,18 @@ under the same numbers.
 6. **Every customer gets exactly what's due, under one spelling.** Which spellings count as one name is only
    tested.
 7. **Your decisions aren't lost, and the sheets agree with them.** Saved figures read back the same, and a
-   save removes the old sheets first and writes the new ones last. That every key is saved is only tested, as
-   is what a kill, a crash, a power cut, a failing disk or a second copy does.
+   save removes the old sheets first and writes the new ones last. It's only tested that every key is saved, that
+   an evening resumes from those files, and that the sheets go when there's no shop or customer to bake for.
+   So is what a kill, a crash, a power cut, a failing disk or a second copy does.
 8. **A baked day's sheets never change.** A date before today is opened for changes only after it was found
    to have no sheets. Looking for them, and knowing what today is, are only tested.
 9. **`smallest_kg` has no say in the usual order, the suggestion or what starts out in doubt.** That it also
    leaves the keys, the saved figures and the packing lists alone is only tested.
 
-Reading your files and refusing their mistakes is only tested. So are the waste, the shortage and the
-suggestion, which are compared with plain models on small generated cases. The screen, the keys, most of the
-choice of a card's reason and the layout of the printed sheets are only tested too. The estimates have been
-tried only on invented sales.
+Finding your files, reading them and refusing their mistakes are only tested. So are the waste, the shortage
+and the suggestion, which are compared with plain models on small generated cases. The screen, the keys, most
+of the choice of a card's reason and the layout of the printed sheets are only tested too. The estimates have
+been tried only on invented sales.
 
 ## Limits
 
